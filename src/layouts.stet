@@ -90,6 +90,17 @@ const fields_by_layout: List<List<Field>> = Layout.all.map(define_fields)
 
 pub fn Layout.fields(self) -> [Field] { fields_by_layout[Int(self)] }
 
+// Finds the line type with this name. A continuation has none of its own.
+pub fn by_keyword(keyword: [u8]) -> Layout? {
+  for layout in Layout.all {
+    if layout.keyword.bytes == keyword and not layout.is_continuation() { return layout }
+  }
+
+  none
+}
+
+pub fn Layout.is_continuation(self) -> Bool { @keyword[0] == mark }
+
 // Lists the columns of every line type, for a user.
 pub fn describe_all() -> Text { Layout.all.map(describe).join("\n") }
 

@@ -2,10 +2,14 @@
 import cli
 import io
 import ./layouts
+import ./lines { Lines }
+import ./reader { Reader }
+import ./report
 
 // Catches numbers that stray across the fixed columns of a structural model file.
 type Command =
-  | layouts  // list the columns of each line type
+  | show(file: cli.File)  // show what the old program reads from every line
+  | layouts               // list the columns of each line type
 
 Command is cli.Cli
 
@@ -14,8 +18,19 @@ table Outcome | exit_code: u8 {
   failed      | 2
 }
 
+fn show(model: [u8]) {
+  var old_program = Reader()
+  io.with_stdout(
+    print => for line in Lines(model) {
+      reading = old_program.advance(line.text).map(layout => reader.read_line(line.text, layout))
+      print("{line.number}: {report.describe_reading(reading)}\n")
+    }
+  )
+}
+
 fn run(command: Command) -> Outcome {
   match command {
+    :show(file) => show(io.read(file.path()))
     :layouts => io.with_stdout(print => print(layouts.describe_all()))
   }
 
