@@ -1,7 +1,11 @@
 // Splits a file into the lines that matter to the old program.
 
-// `start` is the line's offset in the file, and `text` doesn't include its line ending.
-pub data Line { number: Int, start: Size, text: [u8] }
+pub data Line {
+  number: Int,
+  start: Size,         // Its offset in the file.
+  text: [u8],          // This doesn't include the line ending.
+  rest_of_file: [u8],  // This begins with the line, and lets vector loads run past its end.
+}
 
 pub const blanks = ascii_set(" \t")
 
@@ -20,11 +24,18 @@ pub Lines is Iterator {
       if end > start and @file[end - 1] == '\r' { end -= 1 }
 
       text = @file[start..end]
-      if not is_ignored(text) { return Line { number: @line_number, start, text } }
+      if not is_ignored(text) {
+        return Line { number: @line_number, start, text, rest_of_file: @file[start..] }
+      }
     }
 
     none
   }
+}
+
+pub fn Lines.peek(self) -> Line? {
+  var ahead = copy self
+  ahead.next()
 }
 
 fn is_ignored(text: [u8]) -> Bool { text is ['*', ..] or text.all(byte => blanks.has(byte)) }
