@@ -34,3 +34,26 @@ test "show prints what the old program reads" with scenarios {
     """
   with_model(model, () => { expect run_command("show in") == CommandResult { stdout } })
 }
+
+test "check shows a faulty line and what's read from it" with scenarios {
+  stdout = """
+    in:2: 500 stops short in fx (columns 11-20), and blanks are read as zeros
+      fields         [-j-][---fx---][---fy---][---fz---]                       &
+      typed     LOAD     1      500
+      read      LOAD joint=1 fx=5000 fy=0 fz=0
+
+    in: faults in 1 line
+
+    """
+  with_model("JOINT    1\nLOAD     1      500\n", () => {
+    expect run_command("check in") == CommandResult { exit_code: 1, stdout }
+  })
+}
+
+test "a sound model exits with 0, and a missing one with 2" with scenarios {
+  with_model(each("", "JOINT    1\r\nPIN      1"), () => {
+    expect run_command("check in") == CommandResult { stdout: "in: no faults\n" }
+    expect run_command("check x")
+      == CommandResult { exit_code: 2, stderr: "colcheck: \"x\": no such file or folder\n" }
+  })
+}

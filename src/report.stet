@@ -1,5 +1,90 @@
 // Words what the program has found.
+import ./checker { Finding }
+import ./faults { Fault }
+import ./layouts { Field, Layout, mark_column, name_width }
 import ./reader { Reading }
+
+pub fn describe_finding(file_name: Str, finding: Finding) -> Text {
+  card = finding.card
+  line = card.line
+  var text = ""
+  for fault in finding.faults {
+    text.add("{file_name}:{line.number}: {describe_fault(fault, line.text)}\n")
+  }
+
+  if (card.layout else card.read_as) is some(layout) { text.add(row("fields", ruler(layout))) }
+  text.add(row("typed", printable(line.text)))
+  reading = card.read_as.map(layout => reader.read_line(line.text, layout))
+  text.add(row("read", describe_reading(reading)))
+  text + "\n"
+}
+
+pub fn summary(file_name: Str, findings: [Finding]) -> Text {
+  if findings.is_empty() { return "{file_name}: no faults\n" }
+  "{file_name}: faults in {findings.size.with_noun("line", "lines")}\n"
+}
+
+fn row(label: Str, contents: Str) -> Text { "  {label.pad_end(10)}{contents}\n" }
+
+// Draws each field over its columns, as in [---fx---].
+fn ruler(layout: Layout) -> Text {
+  var text = ""
+  for field in layout.fields() {
+    room = field.width() - 2
+    name = field.name.first_bytes(if field.name.size <= room { room } else { 1 })
+    centered = name.pad_start((room + name.size) / 2, '-').pad_end(room, '-')
+    text = "{text.pad_end(field.start)}[{centered}]"
+  }
+
+  if layout.continuation is none { text } else { "{text.pad_end(mark_column)}&" }
+}
+
+// Shows each byte in one column, and keeps control characters away from the terminal.
+fn printable(bytes: [u8]) -> Text {
+  var text = ""
+  for byte in bytes {
+    text.push_char(match byte {
+      ' '..='~' => Char(byte)
+      '\t' => '→'
+      else => '?'
+    })
+  }
+
+  text
+}
+
+fn describe_fault(fault: Fault, line: [u8]) -> Text {
+  zeros = "and blanks are read as zeros"
+  match fault {
+    :tab(column) => "column {column + 1} has a tab, which is one column wide and isn't a blank"
+    :unknown_name => "the line doesn't begin with the name of a line type"
+    :misplaced_name => "columns 1-{name_width} don't hold the name as it should be"
+    :straddle(left, right) =>
+      "{word_at(line, right.start)} straddles {place(left)} and {place(right)}"
+    :unreadable(field) => "{contents(line, field)} can't be read as {place(field)}"
+    :gap(field) => "{contents(line, field)} has a gap in {place(field)}, {zeros}"
+    :short(field) => "{contents(line, field)} stops short in {place(field)}, {zeros}"
+    :stray(column) => "{word_at(line, column)} uses column {column + 1}, which isn't read"
+    :misplaced_mark(column) => "the & is in column {column + 1}, and not in {mark_column + 1}"
+    :dangling_mark => "the line ends with &, but no continuation of it follows"
+    :swallowed => "the line is read as a continuation, but doesn't begin with &"
+    :unannounced =>
+      "the line before doesn't announce this continuation with & in column {mark_column + 1}"
+    :orphan => "this continuation doesn't follow a line that can be continued"
+  }
+}
+
+fn place(field: Field) -> Text { "{field.name} (columns {field.column_range()})" }
+
+fn contents(line: [u8], field: Field) -> Text {
+  printable(reader.pad(line)[field.start..field.end].trim_chars(" "))
+}
+
+// Returns the unbroken run of characters that covers `column`.
+fn word_at(line: [u8], column: Int) -> Text {
+  start = line[..column].find_last(' ').map(blank => blank + 1) else 0
+  printable(line[start..column + line[column..].find_or_end(' ')])
+}
 
 // `reading` is none for a line that the old program skips.
 pub fn describe_reading(reading: Reading?) -> Text {

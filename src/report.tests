@@ -1,0 +1,40 @@
+fn messages(model: Str) -> List<Text> {
+  checker.check(model).flat_map(finding => {
+    finding.faults.map(fault => describe_fault(fault, finding.card.line.text))
+  })
+}
+
+fn marked(line: Str) -> Text { line.pad_end(63) + "&" }
+
+test "each fault in a line is named" {
+  (line, message) = each(
+    ("JOINT    1      500.0", "500.0 straddles x (columns 11-20) and y (columns 21-30)"),
+    ("JOINT    1      500", "500 stops short in x (columns 11-20), and blanks are read as zeros"),
+    ("JOINT    1    2.1E5", "2.1E5 stops short in x (columns 11-20), and blanks are read as zeros"),
+    ("JOINT    1    12 5.0", "12 5.0 has a gap in x (columns 11-20), and blanks are read as zeros"),
+    ("JOINT    1      1O.5", "1O.5 can't be read as x (columns 11-20)"),
+    ("JOINT    1      \u{1b}[2J", "?[2J can't be read as x (columns 11-20)"),
+    ("JOINT\t1", "column 6 has a tab, which is one column wide and isn't a blank"),
+    ("JOINT    1".pad_end(40) + "7.5", "7.5 uses column 41, which isn't read"),
+    ("JOINT    1".pad_end(64) + "7.5", "7.5 uses column 65, which isn't read"),
+    (" JOINT   1", "columns 1-5 don't hold the name as it should be"),
+    ("WALL     1", "the line doesn't begin with the name of a line type"),
+  )
+
+  expect messages(line) == [message]
+}
+
+test "each break in a continuation is named" {
+  joint = "JOINT    1\n"
+  dangling = "the line ends with &, but no continuation of it follows"
+  unannounced = "the line before doesn't announce this continuation with & in column 64"
+  expect messages(joint + marked("LOAD     1") + "\n&") == []
+  expect messages(joint + marked("LOAD     1")) == [dangling]
+  expect messages(joint + marked("LOAD     1") + "\nPIN      1")
+    == [dangling, "the line is read as a continuation, but doesn't begin with &"]
+  expect messages(joint + "LOAD     1\n&") == [unannounced]
+  expect messages(joint + "LOAD     1 &\n&")
+    == ["the & is in column 12, and not in 64", unannounced]
+  expect messages(marked("JOINT    1") + "\n&")
+    == [dangling, "this continuation doesn't follow a line that can be continued"]
+}
