@@ -1,0 +1,162 @@
+// Finds every way to put a line's numbers in its fields by moving blanks. It knows nothing of the
+// rest of the model.
+import ./cards { Card }
+import ./classes { columns_before, columns_between }
+import ./layouts { Field, Layout, mark_column }
+import ./reader
+import ./slips { Piece, max_slip }
+import ./spacing
+
+// A repaired line, and the columns of its characters. Each number ends in its field's last column.
+pub data Candidate { columns: u64, text: List<u8> }
+
+// An editor may have shown tabs at any of these widths. The old program's is 1.
+const tab_widths = [1, 4, 8]
+
+// No two of the candidates are read as the same values.
+pub fn find(card: Card, layout: Layout) -> List<Candidate> {
+  line = card.line.text
+  mark = if card.has_mark() { u64(1) << mark_column } else { 0 }
+  var candidates = List<Candidate>()
+  for tab_width in tab_widths {
+    var found = List<u64>()
+    Search(card, layout, tab_width)
+      .extend(Progress { columns: columns_before(layout.keyword.size) | mark }, edit found)
+
+    for columns in found {
+      text = spacing.respace(line, columns)
+      if not candidates.any(other => read_alike(other.text, text, layout)) {
+        candidates.push(Candidate { columns, text })
+      }
+    }
+
+    if not line.has('\t') { break }
+  }
+
+  candidates
+}
+
+fn read_alike(first: [u8], second: [u8], layout: Layout) -> Bool {
+  reader.read_line(first, layout) == reader.read_line(second, layout)
+}
+
+// Where the student saw a character, and the blanks that were typed just before it.
+data Position { column: Int, spaces: Int, tabs: Int }
+
+// `characters` is the line's body without its blanks, and there's a position for each.
+type Search { fields: [Field], characters: List<u8>, positions: List<Position> }
+
+fn Search.new(card: Card, layout: Layout, tab_width: Int) -> Search {
+  var search = Search { fields: layout.fields(), characters: [], positions: [] }
+  var next = Position { column: 0, spaces: 0, tabs: 0 }
+  for offset, byte in card.line.text[..card.body_end] {
+    if byte == ' ' {
+      next.column += 1
+      next.spaces += 1
+    } else if byte == '\t' {
+      next.column = (next.column + 1).round_up(tab_width)
+      next.tabs += 1
+    } else {
+      if offset >= card.body_start {
+        search.characters.push(byte)
+        search.positions.push(next)
+      }
+
+      next = Position { column: next.column + 1, spaces: 0, tabs: 0 }
+    }
+  }
+
+  search
+}
+
+// The characters before `placed` have gone to `columns`, in the fields before `next_field`. The
+// latest number began at the character `latest`.
+data Progress { columns: u64, placed: Int = 0, latest: Int = 0, next_field: Int = 0 }
+
+// Tries each piece that could be the next number in each field that's left.
+fn Search.extend(self, progress: Progress, edit found: List<u64>) {
+  if progress.placed == @characters.size {
+    if not @fields[progress.next_field..].any(field => field.is_integer()) {
+      found.push(progress.columns)
+    }
+
+    return
+  }
+
+  for index in progress.next_field..@fields.size {
+    field = @fields[index]
+    for size in 1..=min(field.width(), @characters.size - progress.placed) {
+      if not @can_place(progress, size, index) { continue }
+      next = Progress {
+        columns: progress.columns | columns_between(field.end - size, field.end),
+        placed: progress.placed + size,
+        latest: progress.placed,
+        next_field: index + 1,
+      }
+
+      @extend(next, edit found)
+    }
+
+    if field.is_integer() { break }  // Only a real may be left blank.
+  }
+}
+
+// Whether the next `size` characters could be the number in field `index`.
+fn Search.can_place(self, progress: Progress, size: Int, index: Int) -> Bool {
+  (first, end) = (progress.placed, progress.placed + size)
+  piece = @piece(first, end)
+  field = @fields[index]
+  skipped = index - progress.next_field
+  if not @hangs_together(first, end) or not piece.suits(field) { return false }
+
+  is_in_reach = piece.can_reach(field, @fields)
+  if @touches_previous(first) {
+    whole = @piece(progress.latest, end)
+    if skipped > 0 or not slips.can_split(whole, piece, @fields[index - 1], @fields) {
+      return false
+    }
+
+    if piece.text.all(byte => byte.is_digit()) { return is_in_reach }
+  } else if @settled_field(piece, progress) is some(settled) {
+    return index == settled
+  }
+
+  is_in_reach or is_listed_for(@positions[first], field, skipped)
+}
+
+// A number that ends in a real field's last column, and is the only one to begin in that field, is
+// where the student meant it to be.
+fn Search.settled_field(self, piece: Piece, progress: Progress) -> Int? {
+  @fields.find_where(field => {
+    is_alone = progress.placed == 0 or @positions[progress.latest].column < field.start
+    not field.is_integer() and field.start <= piece.start and piece.end == field.end and is_alone
+  })
+}
+
+// A student may ignore the columns and list the numbers in order, with a tab for each field or a
+// few spaces between them. `skipped` fields lie between this one and the previous number's.
+fn is_listed_for(position: Position, field: Field, skipped: Int) -> Bool {
+  if position.tabs > 0 { return position.spaces == 0 and position.tabs == skipped + 1 }
+  skipped == 0 and position.spaces <= max_slip and position.column < field.start
+}
+
+// A number has no blanks in it, or else a few spaces slipped into it at one place. Then it has to
+// stand clear of its neighbors.
+fn Search.hangs_together(self, first: Int, end: Int) -> Bool {
+  inner = @positions[first + 1..end]
+  if inner.any(position => position.tabs > 0 or position.spaces > max_slip) { return false }
+  gaps = inner.count(position => position.spaces > 0)
+  gaps == 0 or (gaps == 1 and not @touches_previous(first) and not @touches_previous(end))
+}
+
+fn Search.touches_previous(self, index: Int) -> Bool {
+  0 < index < @positions.size and @positions[index].spaces + @positions[index].tabs == 0
+}
+
+fn Search.piece(self, first: Int, end: Int) -> Piece {
+  Piece {
+    text: @characters[first..end],
+    start: @positions[first].column,
+    end: @positions[end - 1].column + 1,
+  }
+}

@@ -1,0 +1,63 @@
+fn repairs_of(line: Str) -> List<Text> {
+  card = cards.Cards(line).first() else panic("the line isn't blank")
+  layout = card.layout else panic("the line has a name")
+  find(card, layout).map(candidate => candidate.text.utf8_lossy())
+}
+
+test "these lines can only be put right in one way" {
+  line = each(
+    "LOAD     12     500.0",
+    "LOAD   12     500.0",
+    " LOAD    12     500.0",
+    "LOAD 12 500.0",
+    "LOAD12    500.0",
+    "LOAD\t12\t500.0",
+  )
+
+  expect repairs_of(line) == ["LOAD    12     500.0"]
+}
+
+test "full fields that slipped together are moved back together" {
+  expect repairs_of("BEAM  100011000210003    0.0125") == ["BEAM 100011000210003    0.0125"]
+  expect repairs_of("LOAD      1-1234.5678-2345.6789") == ["LOAD     1-1234.5678-2345.6789"]
+}
+
+test "a sign that came apart from its number is put back" {
+  expect repairs_of("LOAD     1   - 500.0") == ["LOAD     1    -500.0"]
+}
+
+test "a number in the middle of two free fields could be in either" {
+  expect repairs_of("LOAD     1       1250.0")
+    == ["LOAD     1    1250.0", "LOAD     1              1250.0"]
+  expect repairs_of("LOAD     1       1250.0  100.0") == ["LOAD     1    1250.0     100.0"]
+}
+
+test "a gap could be in one number or between two" {
+  expect repairs_of("LOAD     1    12 5.0")
+    == ["LOAD     1        12       5.0", "LOAD     1     125.0"]
+}
+
+test "a joint that runs into a free field could end at several digits" {
+  expect repairs_of("BEAM      1   12   13")
+    == ["BEAM     1    1    2        13", "BEAM     1   12    1         3", "BEAM     1   12   13"]
+  expect repairs_of("LOAD    1250.")
+    == ["LOAD     1      250.", "LOAD    12       50.", "LOAD   125        0."]
+}
+
+test "placings that are read alike count once" {
+  expect repairs_of("LOAD     1        0.0") == ["LOAD     1       0.0"]
+}
+
+test "moving blanks can't mend a typo, a missing joint or a number that's too wide" {
+  line = each(
+    "LOAD     1     5OO.0",
+    "LOAD      1500.0",
+    "LOAD 250.0",
+    "BEAM     1   23",
+    "LOAD     1          3.141592654",
+    "LOAD     1         12345.67890",
+    "PIN      1    2",
+  )
+
+  expect repairs_of(line) == []
+}
