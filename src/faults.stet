@@ -17,6 +17,10 @@ pub type Fault =
   | swallowed    // The line is read as a continuation, and isn't one.
   | unannounced  // The line is a continuation, and isn't read as one.
   | orphan       // The line is a continuation of nothing that can be continued.
+  | not_positive(Field)
+  | unknown_joint(number: Int)
+  | repeated_joint(number: Int)
+  | redefined_joint(number: Int, other_line: Int)
 
 // Finds the faults that don't depend on the model's joints.
 pub fn find(card: Card) -> List<Fault> {

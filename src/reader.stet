@@ -27,13 +27,17 @@ fn named_layout(line: [u8]) -> Layout? {
 }
 
 pub fn read_line(line: [u8], layout: Layout) -> Reading {
-  card = pad(line)
-  Reading { layout, values: layout.fields().map(field => read_field(card, field)) }
+  Reading { layout, values: layout.fields().map(field => read_field(line, field)) }
 }
 
-fn read_field(card: [u8], field: Field) -> Value? {
-  text = card[field.start..field.end]
-  if field.is_integer() { Value(try numbers.read_integer(text)) } else { numbers.read_real(text) }
+fn read_field(line: [u8], field: Field) -> Value? {
+  if field.is_integer() { return Value(try read_integer(line, field)) }
+  numbers.read_real(pad(line)[field.start..field.end])
+}
+
+pub fn read_integer(line: [u8], field: Field) -> Int? {
+  if field.end <= line.size { return numbers.read_integer(line[field.start..field.end]) }
+  numbers.read_integer(pad(line)[field.start..field.end])
 }
 
 // Returns the columns that the old program sees. A short line is filled up with blanks.

@@ -71,6 +71,10 @@ fn describe_fault(fault: Fault, line: [u8]) -> Text {
     :unannounced =>
       "the line before doesn't announce this continuation with & in column {mark_column + 1}"
     :orphan => "this continuation doesn't follow a line that can be continued"
+    :not_positive(field) => "{place(field)} needs a number from 1 up"
+    :unknown_joint(number) => "joint {number} isn't in the model"
+    :repeated_joint(number) => "joint {number} is connected to itself"
+    :redefined_joint(number, other_line) => "joint {number} is also defined on line {other_line}"
   }
 }
 

@@ -38,3 +38,17 @@ test "each break in a continuation is named" {
   expect messages(marked("JOINT    1") + "\n&")
     == [dangling, "this continuation doesn't follow a line that can be continued"]
 }
+
+test "joint numbers are checked against the whole model" {
+  (line, expected) = each(
+    ("BEAM     1    1    2", ""),
+    ("BEAM     1    1   20", "joint 20 isn't in the model"),
+    ("BEAM     1    2    2", "joint 2 is connected to itself"),
+    ("BEAM     1    2", "to (columns 16-20) needs a number from 1 up"),
+    ("JOINT   -1", "joint (columns 6-10) needs a number from 1 up"),
+    ("JOINT    1", "joint 1 is also defined on line 1"),
+    ("JOINT99999", ""),
+  )
+
+  expect messages("JOINT    1\n{line}\nJOINT    2").join("; ") == expected
+}

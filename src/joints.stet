@@ -1,0 +1,77 @@
+// Keeps track of the model's joints, and checks a line's joint numbers against them.
+import ./faults { Fault }
+import ./layouts { Field, Layout }
+import ./reader
+
+// A joint's number has five columns.
+const max_joint = 99_999
+const max_integer_fields = 5
+
+// The values of a line's integer fields, which come first in every layout.
+pub type Integers { layout: Layout, values: [Int; max_integer_fields], count: Int }
+
+// The line's integer fields have to be readable.
+pub fn Integers.new(line: [u8], layout: Layout) -> Integers {
+  var integers = Integers { layout, values: [0; max_integer_fields], count: 0 }
+  for index, field in layout.fields() {
+    if not field.is_integer() { break }
+    integers.values[index] = reader.read_integer(line, field) else panic("the field is readable")
+    integers.count += 1
+  }
+
+  integers
+}
+
+fn Integers.fields(self) -> [Field] { @layout.fields()[..@count] }
+
+// The joint that the line defines, if any.
+pub fn Integers.new_joint(self) -> Int? {
+  if @layout is :joint and @values[0] > 0 { @values[0] } else { none }
+}
+
+data Joint { defined_on: Int? = none }
+
+pub type Joints { by_number: List<Joint> }
+
+pub fn Joints.new() -> Joints { Joints { by_number: List.filled(max_joint + 1, Joint {}) } }
+
+// The first line to define a joint keeps it.
+pub fn Joints.define(edit self, number: Int, line_number: Int) {
+  edit joint = @by_number[number]
+  if joint.defined_on is none { joint.defined_on = line_number }
+}
+
+// Returns the first reason why a line can't have these integers.
+pub fn Joints.objection(self, integers: Integers, line_number: Int) -> Fault? {
+  for index, field in integers.fields() {
+    number = integers.values[index]
+    if number <= 0 { return :not_positive(field) }
+    match field.kind {
+      :new_joint => if @by_number[number].defined_on is some(other) and other != line_number {
+        return :redefined_joint(number, other)
+      }
+      :joint => {
+        if @by_number[number].defined_on is none { return :unknown_joint(number) }
+        if integers.names_joint_before(index, number) { return :repeated_joint(number) }
+      }
+      :label | :real => {}
+    }
+  }
+
+  none
+}
+
+fn Integers.names_joint_before(self, end: Int, number: Int) -> Bool {
+  for index, field in @fields()[..end] {
+    if @values[index] == number and field.kind is :joint { return true }
+  }
+
+  false
+}
+
+test "every layout's integer fields come first, and fit the table" {
+  fields = each(Layout.all).fields()
+  count = fields.count(field => field.is_integer())
+  expect count <= max_integer_fields
+  expect fields[..count].all(field => field.is_integer() and 10.pow(field.width()) - 1 == max_joint)
+}
