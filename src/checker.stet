@@ -1,49 +1,44 @@
 // Checks a whole model.
-import ./cards { Card, Cards }
-import ./faults { Fault }
+import ./cards { Cards }
+import ./findings { Finding }
 import ./joints { Integers, Joints }
 
-// A line that has something wrong with it.
-pub data Finding { card: Card, faults: List<Fault> }
-
-// Returns the findings in the order of their lines.
+// Returns a finding for each faulty line, in order.
 pub fn check(model: [u8]) -> List<Finding> {
-  var model_joints = Joints()
-  suspects = scan(model, edit model_joints)
-  suspects.filter_map(suspect => judge(suspect, model_joints))
+  var known = Joints()
+  var suspects = scan(model, edit known)
+  for edit suspect in suspects { weigh(edit suspect, known) }
+  suspects.retain(suspect => not suspect.faults.is_empty())
+  suspects
 }
 
-// A line that may have something wrong with it.
-type Suspect =
-  | aligned(Card, Integers)  // Its joints may yet be defined further down.
-  | misaligned(Card)
-
-// This is the only pass over the whole model.
-fn scan(model: [u8], edit model_joints: Joints) -> List<Suspect> {
-  var suspects = List<Suspect>()
+// The only pass over the whole model. It returns the misaligned lines, and the aligned ones whose
+// joints aren't in order so far, though they may be defined further down.
+fn scan(model: [u8], edit known: Joints) -> List<Finding> {
+  var suspects = List<Finding>()
   for card in Cards(model) {
     if card.is_aligned() and card.layout is some(layout) {
       integers = Integers(card.line.text, layout)
-      if integers.new_joint() is some(number) { model_joints.define(number, card.line.number) }
-      if model_joints.objection(integers, card.line.number) is not none {
-        suspects.push(:aligned(card, integers))
-      }
+      if integers.new_joint() is some(number) { known.define(number, card.line.number) }
+      if known.objection(integers, card.line.number) is not none { suspects.push(Finding { card }) }
     } else {
-      suspects.push(:misaligned(card))
+      suspects.push(Finding.of_misaligned(card))
     }
   }
 
   suspects
 }
 
-fn judge(suspect: Suspect, model_joints: Joints) -> Finding? {
-  from suspect
-
-  match suspect {
-    :aligned(card, integers) => Finding {
-      card,
-      faults: [try model_joints.objection(integers, card.line.number)],
+// Checks a suspect's joints, or those of its candidates, against the model.
+fn weigh(edit suspect: Finding, known: Joints) {
+  layout = suspect.card.layout else return
+  line = suspect.card.line
+  if suspect.card.is_aligned() {
+    if known.objection(Integers(line.text, layout), line.number) is some(fault) {
+      suspect.faults.push(fault)
     }
-    :misaligned(card) => Finding { card, faults: faults.find(card) }
+  } else {
+    suspect.rule_out(candidate => known.objection(Integers(candidate.text, layout), line.number))
+    if suspect.is_false_alarm(layout) { suspect.faults.clear() }
   }
 }

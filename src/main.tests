@@ -35,12 +35,13 @@ test "show prints what the old program reads" with scenarios {
   with_model(model, () => { expect run_command("show in") == CommandResult { stdout } })
 }
 
-test "check shows a faulty line and what's read from it" with scenarios {
+test "check shows a faulty line, what's read from it and what was meant" with scenarios {
   stdout = """
     in:2: 500 stops short in fx (columns 11-20), and blanks are read as zeros
       fields         [-j-][---fx---][---fy---][---fz---]                       &
       typed     LOAD     1      500
       read      LOAD joint=1 fx=5000 fy=0 fz=0
+      meant     LOAD joint=1 fx=500 fy=0 fz=0
 
     in: faults in 1 line
 

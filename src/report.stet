@@ -1,6 +1,6 @@
 // Words what the program has found.
-import ./checker { Finding }
 import ./faults { Fault }
+import ./findings { Finding }
 import ./layouts { Field, Layout, mark_column, name_width }
 import ./reader { Reading }
 
@@ -16,7 +16,22 @@ pub fn describe_finding(file_name: Str, finding: Finding) -> Text {
   text.add(row("typed", printable(line.text)))
   reading = card.read_as.map(layout => reader.read_line(line.text, layout))
   text.add(row("read", describe_reading(reading)))
+  if card.layout is some(layout) { text.add(describe_meanings(finding, layout)) }
   text + "\n"
+}
+
+fn describe_meanings(finding: Finding, layout: Layout) -> Text {
+  var text = ""
+  for index, candidate in finding.meant {
+    values = describe_reading(reader.read_line(candidate.text, layout))
+    text.add(row(if index == 0 { "meant" } else { "or" }, values))
+  }
+
+  for reason in finding.ruled_out {
+    text.add(row("ruled out", describe_fault(reason, finding.card.line.text)))
+  }
+
+  text
 }
 
 pub fn summary(file_name: Str, findings: [Finding]) -> Text {

@@ -1,3 +1,5 @@
+import ./checker
+
 fn messages(model: Str) -> List<Text> {
   checker.check(model).flat_map(finding => {
     finding.faults.map(fault => describe_fault(fault, finding.card.line.text))

@@ -1,0 +1,29 @@
+fn with_joints(numbers: [Int], rest: Str) -> Text {
+  numbers.map(number => "JOINT{"{number}".pad_start(5)}\n").join("") + rest
+}
+
+// The plausible repairs of all the faulty lines.
+fn meant(model: Str) -> List<Text> {
+  check(model).flat_map(finding => finding.meant.map(candidate => candidate.text.utf8_lossy()))
+}
+
+test "the model's joints decide where a joint number ends" {
+  line = "LOAD    1250.0"
+  expect meant(with_joints([1], line)) == ["LOAD     1     250.0"]
+  expect meant(with_joints([125], line)) == ["LOAD   125       0.0"]
+  expect meant(with_joints([1, 12], line)) == ["LOAD     1     250.0", "LOAD    12      50.0"]
+
+  model = with_joints([2], line)
+  [finding] = check(model) else panic("there's one finding")
+  expect finding.meant.is_empty()
+  expect finding.ruled_out
+    == [:unknown_joint(1), :unknown_joint(12), :unknown_joint(125), :unknown_joint(1250)]
+}
+
+test "numbers may touch if the old program divides them in the only plausible place" {
+  expect check(with_joints([12], "LOAD    1250.0")).is_empty()
+}
+
+test "a straddle is reported even if it happens to change no value" {
+  expect meant(with_joints([1], "LOAD     1      500.0")) == ["LOAD     1     500.0"]
+}

@@ -1,0 +1,37 @@
+// What's known about a faulty line.
+import ./candidates { Candidate }
+import ./cards { Card }
+import ./faults { Fault }
+import ./layouts { Layout }
+import ./reader
+
+pub data Finding {
+  card: Card,
+  faults: List<Fault> = [],
+  meant: List<Candidate> = [],  // The plausible repairs.
+  ruled_out: List<Fault> = [],  // Why the rest of the model excludes the other candidates.
+}
+
+// Every candidate counts as plausible until it has been weighed against the model.
+pub fn Finding.of_misaligned(card: Card) -> Finding {
+  meant = if card.layout is some(layout) { candidates.find(card, layout) } else { [] }
+  Finding { card, faults: faults.find(card), meant }
+}
+
+pub fn Finding.rule_out(edit self, objection: fn(Candidate) -> Fault?) {
+  for candidate in take replace(edit @meant, []) {
+    match objection(candidate) {
+      some(fault) => { _ = @ruled_out.push_unique(fault) }
+      none => @meant.push(candidate)
+    }
+  }
+}
+
+// Numbers that only touch at a boundary aren't a fault, if they can't be divided anywhere else.
+pub fn Finding.is_false_alarm(self, layout: Layout) -> Bool {
+  [only] = @meant else return false
+  (typed, meant) = (reader.pad(@card.line.text), reader.pad(only.text))
+  @faults.all(fault => fault is :straddle(_, _)) and layout.fields().all(field => {
+    typed[field.start..field.end].trim() == meant[field.start..field.end].trim()
+  })
+}
