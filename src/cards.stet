@@ -15,6 +15,8 @@ pub data Card {
   is_continued: Bool,  // It has a mark, and the next line begins with one.
 } where body_start <= body_end <= line.text.size
 
+pub fn Card.body(self) -> [u8] { @line.text[@body_start..@body_end] }
+
 // The mark, if there is one, is in the column `body_end`.
 pub fn Card.has_mark(self) -> Bool { @body_end < @line.text.size }
 

@@ -1,4 +1,5 @@
 // Checks a whole model.
+import ./candidates { Candidate }
 import ./cards { Cards }
 import ./findings { Finding }
 import ./joints { Integers, Joints }
@@ -7,8 +8,18 @@ import ./joints { Integers, Joints }
 pub fn check(model: [u8]) -> List<Finding> {
   var known = Joints()
   var suspects = scan(model, edit known)
-  for edit suspect in suspects { weigh(edit suspect, known) }
-  suspects.retain(suspect => not suspect.faults.is_empty())
+
+  // The other lines are weighed against the joints, so the faulty JOINT lines are settled first.
+  for suspect in suspects { known.add_contender(possible_joints(suspect)) }
+  for edit suspect in suspects {
+    if suspect.card.layout == :joint { settle_joint(edit suspect, edit known) }
+  }
+
+  for edit suspect in suspects {
+    if suspect.card.layout != :joint { weigh(edit suspect, known) }
+  }
+
+  suspects.retain(suspect => suspect.is_faulty())
   suspects
 }
 
@@ -17,12 +28,20 @@ pub fn check(model: [u8]) -> List<Finding> {
 fn scan(model: [u8], edit known: Joints) -> List<Finding> {
   var suspects = List<Finding>()
   for card in Cards(model) {
-    if card.is_aligned() and card.layout is some(layout) {
+    layout = card.layout else {
+      suspects.push(Finding.of_misaligned(card))
+      continue
+    }
+
+    if card.is_aligned() {
       integers = Integers(card.line.text, layout)
+      known.note_uses(integers)
       if integers.new_joint() is some(number) { known.define(number, card.line.number) }
       if known.objection(integers, card.line.number) is not none { suspects.push(Finding { card }) }
     } else {
-      suspects.push(Finding.of_misaligned(card))
+      suspect = Finding.of_misaligned(card)
+      for candidate in suspect.meant { known.note_uses(Integers(candidate.text, layout)) }
+      suspects.push(suspect)
     }
   }
 
@@ -39,6 +58,44 @@ fn weigh(edit suspect: Finding, known: Joints) {
     }
   } else {
     suspect.rule_out(candidate => known.objection(Integers(candidate.text, layout), line.number))
-    if suspect.is_false_alarm(layout) { suspect.faults.clear() }
   }
+}
+
+// A JOINT line can't mean a joint that's defined elsewhere. If it could mean one that the model
+// needs and no other line provides, it doesn't mean one that the model can do without.
+fn settle_joint(edit suspect: Finding, edit known: Joints) {
+  before = possible_joints(suspect)
+  weigh(edit suspect, known)
+  if before.any(number => known.depends_on_contender(number)) {
+    suspect.rule_out(candidate => {
+      number = new_joint(candidate)
+      if known.depends_on_contender(number) { none } else { :needless_joint(number) }
+    })
+  }
+
+  after = possible_joints(suspect)
+  known.remove_contender(before)
+  if after is [only] and not suspect.meant.is_empty() {
+    known.define(only, suspect.card.line.number)
+  } else {
+    known.add_contender(after)
+  }
+}
+
+// The joints that a line may have been meant to define. If it has no plausible repair, its first
+// word is the best guess, which keeps one typo from being reported on every line that uses the
+// joint.
+fn possible_joints(suspect: Finding) -> List<Int> {
+  if suspect.card.layout != :joint { return [] }
+  var numbers = List<Int>()
+  for candidate in suspect.meant { _ = numbers.push_unique(new_joint(candidate)) }
+  if numbers.is_empty() and joints.leading_number(suspect.card.body()) is some(number) {
+    numbers.push(number)
+  }
+
+  numbers
+}
+
+fn new_joint(candidate: Candidate) -> Int {
+  Integers(candidate.text, :joint).new_joint() else panic("a candidate's integers are positive")
 }

@@ -27,3 +27,23 @@ test "numbers may touch if the old program divides them in the only plausible pl
 test "a straddle is reported even if it happens to change no value" {
   expect meant(with_joints([1], "LOAD     1      500.0")) == ["LOAD     1     500.0"]
 }
+
+test "a JOINT line doesn't mean a joint that's defined elsewhere" {
+  expect meant(with_joints([12], "JOINT   125.")) == ["JOINT    1       25."]
+  expect check(with_joints([1], "JOINT   125.")).is_empty()
+}
+
+test "a JOINT line means the joint that the model lacks" {
+  expect meant("JOINT   125.") == ["JOINT    1       25.", "JOINT   12        5."]
+  expect meant("JOINT   125.\nPIN      1") == ["JOINT    1       25."]
+  expect meant("PIN 1\nJOINT   125.") == ["PIN      1", "JOINT    1       25."]
+}
+
+test "two faulty lines are never settled as the same joint" {
+  expect meant("JOINT   1\nJOINT  1") == ["JOINT    1"]
+}
+
+test "a faulty JOINT line isn't reported again wherever its joint is used" {
+  model = each("JOINT   7", "JOINT    7      1O.0", "JOINT\t7") + "\nPIN      7"
+  expect check(model).map(finding => finding.card.line.number) == [1]
+}

@@ -21,6 +21,7 @@ pub type Fault =
   | unknown_joint(number: Int)
   | repeated_joint(number: Int)
   | redefined_joint(number: Int, other_line: Int)
+  | needless_joint(number: Int)  // This only ever rules out a candidate.
 
 // Finds the faults that don't depend on the model's joints.
 pub fn find(card: Card) -> List<Fault> {

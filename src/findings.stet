@@ -2,7 +2,6 @@
 import ./candidates { Candidate }
 import ./cards { Card }
 import ./faults { Fault }
-import ./layouts { Layout }
 import ./reader
 
 pub data Finding {
@@ -27,8 +26,11 @@ pub fn Finding.rule_out(edit self, objection: fn(Candidate) -> Fault?) {
   }
 }
 
+pub fn Finding.is_faulty(self) -> Bool { not @faults.is_empty() and not @is_false_alarm() }
+
 // Numbers that only touch at a boundary aren't a fault, if they can't be divided anywhere else.
-pub fn Finding.is_false_alarm(self, layout: Layout) -> Bool {
+fn Finding.is_false_alarm(self) -> Bool {
+  layout = @card.layout else return false
   [only] = @meant else return false
   (typed, meant) = (reader.pad(@card.line.text), reader.pad(only.text))
   @faults.all(fault => fault is :straddle(_, _)) and layout.fields().all(field => {

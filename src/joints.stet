@@ -29,7 +29,17 @@ pub fn Integers.new_joint(self) -> Int? {
   if @layout is :joint and @values[0] > 0 { @values[0] } else { none }
 }
 
-data Joint { defined_on: Int? = none }
+// The first word of a text, if it could be a joint's number.
+pub fn leading_number(text: [u8]) -> Int? {
+  number = try (try text.words().first()).to_int()
+  if 1 <= number <= max_joint { number } else { none }
+}
+
+data Joint {
+  defined_on: Int? = none,  // The line that certainly defines it.
+  contenders: Int = 0,      // How many faulty lines may have been meant to define it.
+  is_used: Bool = false,    // Some line refers to it, or may have been meant to.
+}
 
 pub type Joints { by_number: List<Joint> }
 
@@ -41,7 +51,29 @@ pub fn Joints.define(edit self, number: Int, line_number: Int) {
   if joint.defined_on is none { joint.defined_on = line_number }
 }
 
-// Returns the first reason why a line can't have these integers.
+pub fn Joints.add_contender(edit self, numbers: [Int]) {
+  for number in numbers { @by_number[number].contenders += 1 }
+}
+
+pub fn Joints.remove_contender(edit self, numbers: [Int]) {
+  for number in numbers { @by_number[number].contenders -= 1 }
+}
+
+pub fn Joints.note_uses(edit self, integers: Integers) {
+  for index, field in integers.fields() {
+    number = integers.values[index]
+    if field.kind is :joint and number > 0 { @by_number[number].is_used = true }
+  }
+}
+
+// Whether the model uses a joint that just one faulty line could define.
+pub fn Joints.depends_on_contender(self, number: Int) -> Bool {
+  joint = @by_number[number]
+  joint.is_used and joint.defined_on is none and joint.contenders == 1
+}
+
+// Returns the first reason why a line can't have these integers. A joint that a faulty line may
+// define gets the benefit of the doubt.
 pub fn Joints.objection(self, integers: Integers, line_number: Int) -> Fault? {
   for index, field in integers.fields() {
     number = integers.values[index]
@@ -51,7 +83,8 @@ pub fn Joints.objection(self, integers: Integers, line_number: Int) -> Fault? {
         return :redefined_joint(number, other)
       }
       :joint => {
-        if @by_number[number].defined_on is none { return :unknown_joint(number) }
+        joint = @by_number[number]
+        if joint.defined_on is none and joint.contenders == 0 { return :unknown_joint(number) }
         if integers.names_joint_before(index, number) { return :repeated_joint(number) }
       }
       :label | :real => {}

@@ -90,6 +90,7 @@ fn describe_fault(fault: Fault, line: [u8]) -> Text {
     :unknown_joint(number) => "joint {number} isn't in the model"
     :repeated_joint(number) => "joint {number} is connected to itself"
     :redefined_joint(number, other_line) => "joint {number} is also defined on line {other_line}"
+    :needless_joint(number) => "the model needs another joint from this line, not joint {number}"
   }
 }
 
