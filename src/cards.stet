@@ -12,7 +12,7 @@ pub data Card {
   read_as: Layout?,  // What the old program takes it for.
   body_start: Size,
   body_end: Size,
-  is_continued: Bool,  // It has a mark, and the next line begins with one.
+  continued_on: Int?,  // The next line's number, if this ends with a mark and that begins with one.
 } where body_start <= body_end <= line.text.size
 
 pub fn Card.body(self) -> [u8] { @line.text[@body_start..@body_end] }
@@ -27,7 +27,9 @@ pub fn Card.is_name_misplaced(self) -> Bool {
 // A mark that no move would make right, since no continuation of this line follows.
 pub fn Card.has_dangling_mark(self) -> Bool {
   @has_mark()
-    and not (@is_continued and @layout is some(layout) and layout.continuation is not none)
+    and not (@continued_on is not none
+      and @layout is some(layout)
+      and layout.continuation is not none)
 }
 
 // Finds the first thing that's typed past the old program's last column.
@@ -75,11 +77,14 @@ pub Cards is Iterator {
       read_as,
       body_start,
       body_end: mark_at else line.text.size,
-      is_continued: mark_at is not none
-        and @lines.peek() is some(next)
-        and begins_with_mark(next.text),
+      continued_on: if mark_at is none { none } else { @next_continuation() },
     }
   }
+}
+
+fn Cards.next_continuation(self) -> Int? {
+  next = try @lines.peek()
+  if begins_with_mark(next.text) { next.number } else { none }
 }
 
 pub fn begins_with_mark(text: [u8]) -> Bool { text.get(text.skip(0, blanks)) == mark }
@@ -115,7 +120,7 @@ test "a name is recognized wherever it has slipped to" {
   found = Cards(" LOAD 1 &\n\t& 2\nJO INT\nLOADS\n&\nPIN12345").list()
   expect found.map(card => card.layout) == [:load, :load_moments, :joint, none, none, :pin]
   expect found.map(card => card.body_start) == [5, 2, 6, 0, 1, 3]
-  expect found.map(card => card.is_continued) == [true, false, false, false, false, false]
+  expect found.map(card => card.continued_on) == [2, none, none, none, none, none]
   expect found.all(card => card.read_as is none and not card.is_aligned())
 }
 

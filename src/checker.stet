@@ -3,9 +3,10 @@ import ./candidates { Candidate }
 import ./cards { Cards }
 import ./findings { Finding }
 import ./joints { Integers, Joints }
+import ./verdicts { Ruling }
 
-// Returns a finding for each faulty line, in order.
-pub fn check(model: [u8]) -> List<Finding> {
+// Returns a ruling on each faulty line, in order.
+pub fn check(model: [u8]) -> List<Ruling> {
   var known = Joints()
   var suspects = scan(model, edit known)
 
@@ -20,7 +21,7 @@ pub fn check(model: [u8]) -> List<Finding> {
   }
 
   suspects.retain(suspect => suspect.is_faulty())
-  suspects
+  verdicts.decide_all(suspects, known)
 }
 
 // The only pass over the whole model. It returns the misaligned lines, and the aligned ones whose

@@ -4,7 +4,8 @@ fn with_joints(numbers: [Int], rest: Str) -> Text {
 
 // The plausible repairs of all the faulty lines.
 fn meant(model: Str) -> List<Text> {
-  check(model).flat_map(finding => finding.meant.map(candidate => candidate.text.utf8_lossy()))
+  check(model)
+    .flat_map(ruling => ruling.finding.meant.map(candidate => candidate.text.utf8_lossy()))
 }
 
 test "the model's joints decide where a joint number ends" {
@@ -14,9 +15,9 @@ test "the model's joints decide where a joint number ends" {
   expect meant(with_joints([1, 12], line)) == ["LOAD     1     250.0", "LOAD    12      50.0"]
 
   model = with_joints([2], line)
-  [finding] = check(model) else panic("there's one finding")
-  expect finding.meant.is_empty()
-  expect finding.ruled_out
+  [ruling] = check(model) else panic("there's one finding")
+  expect ruling.finding.meant.is_empty()
+  expect ruling.finding.ruled_out
     == [:unknown_joint(1), :unknown_joint(12), :unknown_joint(125), :unknown_joint(1250)]
 }
 
@@ -45,5 +46,5 @@ test "two faulty lines are never settled as the same joint" {
 
 test "a faulty JOINT line isn't reported again wherever its joint is used" {
   model = each("JOINT   7", "JOINT    7      1O.0", "JOINT\t7") + "\nPIN      7"
-  expect check(model).map(finding => finding.card.line.number) == [1]
+  expect check(model).map(ruling => ruling.finding.card.line.number) == [1]
 }

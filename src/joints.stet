@@ -66,6 +66,17 @@ pub fn Joints.note_uses(edit self, integers: Integers) {
   }
 }
 
+// Whether all the joints that a line refers to are certainly defined.
+pub fn Joints.are_certain(self, integers: Integers) -> Bool {
+  for index, field in integers.fields() {
+    if field.kind is :joint and @by_number[integers.values[index]].defined_on is none {
+      return false
+    }
+  }
+
+  true
+}
+
 // Whether the model uses a joint that just one faulty line could define.
 pub fn Joints.depends_on_contender(self, number: Int) -> Bool {
   joint = @by_number[number]

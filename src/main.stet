@@ -6,12 +6,22 @@ import ./layouts
 import ./lines { Lines }
 import ./reader { Reader }
 import ./report
+import ./spacing { ink }
+import ./verdicts { Ruling }
+
+// All that's ever saved is a file that was read, with nothing changed but its blanks.
+claim before io.save(_, saved, _) {
+  any io.read(_, _) returned model { ink(saved) == ink(model) }
+}
+
+claim never uses files except [files.read, io.save]
 
 // Catches numbers that stray across the fixed columns of a structural model file.
 type Command =
-  | check(file: cli.File)  // report each faulty line
-  | show(file: cli.File)   // show what the old program reads from every line
-  | layouts                // list the columns of each line type
+  | check(file: cli.File)                  // report each faulty line
+  | repair(file: cli.File, out: cli.File)  // report, and write a repaired copy to OUT
+  | show(file: cli.File)                   // show what the old program reads from every line
+  | layouts                                // list the columns of each line type
 
 Command is cli.Cli
 
@@ -33,18 +43,38 @@ fn show(model: [u8]) {
 
 fn check(file: cli.File) -> Outcome {
   model = io.read(file.path())
-  findings = checker.check(model)
-  io.with_stdout(print => {
-    for finding in findings { print(report.describe_finding(file.text(), finding)) }
-    print(report.summary(file.text(), findings))
-  })
+  rulings = checker.check(model)
+  print_report(file, rulings, "repairable")
+  if rulings.is_empty() { :clean } else { :faulty }
+}
 
-  if findings.is_empty() { :clean } else { :faulty }
+type SameFile {}
+
+SameFile is Shown {
+  fn text(self) -> LogLine { "the repaired copy would replace the original" }
+}
+
+fn repair(file: cli.File, out: cli.File) -> Outcome {
+  if io.is_same_file(file.path(), out.path()) { fail SameFile {} }
+  model = io.read(file.path())
+  rulings = checker.check(model)
+  repairs = verdicts.repairs(rulings)
+  io.save(out.path(), spacing.apply(model, repairs))
+  print_report(file, rulings, "repaired in {out.text()}")
+  if repairs.size == rulings.size { :clean } else { :faulty }
+}
+
+fn print_report(file: cli.File, rulings: [Ruling], repaired: Str) {
+  io.with_stdout(print => {
+    for ruling in rulings { print(report.describe_ruling(file.text(), ruling)) }
+    print(report.summary(file.text(), rulings, repaired))
+  })
 }
 
 fn run(command: Command) -> Outcome {
   match command {
     :check(file) => return check(file)
+    :repair(file, out) => return repair(file, out)
     :show(file) => show(io.read(file.path()))
     :layouts => io.with_stdout(print => print(layouts.describe_all()))
   }

@@ -1,5 +1,5 @@
 // These tests run the real main on a simulated machine.
-import server/scenarios { CommandResult, run_command }
+import server/scenarios { CommandResult, check_all_or_nothing, read_file, run_command }
 
 // Runs a test's commands on a machine that has `model` in the file "in".
 fn with_model(model: Str, scene: fn()) {
@@ -42,8 +42,9 @@ test "check shows a faulty line, what's read from it and what was meant" with sc
       typed     LOAD     1      500
       read      LOAD joint=1 fx=5000 fy=0 fz=0
       meant     LOAD joint=1 fx=500 fy=0 fz=0
+      repair    LOAD     1       500
 
-    in: faults in 1 line
+    in: 1 faulty line, 1 repairable, 0 left for you
 
     """
   with_model("JOINT    1\nLOAD     1      500\n", () => {
@@ -57,4 +58,34 @@ test "a sound model exits with 0, and a missing one with 2" with scenarios {
     expect run_command("check x")
       == CommandResult { exit_code: 2, stderr: "colcheck: \"x\": no such file or folder\n" }
   })
+}
+
+test "repair mends the clear lines in a copy, and leaves the rest as they are" with scenarios {
+  rest = "\r\n*\tA comment \nLOAD     1       1250.0  \nLOAD     1 2.5"
+  with_model("JOINT\t1" + rest, () => {
+    run = run_command("repair in out")
+    expect run.exit_code == 1
+    expect run.stdout.ends_with("in: 2 faulty lines, 1 repaired in out, 1 left for you\n")
+    expect read_file("out") == "JOINT    1" + rest
+    expect read_file("in") == "JOINT\t1" + rest
+  })
+}
+
+test "repair exits with 0 if nothing is left" with scenarios {
+  with_model("JOINT 1\n", () => {
+    expect run_command("repair in out").exit_code == 0
+    expect run_command("check out") == CommandResult { stdout: "out: no faults\n" }
+  })
+}
+
+test "repair won't replace the original" with scenarios {
+  stderr = "colcheck: the repaired copy would replace the original\n"
+  with_model("JOINT 1\n", () => {
+    expect run_command("repair in ./in") == CommandResult { exit_code: 2, stderr }
+    expect read_file("in") == "JOINT 1\n"
+  })
+}
+
+test "whatever fails, the repaired copy is whole or missing" with scenarios {
+  with_model("JOINT 1\n", () => check_all_or_nothing("repair in out"))
 }

@@ -3,8 +3,10 @@ import ./faults { Fault }
 import ./findings { Finding }
 import ./layouts { Field, Layout, mark_column, name_width }
 import ./reader { Reading }
+import ./verdicts { Ruling }
 
-pub fn describe_finding(file_name: Str, finding: Finding) -> Text {
+pub fn describe_ruling(file_name: Str, ruling: Ruling) -> Text {
+  finding = ruling.finding
   card = finding.card
   line = card.line
   var text = ""
@@ -17,7 +19,20 @@ pub fn describe_finding(file_name: Str, finding: Finding) -> Text {
   reading = card.read_as.map(layout => reader.read_line(line.text, layout))
   text.add(row("read", describe_reading(reading)))
   if card.layout is some(layout) { text.add(describe_meanings(finding, layout)) }
-  text + "\n"
+  text + describe_verdict(ruling) + "\n"
+}
+
+fn describe_verdict(ruling: Ruling) -> Text {
+  reason = match ruling.verdict {
+    :repair => return row("repair", printable(ruling.finding.meant[0].text))
+    :no_repair => "no plausible repair moves only blanks"
+    :ambiguous => "more than one repair is plausible"
+    :broken_continuation => "the continuation has to be put right first"
+    :doubtful_joint => "a faulty JOINT line has to be put right first"
+    :run_together => "two numbers would still look like one, so give each a decimal point"
+  }
+
+  row("left", reason)
 }
 
 fn describe_meanings(finding: Finding, layout: Layout) -> Text {
@@ -34,9 +49,12 @@ fn describe_meanings(finding: Finding, layout: Layout) -> Text {
   text
 }
 
-pub fn summary(file_name: Str, findings: [Finding]) -> Text {
-  if findings.is_empty() { return "{file_name}: no faults\n" }
-  "{file_name}: faults in {findings.size.with_noun("line", "lines")}\n"
+// `repaired` says what became of the lines that have a repair, as in "repairable".
+pub fn summary(file_name: Str, rulings: [Ruling], repaired: Str) -> Text {
+  if rulings.is_empty() { return "{file_name}: no faults\n" }
+  faulty = rulings.size.with_noun("faulty line", "faulty lines")
+  repairs = rulings.count(ruling => ruling.verdict is :repair)
+  "{file_name}: {faulty}, {repairs} {repaired}, {rulings.size - repairs} left for you\n"
 }
 
 fn row(label: Str, contents: Str) -> Text { "  {label.pad_end(10)}{contents}\n" }

@@ -1,8 +1,8 @@
 import ./checker
 
 fn messages(model: Str) -> List<Text> {
-  checker.check(model).flat_map(finding => {
-    finding.faults.map(fault => describe_fault(fault, finding.card.line.text))
+  checker.check(model).flat_map(ruling => {
+    ruling.finding.faults.map(fault => describe_fault(fault, ruling.finding.card.line.text))
   })
 }
 

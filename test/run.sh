@@ -23,3 +23,17 @@ expect_text out usage
 
 expect_exit 0 "$PROGRAM" layouts
 expect_text out 'LOAD continuation'
+
+printf 'JOINT\t1\nLOAD     1      500\n' > in
+printf 'JOINT    1\nLOAD     1       500\n' > expected
+expect_exit 1 "$PROGRAM" check in
+expect_text out 'fx=5000 '
+expect_exit 0 "$PROGRAM" repair in repaired
+cmp expected repaired
+
+ln -s in link
+expect_exit 2 "$PROGRAM" repair in link
+expect_text err 'would replace the original'
+
+expect_exit 2 "$PROGRAM" check missing
+expect_text err 'no such file or folder'

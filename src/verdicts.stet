@@ -1,0 +1,83 @@
+// Decides which faulty lines are repaired, and which are left for the student.
+import ./candidates { Candidate }
+import ./classes { columns_between }
+import ./columns
+import ./findings { Finding }
+import ./joints { Integers, Joints }
+import ./layouts { Layout, mark_column }
+import ./spacing { Repair }
+
+pub type Verdict =
+  | repair
+  | no_repair
+  | ambiguous
+  // In these cases there's one plausible repair, but the line would still be faulty after it.
+  | broken_continuation
+  | doubtful_joint
+  | run_together
+
+pub type Ruling { pub readonly finding: Finding, pub readonly verdict: Verdict }
+  claim if @finding.meant.size >= 2 { @verdict is :ambiguous }
+  claim if @verdict is :repair { @finding.meant.size == 1 }
+
+// `findings` have to be in the order of their lines.
+pub fn decide_all(take findings: List<Finding>, known: Joints) -> List<Ruling> {
+  from findings
+
+  var rulings = List<Ruling>()
+  for finding in take findings {
+    is_announced = rulings.last() is some(previous)
+      and previous.verdict is :repair
+      and previous.finding.card.continued_on == finding.card.line.number
+    verdict = match finding.meant[..] {
+      [] => Verdict.no_repair
+      [only] => decide(finding, only, is_announced, known)
+      else => Verdict.ambiguous
+    }
+
+    rulings.push(Ruling { finding, verdict })
+  }
+
+  rulings
+}
+
+// A repair is made only if it leaves nothing wrong with the line. `is_announced` says that the
+// repair of the line before puts its mark in place.
+fn decide(finding: Finding, only: Candidate, is_announced: Bool, known: Joints) -> Verdict {
+  layout = finding.card.layout else panic("only a line with a layout has candidates")
+  stays_broken = finding.faults.any(fault => {
+    fault is :dangling_mark | :swallowed or (fault is :unannounced and not is_announced)
+  })
+
+  if stays_broken { return :broken_continuation }
+  if not known.are_certain(Integers(only.text, layout)) { return :doubtful_joint }
+  if has_flaws(only.text, layout) { :run_together } else { :repair }
+}
+
+fn has_flaws(repaired: [u8], layout: Layout) -> Bool {
+  line = classes.classify(repaired, repaired.size)
+  body = line.keeping(columns_between(layout.keyword.size, mark_column))
+  not columns.find_flaws(body, layout).is_empty()
+}
+
+pub fn repairs(rulings: [Ruling]) -> List<Repair> {
+  // Each repair is the one plausible repair of a faulty line.
+  claim every repair in result {
+    any ruling in rulings { is_only_repair(repair, ruling.finding) }
+  }
+
+  rulings.filter_map(ruling => ruling.repair())
+}
+
+spec fn is_only_repair(repair: Repair, finding: Finding) -> Bool {
+  finding.meant.size == 1
+    and repair.columns == finding.meant[0].columns
+    and repair.start == finding.card.line.start
+    and repair.end == repair.start + finding.card.line.text.size
+}
+
+fn Ruling.repair(self) -> Repair? {
+  if @verdict is not :repair { return none }
+  line = @finding.card.line
+  Repair { start: line.start, end: line.start + line.text.size, columns: @finding.meant[0].columns }
+}

@@ -1,0 +1,32 @@
+import ./checker
+
+// The verdicts on some lines, in a model that has joint 1.
+fn verdicts_on(lines: Str) -> List<Verdict> {
+  checker.check("JOINT    1\n{lines}").map(ruling => ruling.verdict)
+}
+
+expect verdicts_on("LOAD     1      500") == [:repair]
+expect verdicts_on("LOAD     1       1250.0") == [:ambiguous]
+expect verdicts_on("LOAD     1     5OO.0") == [:no_repair]
+expect verdicts_on("LOAD      1       1001234.56789") == [:no_repair]
+expect verdicts_on("LOAD 1 100 1234.56789") == [:run_together]
+
+test "a line isn't repaired onto a joint that's in doubt" {
+  expect verdicts_on("JOINT    7      1O.0\nPIN 7") == [:no_repair, :doubtful_joint]
+  expect verdicts_on("JOINT    7       1250.0\nPIN 7") == [:ambiguous, :repair]
+}
+
+test "moving a mark into its column mends the continuation" {
+  expect verdicts_on("LOAD     1 &\n* A comment\n &             250.0") == [:repair, :repair]
+}
+
+test "a mark isn't moved to where it would swallow the next line" {
+  expect verdicts_on("LOAD     1 &\nPIN      1") == [:broken_continuation]
+}
+
+test "a continuation isn't called repaired while it would still be skipped" {
+  expect verdicts_on("LOAD    1\n&") == [:repair, :broken_continuation]
+  expect verdicts_on("LOAD     1       1250.0 &\n&") == [:ambiguous, :broken_continuation]
+  expect verdicts_on("LOAD    1".pad_end(63) + "&\n&\nLOAD     1\n&")
+    == [:repair, :broken_continuation]
+}
