@@ -25,7 +25,7 @@ pub fn find(card: Card, layout: Layout) -> List<Candidate> {
 
     for columns in found {
       text = spacing.respace(line, columns)
-      if not candidates.any(other => read_alike(other.text, text, layout)) {
+      if not candidates.any(other => reader.read_alike(other.text, text, layout)) {
         candidates.push(Candidate { columns, text })
       }
     }
@@ -34,10 +34,6 @@ pub fn find(card: Card, layout: Layout) -> List<Candidate> {
   }
 
   candidates
-}
-
-fn read_alike(first: [u8], second: [u8], layout: Layout) -> Bool {
-  reader.read_line(first, layout) == reader.read_line(second, layout)
 }
 
 // Where the student saw a character, and the blanks that were typed just before it.
@@ -111,17 +107,21 @@ fn Search.can_place(self, progress: Progress, size: Int, index: Int) -> Bool {
 
   is_in_reach = piece.can_reach(field, @fields)
   if @touches_previous(first) {
-    whole = @piece(progress.latest, end)
-    if skipped > 0 or not slips.can_split(whole, piece, @fields[index - 1], @fields) {
-      return false
-    }
-
+    if skipped > 0 or not @can_cut_before(progress, end, index) { return false }
     if piece.text.all(byte => byte.is_digit()) { return is_in_reach }
   } else if @settled_field(piece, progress) is some(settled) {
     return index == settled
   }
 
   is_in_reach or is_listed_for(@positions[first], field, skipped)
+}
+
+// Whether a number in field `index` could begin where the latest one ends, with no blank between.
+fn Search.can_cut_before(self, progress: Progress, end: Int, index: Int) -> Bool {
+  (latest, piece) = (@piece(progress.latest, progress.placed), @piece(progress.placed, end))
+  if not slips.may_touch(latest, piece, @fields[index]) { return false }
+  run = @run_around(progress.placed, progress.latest, end)
+  slips.can_split(run, piece, @fields[index - 1], @fields)
 }
 
 // A number that ends in a real field's last column, and is the only one to begin in that field, is
@@ -140,13 +140,19 @@ fn is_listed_for(position: Position, field: Field, skipped: Int) -> Bool {
   skipped == 0 and position.spaces <= max_slip and position.column < field.start
 }
 
-// A number has no blanks in it, or else a few spaces slipped into it at one place. Then it has to
-// stand clear of its neighbors.
+// A number has no blanks in it, or else a few spaces slipped into it at one place.
 fn Search.hangs_together(self, first: Int, end: Int) -> Bool {
   inner = @positions[first + 1..end]
-  if inner.any(position => position.tabs > 0 or position.spaces > max_slip) { return false }
-  gaps = inner.count(position => position.spaces > 0)
-  gaps == 0 or (gaps == 1 and not @touches_previous(first) and not @touches_previous(end))
+  inner.all(position => position.tabs == 0 and position.spaces <= max_slip)
+    and inner.count(position => position.spaces > 0) <= 1
+}
+
+// The unbroken run of characters that includes `index`, cut off at `first` and `end`.
+fn Search.run_around(self, index: Int, first: Int, end: Int) -> Piece {
+  var run_start = index, run_end = index + 1
+  while run_start > first and @touches_previous(run_start) { run_start -= 1 }
+  while run_end < end and @touches_previous(run_end) { run_end += 1 }
+  @piece(run_start, run_end)
 }
 
 fn Search.touches_previous(self, index: Int) -> Bool {

@@ -61,3 +61,12 @@ test "moving blanks can't mend a typo, a missing joint or a number that's too wi
 
   expect repairs_of(line) == []
 }
+
+test "a gap could be in a number that touches its neighbor" {
+  expect repairs_of("LOAD     1-1234.5   678").has("LOAD     1-1234.5678")
+}
+
+test "two reals that lost the blank between them could still be two" {
+  expect repairs_of("LOAD     1         512345.678")
+    == ["LOAD     1         5 12345.678", "LOAD     1          512345.678"]
+}

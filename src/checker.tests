@@ -48,3 +48,7 @@ test "a faulty JOINT line isn't reported again wherever its joint is used" {
   model = each("JOINT   7", "JOINT    7      1O.0", "JOINT\t7") + "\nPIN      7"
   expect check(model).map(ruling => ruling.finding.card.line.number) == [1]
 }
+
+test "a joint that touches the one before and stops short is reported" {
+  expect meant(with_joints([125, 1250], "BEAM     2 1250125")) == ["BEAM     2 1250  125"]
+}

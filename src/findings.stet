@@ -33,7 +33,12 @@ fn Finding.is_false_alarm(self) -> Bool {
   layout = @card.layout else return false
   [only] = @meant else return false
   (typed, meant) = (reader.pad(@card.line.text), reader.pad(only.text))
-  @faults.all(fault => fault is :straddle(_, _)) and layout.fields().all(field => {
+  is_divided_alike = layout.fields().all(field => {
     typed[field.start..field.end].trim() == meant[field.start..field.end].trim()
   })
+
+  // A straddle hides a field's other faults, such as blanks that are read as zeros.
+  @faults.all(fault => fault is :straddle(_, _))
+    and is_divided_alike
+    and reader.read_alike(typed, meant, layout)
 }

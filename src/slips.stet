@@ -43,16 +43,34 @@ pub fn Piece.suits(self, field: Field) -> Bool {
   }
 }
 
+fn Piece.has_gap(self) -> Bool { @end - @start > @text.size }
+
+// Closing a gap and then cutting anywhere could make almost any number. So a piece with a gap may
+// touch another only where the second has a visible reason to begin. `field` is the second's.
+pub fn may_touch(first: Piece, second: Piece, field: Field) -> Bool {
+  if numbers.is_sign(second.text[0]) or second.text.size == field.width() { return true }
+  not first.has_gap()
+    and (not second.has_gap()
+      or (second.start == field.start and ignores_trailing_zeros(second.text)))
+}
+
 // Whether two pieces that touch could be separate numbers, in neighboring fields. `whole` is the
-// two together.
+// unbroken run in which they meet.
 pub fn can_split(whole: Piece, second: Piece, first_field: Field, fields: [Field]) -> Bool {
   if numbers.is_sign(second.text[0]) { return true }
   if second.text is ['0', '0'..='9', ..] { return false }
   if whole.text.count(byte => byte == '.') > 1 { return true }
 
-  // They look like one number, which may only be too wide, or follow a joint that was left out.
-  first_field.is_integer()
-    and not fields.any(field => field.start <= whole.start and whole.end <= field.end)
+  // They look like one number. Inside a single field, it may follow a joint that was left out.
+  if first_field.is_integer() {
+    return not fields.any(field => field.start <= whole.start and whole.end <= field.end)
+  }
+
+  // Two reals may have lost the few blanks between them. But a number that's too wide for its
+  // field mustn't be "repaired" by leaving a digit in the next.
+  second.start == first_field.end
+    and second.text.size >= first_field.width() - max_slip
+    and whole.text.size <= first_field.width()
 }
 
 fn reachable(text: Str, first_column: Int) -> List<Text> {

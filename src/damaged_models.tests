@@ -1,0 +1,144 @@
+// Damages random, sound models, and checks what the whole checker makes of them.
+import random { Rng }
+import ./cards { Cards }
+import ./checker
+import ./faults
+import ./layouts { Layout }
+import ./lines { Lines }
+import ./reader { Reader, Reading }
+import ./spacing
+import ./verdicts { Ruling }
+
+// Many of these begin with another, so that a wrong division often names a real joint.
+const joint_numbers = [1, 2, 5, 12, 15, 25, 125, 150, 1250, 12500, 12505]
+
+const reals: List<Text> = [
+  "", "", "0", "5", "50", "-250", "0.0", "5.0", "500.0", "-12.5", "125.", ".125", "2.1E5", "1.5E-3",
+  "12345.678", "-1234.5678",
+]
+
+fn random_line(edit rng: Rng, layout: Layout, integers: [Int]) -> Text {
+  var line = layout.keyword.pad_end(layout.fields()[0].start)
+  for index, field in layout.fields() {
+    value = if field.is_integer() { "{integers[index]}" } else { reals[rng.below(reals.size)] }
+    line.add(value.pad_start(field.width()))
+  }
+
+  line
+}
+
+fn sound_model(edit rng: Rng) -> List<List<u8>> {
+  var model = List<Text>()
+  for number in joint_numbers { model.push(random_line(edit rng, :joint, [number])) }
+  for number in joint_numbers { model.push(random_line(edit rng, :pin, [number])) }
+  for layout in [Layout.beam, :beam, :plate, :load, :load, :load] {
+    line = random_line(edit rng, layout, rng.sample(joint_numbers, 5))
+    if layout.continuation is some(continuation) and rng.chance(0.5) {
+      model.extend([line.pad_end(63) + "&", random_line(edit rng, continuation, [])])
+    } else {
+      model.push(line)
+    }
+  }
+
+  model.map(line => copy line.bytes)
+}
+
+// Adds or drops up to `most` spaces in one place.
+fn slip(edit rng: Rng, edit line: List<u8>, most: Int) {
+  at = rng.below(line.size)
+  is_added = rng.chance(0.5)
+  for _ in 0..=rng.below(most) {
+    if is_added { line.insert(at, ' ') } else if line.get(at) == ' ' { _ = line.remove(at) }
+  }
+}
+
+// Returns a sound model, and a copy with a slip in about a third of its lines.
+fn with_slips(seed: u64, most: Int) -> (List<u8>, List<u8>) {
+  var rng = random.new(seed)
+  var model = sound_model(edit rng)
+  sound = model.join("\n")
+  for edit line in model {
+    if rng.chance(0.3) { slip(edit rng, edit line, most) }
+  }
+
+  (sound, model.join("\n"))
+}
+
+fn mangled_model(seed: u64) -> List<u8> {
+  typos = "   \t\t&&015.-Ex"
+  var rng = random.new(seed)
+  var model = sound_model(edit rng).filter(_ => rng.chance(0.9))
+  for edit line in model {
+    while rng.chance(0.3) { slip(edit rng, edit line, 8) }
+    while rng.chance(0.3) {
+      line.insert(rng.below(line.size + 1), typos[rng.below(typos.size)])
+    }
+  }
+
+  model.join("\n")
+}
+
+// These models have no comments or blank lines, so there's a reading for each line.
+fn readings(model: [u8]) -> List<Reading?> {
+  var old_program = Reader()
+  Lines(model).map(line => {
+    old_program.advance(line.text).map(layout => reader.read_line(line.text, layout))
+  })
+}
+
+fn repaired(model: [u8]) -> List<u8> {
+  spacing.apply(model, verdicts.repairs(checker.check(model)))
+}
+
+fn line_index(ruling: Ruling) -> Int { ruling.finding.card.line.number - 1 }
+
+test "a sound model has no faults" (seed: u64) {
+  (sound, _) = with_slips(seed, 1)
+  expect checker.check(sound).is_empty()
+}
+
+test "a slip is never repaired to anything but the original values" (seed: u64) {
+  (sound, slipped) = with_slips(seed, 3)
+  (original, result) = (readings(sound), readings(repaired(slipped)))
+  for ruling in checker.check(slipped) {
+    (index, typed) = (line_index(ruling), ruling.finding.card.line.text.utf8_lossy())
+    if ruling.verdict is :repair { expect (typed, result[index]) == (typed, original[index]) }
+  }
+}
+
+// Three spaces can move 5.0 wholly into the next field, which makes another sound line.
+test "a slip of one or two spaces that changes a value is reported" (seed: u64) {
+  (sound, slipped) = with_slips(seed, 2)
+  (original, result) = (readings(sound), readings(slipped))
+  reported = checker.check(slipped).map(line_index)
+  for index, typed in slipped.utf8_lossy().lines() {
+    if not reported.has(index) { expect (typed, result[index]) == (typed, original[index]) }
+  }
+}
+
+test "after any damage, repaired lines are sound and read as shown, and no others change" (
+  seed: u64,
+) {
+  model = mangled_model(seed)
+  result = repaired(model)
+  (rulings, read_after) = (checker.check(model), readings(result))
+  (before, after) = (model.lines(), result.lines())
+  expect before.size == after.size
+  for index, line in after {
+    if rulings.first_where(ruling => line_index(ruling) == index) is some(ruling)
+        and ruling.verdict is :repair {
+      expect line == ruling.finding.meant[0].text
+      expect read_after[index] == reader.read_line(line, try ruling.finding.card.layout)
+    } else {
+      expect line == before[index]
+    }
+  }
+
+  left = rulings.filter(ruling => ruling.verdict is not :repair).map(line_index)
+  expect checker.check(result).all(ruling => left.has(line_index(ruling)))
+}
+
+test "the quick test passes just the lines in which no fault is found" (seed: u64) {
+  model = mangled_model(seed)
+  for card in Cards(model) { expect card.is_aligned() == faults.find(card).is_empty() }
+}
