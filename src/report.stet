@@ -54,7 +54,8 @@ pub fn summary(file_name: Str, rulings: [Ruling], repaired: Str) -> Text {
   if rulings.is_empty() { return "{file_name}: no faults\n" }
   faulty = rulings.size.with_noun("faulty line", "faulty lines")
   repairs = rulings.count(ruling => ruling.verdict is :repair)
-  "{file_name}: {faulty}, {repairs} {repaired}, {rulings.size - repairs} left for you\n"
+  left = rulings.size - repairs
+  "{file_name}: {faulty}, {repairs.with_commas()} {repaired}, {left.with_commas()} left for you\n"
 }
 
 fn row(label: Str, contents: Str) -> Text { "  {label.pad_end(10)}{contents}\n" }
