@@ -2,8 +2,9 @@
 // rest of the model.
 import ./cards { Card }
 import ./classes { columns_before, columns_between }
-import ./layouts { Field, Layout, mark_column }
-import ./reader
+import ./layouts { Field, Layout, line_width, mark_column }
+import ./lines { blanks }
+import ./reader { Reading }
 import ./slips { Piece, max_slip }
 import ./spacing
 
@@ -15,9 +16,12 @@ const tab_widths = [1, 4, 8]
 
 // No two of the candidates are read as the same values.
 pub fn find(card: Card, layout: Layout) -> List<Candidate> {
+  // More characters than columns can't be placed, and a huge line would use a lot of memory.
+  if card.body().count(byte => not blanks.has(byte)) > line_width { return [] }
+
   line = card.line.text
   mark = if card.has_mark() { u64(1) << mark_column } else { 0 }
-  var candidates = List<Candidate>()
+  var candidates = List<Candidate>(), readings = Set<Reading>()
   for tab_width in tab_widths {
     var found = List<u64>()
     Search(card, layout, tab_width)
@@ -25,7 +29,7 @@ pub fn find(card: Card, layout: Layout) -> List<Candidate> {
 
     for columns in found {
       text = spacing.respace(line, columns)
-      if not candidates.any(other => reader.read_alike(other.text, text, layout)) {
+      if readings.add(reader.read_line(text, layout)) {
         candidates.push(Candidate { columns, text })
       }
     }

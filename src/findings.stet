@@ -40,5 +40,5 @@ fn Finding.is_false_alarm(self) -> Bool {
   // A straddle hides a field's other faults, such as blanks that are read as zeros.
   @faults.all(fault => fault is :straddle(_, _))
     and is_divided_alike
-    and reader.read_alike(typed, meant, layout)
+    and reader.read_line(typed, layout) == reader.read_line(meant, layout)
 }

@@ -30,10 +30,6 @@ pub fn read_line(line: [u8], layout: Layout) -> Reading {
   Reading { layout, values: layout.fields().map(field => read_field(line, field)) }
 }
 
-pub fn read_alike(first: [u8], second: [u8], layout: Layout) -> Bool {
-  read_line(first, layout) == read_line(second, layout)
-}
-
 fn read_field(line: [u8], field: Field) -> Value? {
   if field.is_integer() { return Value(try read_integer(line, field)) }
   numbers.read_real(pad(line)[field.start..field.end])

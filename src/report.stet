@@ -35,18 +35,26 @@ fn describe_verdict(ruling: Ruling) -> Text {
   row("left", reason)
 }
 
+// A long run of digits can be divided in thousands of ways, which nobody would read.
+const max_listed = 5
+
 fn describe_meanings(finding: Finding, layout: Layout) -> Text {
   var text = ""
-  for index, candidate in finding.meant {
+  for index, candidate in finding.meant.first_items(max_listed) {
     values = describe_reading(reader.read_line(candidate.text, layout))
     text.add(row(if index == 0 { "meant" } else { "or" }, values))
   }
 
-  for reason in finding.ruled_out {
+  text.add(count_unlisted("or", finding.meant.size))
+  for reason in finding.ruled_out.first_items(max_listed) {
     text.add(row("ruled out", describe_fault(reason, finding.card.line.text)))
   }
 
-  text
+  text + count_unlisted("ruled out", finding.ruled_out.size)
+}
+
+fn count_unlisted(label: Str, total: Int) -> Text {
+  if total > max_listed { row(label, "{(total - max_listed).with_commas()} more") } else { "" }
 }
 
 // `repaired` says what became of the lines that have a repair, as in "repairable".

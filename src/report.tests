@@ -54,3 +54,11 @@ test "joint numbers are checked against the whole model" {
 
   expect messages("JOINT    1\n{line}\nJOINT    2").join("; ") == expected
 }
+
+test "only the first few of many candidates are listed" {
+  model = "PLATE  12345678912345678912.3456789.12345678.9123"
+  [ruling] = checker.check(model) else panic("there's one faulty line")
+  rows = describe_meanings(ruling.finding, :plate).lines()
+  expect rows.size == 6
+  expect rows[5] == "  ruled out {ruling.finding.ruled_out.size - 5} more"
+}
