@@ -26,6 +26,10 @@ pub fn columns_between(start: Size, end: Size) -> u64 {
 pub fn classify(text: [u8], size: Size) -> Classes {
   require size <= text.size
 
+  claim every column in 0..64 {
+    result.describes(column, if column < size { text[column] } else { ' ' })
+  }
+
   block = if text.size >= line_width {
     classify_block(text)
   } else {
@@ -33,6 +37,18 @@ pub fn classify(text: [u8], size: Size) -> Classes {
   }
 
   block.keeping(columns_before(size))
+}
+
+spec fn Classes.describes(self, column: Int, byte: u8) -> Bool {
+  has_column(@digits, column) == ('0' <= byte <= '9')
+    and has_column(@signs, column) == (byte is '+' | '-')
+    and has_column(@points, column) == (byte == '.')
+    and has_column(@exponents, column) == (byte is 'E' | 'e')
+    and has_column(@blanks, column) == (byte == ' ')
+}
+
+spec fn has_column(mask: u64, column: Int) -> Bool {
+  0 <= column < 64 and (mask >> column) & 1 == 1
 }
 
 // Blanks out all the other columns.
