@@ -16,5 +16,41 @@
 4. After a repair, the old program reads the values that I was shown as meant.
 5. A slipped space is never "repaired" into values that I didn't mean, or onto a joint that isn't in
    my model.
-6. No straddling number, tab or broken continuation goes unreported.
+6. No straddling number, tab among my data or broken continuation goes unreported.
 7. Lines with nothing wrong, and my original file, are never changed.
+
+## Other rules
+Which repairs are plausible:
+- The numbers keep their order, each is valid for its field and fits it, and every integer is given
+  and is at least 1. Repairs that are read as the same values count as one.
+- A number may belong to a field that's up to three columns away, to one that holds more than a third
+  of it, or to one that's no farther than that. Without a point, or with an exponent, the distance
+  is to the field's last column.
+- A number that ends in a real field's last column, and is the only one to begin there, stays.
+- Numbers that are listed with up to three spaces between them, or a tab for each field, may go in
+  successive fields. A tab is also tried at widths of 1, 4 and 8.
+- One gap of up to three spaces inside a number may be closed.
+- A run of characters may be divided at a sign, between two points, or after an integer if the run
+  crosses a boundary. A real that's merely too wide is never divided.
+- A line may only use joints that a JOINT line defines, above or below it, and each only once.
+- A faulty JOINT line can't mean a joint that's defined elsewhere. If it could mean one that the
+  model uses and no other line could define, it isn't taken to mean any other.
+
+What's reported:
+- Numbers may touch if the second fills its field and they can't be one real, or if the old program
+  divides them in the only plausible place.
+- Anything in a column that isn't read is a fault, even past column 64.
+- An aligned line with an unknown, repeated or redefined joint is reported, and never repaired. Only
+  its first such fault is named. Beam and plate numbers needn't be unique.
+- Using a joint that a faulty JOINT line may define isn't a fault, but no line is repaired onto it.
+- Comments, and lines of only spaces and tabs, are ignored, even between a line and its continuation.
+- A line with a tab is reported for its first tab, and not for its columns.
+- At most five plausible repairs and five reasons against others are listed, with a count of the rest.
+- A column is a byte. A tab is shown as →, and any other byte that isn't printable ASCII as ?.
+- Names are in capitals. An exponent begins with E, e or just a sign, and its size isn't checked.
+
+What's repaired:
+- A line is repaired only if that leaves nothing wrong with it. An `&` is never added or removed, and
+  is moved to column 64 only if a continuation follows.
+- A repaired line has each number at the right of its field, no trailing blanks, and its own ending.
+- The copy is written even if lines are left, and replaces any file of its name but the original.

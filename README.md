@@ -1,3 +1,89 @@
 # colcheck
 
-Catches numbers that stray across the fixed columns of a structural model file.
+Catches numbers that stray across the fixed columns of a structural model file. The old analysis
+program reads blanks as zeros, so a load of `500` that stops one column short becomes 5000.
+
+colcheck finds straddling and misaligned numbers, tabs and broken continuation lines. For each, it
+shows what the old program would read and what was probably meant, checking candidate joint numbers
+against the rest of the model.
+
+## Running it
+
+    stet build -o tmp/colcheck
+
+    tmp/colcheck check examples/frame.dat                  # report each faulty line
+    tmp/colcheck repair examples/frame.dat tmp/frame.dat   # the same, and write a repaired copy
+    tmp/colcheck show examples/frame.dat                   # what's read from every line
+    tmp/colcheck layouts                                   # the columns of each line type
+
+`check` exits with 1 if a line is faulty, and `repair` if one is left for you. A wrong command line,
+or a file that can't be read or saved, gives 2. The first report ends like this:
+
+    examples/frame.dat:12: 2150.0 straddles joint (columns 6-10) and fx (columns 11-20)
+      fields         [-j-][---fx---][---fy---][---fz---]                       &
+      typed     LOAD    2150.0
+      read      LOAD joint=21 fx=50 fy=0 fz=0
+      meant     LOAD joint=2 fx=150 fy=0 fz=0
+      ruled out joint 21 isn't in the model
+      ruled out joint 215 isn't in the model
+      ruled out joint 2150 isn't in the model
+      repair    LOAD     2     150.0
+
+    examples/frame.dat:13: -250.0 straddles fx (columns 11-20) and fy (columns 21-30)
+      fields         [-j-][---fx---][---fy---][---fz---]                       &
+      typed     LOAD     3       -250.0
+      read      LOAD joint=3 fx=-25 fy=0 fz=0
+      meant     LOAD joint=3 fx=-250 fy=0 fz=0
+      or        LOAD joint=3 fx=0 fy=-250 fz=0
+      left      more than one repair is plausible
+
+    examples/frame.dat: 5 faulty lines, 4 repairable, 1 left for you
+
+## The old program's input
+
+A line's name starts in column 1, and only 64 columns are read. A line that begins with `*` is a
+comment.
+
+| Columns 1-5 | Integers, 5 columns each | Reals, 10 columns each | Continuation, columns 11-40 |
+|-|-|-|-|
+| `JOINT` | 6-10: new joint | 11-40: x, y, z | |
+| `PIN` | 6-10: joint | | |
+| `BEAM` | 6-20: beam, two joints | 21-40: area, modulus | iy, iz, torsion |
+| `PLATE` | 6-30: plate, four joints | 31-60: depth, modulus, poisson | |
+| `LOAD` | 6-10: joint | 11-40: fx, fy, fz | mx, my, mz |
+
+Blanks in a field are zeros, even in an exponent. A continued line has `&` in column 64, and its
+continuation has `&` in column 1. The old program skips a line whose name it doesn't know, and after
+an `&` in column 64 it takes the next line for a continuation, whatever that line is.
+
+## How it works
+
+Vector compares turn each line into 64-bit masks of digits, signs, points and blanks
+(src/classes.stet). A few dozen bit operations compare those with all the field boundaries at once
+(src/columns.stet). Only a line that fails is searched for repairs (src/candidates.stet). NOTES.md
+says which repairs count as plausible. A sound model of a million lines (36 MB) is checked in about
+0.05 s, and one with 70,000 slips in 0.4 s.
+
+A slip that leaves a sound line can't be seen, as when three spaces move `5.0` wholly into the next
+field. And the repairs assume that only blanks went wrong, so read the report before using the copy.
+
+## What's proved, and what's tested
+
+Proved, for every run that doesn't panic:
+- A repair only moves blanks. Apart from spaces and tabs, the file that's saved has the same bytes
+  in the same order as the file that was read, and the program writes no file in any other way.
+- A line for which two plausible repairs were found is called ambiguous, and each repair that's
+  chosen is the only plausible one found for its line. Finding them is only tested.
+- The masks put the character in each of a line's 64 columns in the right class.
+
+Only tested:
+- The values shown as read come from a plain reader in exact decimals (src/reader.stet). They're
+  compared with a separate one in Python on 50,000 random lines, but not with a FORTRAN compiler.
+- The comparison with the field boundaries agrees with one that looks at a field at a time.
+- In random models, a slip of one or two spaces that changes a value is always reported, and one of
+  up to three is never repaired to anything but the original values.
+- After random damage of any kind, a repaired line is sound and is read as shown, and no other line
+  changes.
+- Each kind of fault is reported, and the copy is whole or missing if the power or the disk fails.
+
+That the copy isn't the original file is checked on every run.
