@@ -79,18 +79,18 @@ fn mangled_model(seed: u64) -> List<u8> {
 }
 
 // These models have no comments or blank lines, so there's a reading for each line.
-fn readings(model: [u8]) -> List<Reading?> {
+pub fn readings(model: [u8]) -> List<Reading?> {
   var old_program = Reader()
   Lines(model).map(line => {
     old_program.advance(line.text).map(layout => reader.read_line(line.text, layout))
   })
 }
 
-fn repaired(model: [u8]) -> List<u8> {
+pub fn repaired(model: [u8]) -> List<u8> {
   spacing.apply(model, verdicts.repairs(checker.check(model)))
 }
 
-fn line_index(ruling: Ruling) -> Int { ruling.finding.card.line.number - 1 }
+pub fn line_index(ruling: Ruling) -> Int { ruling.finding.card.line.number - 1 }
 
 test "a sound model has no faults" (seed: u64) {
   (sound, _) = with_slips(seed, 1)
