@@ -8,19 +8,24 @@ import ./reader { Reading }
 import ./slips { Piece, max_slip }
 import ./spacing
 
-// A repaired line, and the columns of its characters. Each number ends in its field's last column.
-pub data Candidate { columns: u64, text: List<u8> }
+// A line as it may have been meant, and the columns of its characters.
+pub data Candidate {
+  columns: u64,
+  text: List<u8>,
+  is_as_typed: Bool,  // The typed line is in its columns, and its fields hold these same values.
+}
 
 // An editor may have shown tabs at any of these widths. The old program's is 1.
 const tab_widths = [1, 4, 8]
 
-// No two of the candidates are read as the same values.
+// Each number ends in its field's last column. No two candidates are read as the same values.
 pub fn find(card: Card, layout: Layout) -> List<Candidate> {
   // More characters than columns can't be placed, and a huge line would use a lot of memory.
   if card.body().count(byte => not blanks.has(byte)) > line_width { return [] }
 
   line = card.line.text
-  mark = if card.has_mark() { u64(1) << mark_column } else { 0 }
+  mark = mark_mask(card)
+  typed: Reading? = if card.is_in_columns() { reader.read_line(line, layout) } else { none }
   var candidates = List<Candidate>(), readings = Set<Reading>()
   for tab_width in tab_widths {
     var found = List<u64>()
@@ -29,15 +34,27 @@ pub fn find(card: Card, layout: Layout) -> List<Candidate> {
 
     for columns in found {
       text = spacing.respace(line, columns)
-      if readings.add(reader.read_line(text, layout)) {
-        candidates.push(Candidate { columns, text })
-      }
+      reading = reader.read_line(text, layout)
+      is_as_typed = typed == reading
+      if readings.add(reading) { candidates.push(Candidate { columns, text, is_as_typed }) }
     }
 
     if not line.has('\t') { break }
   }
 
   candidates
+}
+
+// A line that's in its columns may mean just what its fields hold, even if `find` wouldn't divide
+// its characters there.
+pub fn as_typed(card: Card) -> Candidate? {
+  if not card.is_in_columns() { return none }
+  columns = classes.classify(card.line.rest_of_file, card.body_end).ink() | mark_mask(card)
+  Candidate { columns, text: spacing.respace(card.line.text, columns), is_as_typed: true }
+}
+
+fn mark_mask(card: Card) -> u64 {
+  if card.has_mark() { u64(1) << mark_column } else { 0 }
 }
 
 // Where the student saw a character, and the blanks that were typed just before it.

@@ -54,6 +54,18 @@ pub fn Card.is_aligned(self) -> Bool {
     and @flaws(layout).is_empty()
 }
 
+// Whether each field, taken alone, is blank or holds a number that's read as it's written, and only
+// the name and the mark lie outside them. Such a line may be right even though its numbers touch.
+pub fn Card.is_in_columns(self) -> Bool {
+  layout = @layout else return false
+  flaws = Flaws { ..@flaws(layout), straddling: 0 }
+  flaws.is_empty()
+    and not @is_name_misplaced()
+    and not @line.text.has('\t')
+    and not (@has_mark() and layout.fields().any(field => field.start <= @body_end < field.end))
+    and not (@overrun() is some(column) and column < @body_end)
+}
+
 // An iterator over a file's cards.
 pub type Cards { lines: Lines, old_program: Reader = Reader(), previous: Layout? = none }
 
@@ -128,4 +140,26 @@ test "a marked line is aligned only if its continuation follows" {
   marked = "LOAD     1".pad_end(63) + "&"
   expect Cards("{marked}\n* A comment\n&").all(card => card.is_aligned())
   expect not Cards(marked + each("", "\nPIN      1")).any(card => card.is_aligned())
+}
+
+test "numbers that touch, or a mark that's outside the fields, leave a line in its columns" {
+  line = each("LOAD", "LOAD     10.5", "LOAD     1       2E512.5", "&            5.")
+  ending = each("", "&".pad_start(each(41, 64, 70) - line.size))
+  expect Cards("LOAD\n{line}{ending}").all(card => card.is_in_columns())
+}
+
+test "any other flaw takes a line out of its columns" {
+  line = each(
+    " LOAD    10.5",
+    "LOAD1    10.5",
+    "LOAD     15",
+    "LOAD     10 .5",
+    "LOAD     10.5E3",
+    "LOAD     10.5.",
+    "LOAD     10.5 &",
+    "LOAD     10.5".pad_end(each(40, 64)) + "7",
+    "LOAD     10.5".pad_end(63) + "&\t",
+  )
+
+  expect not Cards(line).any(card => card.is_in_columns())
 }

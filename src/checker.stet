@@ -1,6 +1,7 @@
 // Checks a whole model.
 import ./candidates { Candidate }
-import ./cards { Cards }
+import ./cards { Card, Cards }
+import ./faults { Fault }
 import ./findings { Finding }
 import ./joints { Integers, Joints }
 import ./verdicts { Ruling }
@@ -11,7 +12,7 @@ pub fn check(model: [u8]) -> List<Ruling> {
   var suspects = scan(model, edit known)
 
   // The other lines are weighed against the joints, so the faulty JOINT lines are settled first.
-  for suspect in suspects { known.add_contender(possible_joints(suspect)) }
+  for suspect in suspects { known.add_contender(joints_before_settling(suspect)) }
   for edit suspect in suspects {
     if suspect.card.layout == :joint { settle_joint(edit suspect, edit known) }
   }
@@ -37,11 +38,13 @@ fn scan(model: [u8], edit known: Joints) -> List<Finding> {
     if card.is_aligned() {
       integers = Integers(card.line.text, layout)
       known.note_uses(integers)
+      known.note_uses_as_read(integers)
       if integers.new_joint() is some(number) { known.define(number, card.line.number) }
       if known.objection(integers, card.line.number) is not none { suspects.push(Finding { card }) }
     } else {
       suspect = Finding.of_misaligned(card)
       for candidate in suspect.meant { known.note_uses(Integers(candidate.text, layout)) }
+      if card.is_in_columns() { known.note_uses_as_read(Integers(card.line.text, layout)) }
       suspects.push(suspect)
     }
   }
@@ -57,23 +60,34 @@ fn weigh(edit suspect: Finding, known: Joints) {
     if known.objection(Integers(line.text, layout), line.number) is some(fault) {
       suspect.faults.push(fault)
     }
-  } else {
-    suspect.rule_out(candidate => known.objection(Integers(candidate.text, layout), line.number))
+
+    return
   }
+
+  suspect.rule_out(candidate => known.objection(Integers(candidate.text, layout), line.number))
+  needed = possible_joints(suspect).filter(number => known.depends_on_contender(number))
+  suspect.rule_out(candidate => needless_joint(candidate, needed, known))
+  suspect.add_as_typed(typed => {
+    known.objection(Integers(typed.text, layout), line.number)
+      else needless_joint(typed, needed, known)
+  })
 }
 
-// A JOINT line can't mean a joint that's defined elsewhere. If it could mean one that the model
-// needs and no other line provides, it doesn't mean one that the model can do without.
-fn settle_joint(edit suspect: Finding, edit known: Joints) {
-  before = possible_joints(suspect)
-  weigh(edit suspect, known)
-  if before.any(number => known.depends_on_contender(number)) {
-    suspect.rule_out(candidate => {
-      number = new_joint(candidate)
-      if known.depends_on_contender(number) { none } else { :needless_joint(number) }
-    })
-  }
+// If a JOINT line could mean joints that the model needs and no other line provides, it doesn't
+// mean one that the model can do without. But a need may come from a mere guess at another line, so
+// only the joints that are used as read can overrule what was typed in its columns.
+fn needless_joint(candidate: Candidate, needed: [Int], known: Joints) -> Fault? {
+  if needed.is_empty() { return none }
+  number = new_joint(candidate)
+  is_overruled = not candidate.is_as_typed
+    or (needed.any(other => known.is_used_as_read(other)) and not known.is_used_as_read(number))
+  if is_overruled and not needed.has(number) { :needless_joint(number) } else { none }
+}
 
+// Weighs a JOINT line, and records which joints it may still define.
+fn settle_joint(edit suspect: Finding, edit known: Joints) {
+  before = joints_before_settling(suspect)
+  weigh(edit suspect, known)
   after = possible_joints(suspect)
   known.remove_contender(before)
   if after is [only] and not suspect.meant.is_empty() {
@@ -83,18 +97,30 @@ fn settle_joint(edit suspect: Finding, edit known: Joints) {
   }
 }
 
-// The joints that a line may have been meant to define. If it has no plausible repair, its first
-// word is the best guess, which keeps one typo from being reported on every line that uses the
-// joint.
+// A line contends for the joint that it defines as it stands, even before that's a candidate.
+fn joints_before_settling(suspect: Finding) -> List<Int> {
+  var numbers = possible_joints(suspect)
+  if typed_joint(suspect.card) is some(number) { _ = numbers.push_unique(number) }
+  numbers
+}
+
+// The joints that a line may have been meant to define. If it has no plausible repair, its joint
+// field or its first word is the best guess, which keeps one typo from being reported on every line
+// that uses the joint.
 fn possible_joints(suspect: Finding) -> List<Int> {
-  if suspect.card.layout != :joint { return [] }
+  card = suspect.card
+  if card.layout != :joint { return [] }
   var numbers = List<Int>()
   for candidate in suspect.meant { _ = numbers.push_unique(new_joint(candidate)) }
-  if numbers.is_empty() and joints.leading_number(suspect.card.body()) is some(number) {
-    numbers.push(number)
-  }
-
+  guess = typed_joint(card) else joints.leading_number(card.body())
+  if numbers.is_empty() and guess is some(number) { numbers.push(number) }
   numbers
+}
+
+// The joint that a JOINT line defines as it stands, if it's in its columns.
+fn typed_joint(card: Card) -> Int? {
+  if card.layout != :joint or not card.is_in_columns() { return none }
+  Integers(card.line.text, :joint).new_joint()
 }
 
 fn new_joint(candidate: Candidate) -> Int {

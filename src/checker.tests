@@ -1,3 +1,5 @@
+import ./faults { Fault }
+
 fn with_joints(numbers: [Int], rest: Str) -> Text {
   numbers.map(number => "JOINT{"{number}".pad_start(5)}\n").join("") + rest
 }
@@ -37,7 +39,7 @@ test "a JOINT line doesn't mean a joint that's defined elsewhere" {
 test "a JOINT line means the joint that the model lacks" {
   expect meant("JOINT   125.") == ["JOINT    1       25.", "JOINT   12        5."]
   expect meant("JOINT   125.\nPIN      1") == ["JOINT    1       25."]
-  expect meant("PIN 1\nJOINT   125.") == ["PIN      1", "JOINT    1       25."]
+  expect meant("PIN 1\n JOINT  125.") == ["PIN      1", "JOINT    1       25."]
 }
 
 test "two faulty lines are never settled as the same joint" {
@@ -51,4 +53,37 @@ test "a faulty JOINT line isn't reported again wherever its joint is used" {
 
 test "a joint that touches the one before and stops short is reported" {
   expect meant(with_joints([125, 1250], "BEAM     2 1250125")) == ["BEAM     2 1250  125"]
+}
+
+test "a joint that's typed in its columns gives way only to one that's used as read" {
+  line = "JOINT   125."
+  both: List<Text> = ["JOINT    1       25.", "JOINT   12        5."]
+  expect meant("PIN 1\n{line}")[1..] == both
+  expect meant("{line}\nPIN      1\nPIN     12") == both
+
+  // Another line could define joint 12, but that's no reason to take it from this one.
+  expect meant("{line}\nJOINT 12\nPIN      1\nPIN     12")[..2] == both
+}
+
+test "what the fields hold is ruled out like any other meaning" {
+  (model, reason) = each(
+    ("JOINT    2\nLOAD    2100.0", Fault.unknown_joint(21)),
+    ("JOINT   10\nJOINT  100\nBEAM     1   10   1000.5", :repeated_joint(10)),
+    ("JOINT   10\nJOINT  100\nJOINT   1000.5", :redefined_joint(10, 1)),
+    ("JOINT   1000.5\nPIN    100", :needless_joint(10)),
+  )
+
+  [ruling] = check(model) else panic("there's one finding")
+  expect ruling.verdict is :repair
+  expect ruling.finding.ruled_out.last() == reason
+}
+
+test "what the fields hold doesn't rule out the repairs that were found" {
+  expect meant("JOINT   1000.5\nPIN     10")
+    == ["JOINT  100       0.5", "JOINT 1000        .5", "JOINT   1000.5"]
+}
+
+test "a JOINT line in its columns may define its joint even if it has no repair" {
+  model = with_joints([100, 1000], "JOINT   1000.5\nLOAD    100.5")
+  expect check(model).map(ruling => ruling.verdict) == [:no_repair, :ambiguous]
 }

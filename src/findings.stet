@@ -18,11 +18,20 @@ pub fn Finding.of_misaligned(card: Card) -> Finding {
 }
 
 pub fn Finding.rule_out(edit self, objection: fn(Candidate) -> Fault?) {
-  for candidate in take replace(edit @meant, []) {
-    match objection(candidate) {
-      some(fault) => { _ = @ruled_out.push_unique(fault) }
-      none => @meant.push(candidate)
-    }
+  for candidate in take replace(edit @meant, []) { @consider(candidate, objection) }
+}
+
+// Adds what the fields hold, once the other candidates have been weighed. It's never added alone,
+// or a real that's too wide would pass as two.
+pub fn Finding.add_as_typed(edit self, objection: fn(Candidate) -> Fault?) {
+  if @meant.is_empty() or @meant.any(candidate => candidate.is_as_typed) { return }
+  if candidates.as_typed(@card) is some(typed) { @consider(typed, objection) }
+}
+
+fn Finding.consider(edit self, take candidate: Candidate, objection: fn(Candidate) -> Fault?) {
+  match objection(candidate) {
+    some(fault) => { _ = @ruled_out.push_unique(fault) }
+    none => @meant.push(candidate)
   }
 }
 

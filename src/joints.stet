@@ -36,9 +36,10 @@ pub fn leading_number(text: [u8]) -> Int? {
 }
 
 data Joint {
-  defined_on: Int? = none,  // The line that certainly defines it.
-  contenders: Int = 0,      // How many faulty lines may have been meant to define it.
-  is_used: Bool = false,    // Some line refers to it, or may have been meant to.
+  defined_on: Int? = none,        // The line that certainly defines it.
+  contenders: Int = 0,            // How many faulty lines may have been meant to define it.
+  is_used: Bool = false,          // Some line refers to it, or may have been meant to.
+  is_used_as_read: Bool = false,  // A line that's in its columns has it in a field.
 }
 
 pub type Joints { by_number: List<Joint> }
@@ -65,6 +66,16 @@ pub fn Joints.note_uses(edit self, integers: Integers) {
     if field.kind is :joint and number > 0 { @by_number[number].is_used = true }
   }
 }
+
+// The integers have to be those in the fields of a line that's in its columns.
+pub fn Joints.note_uses_as_read(edit self, integers: Integers) {
+  for index, field in integers.fields() {
+    number = integers.values[index]
+    if field.kind is :joint and number > 0 { @by_number[number].is_used_as_read = true }
+  }
+}
+
+pub fn Joints.is_used_as_read(self, number: Int) -> Bool { @by_number[number].is_used_as_read }
 
 // Whether all the joints that a line refers to are certainly defined.
 pub fn Joints.are_certain(self, integers: Integers) -> Bool {
