@@ -1,25 +1,23 @@
 # Notes
 
-## Open questions
-- SPEC.md says "given layouts" but gives none. They're invented here and built in, as one table.
-  Should a user be able to supply others in a file?
-- SPEC.md doesn't say how the old program reads a field. It's taken to follow FORTRAN 66, where a
-  blank is a zero, since that's how a slipped space changes a load tenfold.
-- Is replacing a tab "moving blanks"? It's taken to be, or no tab could be repaired. A repair may
-  also change how many blanks a line has, since the old program pads each line with them anyway.
-
 ## Rules that must always hold
 1. A repair only moves blanks. It never changes, adds, drops or reorders a digit, a sign, a decimal
    point or anything else that I typed.
 2. A line with two plausible repairs is left for me, exactly as it was.
 3. The values shown as read are exactly what a plain fixed-column reader gets.
 4. After a repair, the old program reads the values that I was shown as meant.
-5. A slipped space is never "repaired" into values that I didn't mean, or onto a joint that isn't in
-   my model.
+5. If I type a line's numbers at the right of their fields, a slipped space is never "repaired" into
+   values that I didn't mean. A slip in any other line may be. No line is repaired onto a joint that
+   isn't in my model.
 6. No straddling number, tab among my data or broken continuation goes unreported.
 7. Lines with nothing wrong, and my original file, are never changed.
+8. If every line is in its columns, and the joints and continuations are in order as read, the
+   repaired copy is read exactly as my file is. Numbers that touch may still be reported.
 
 ## Other rules
+The old program reads blanks as zeros, and its layouts are built in. Moving blanks includes replacing
+a tab, and changing how many blanks a line has.
+
 Which repairs are plausible:
 - The numbers keep their order, each is valid for its field and fits it, and every integer is given
   and is at least 1. Repairs that are read as the same values count as one.
@@ -34,7 +32,17 @@ Which repairs are plausible:
   crosses a boundary. A real that's merely too wide is never divided.
 - A line may only use joints that a JOINT line defines, above or below it, and each only once.
 - A faulty JOINT line can't mean a joint that's defined elsewhere. If it could mean one that the
-  model uses and no other line could define, it isn't taken to mean any other.
+  model uses and no other line could define, it isn't taken to mean any other, except as below.
+
+Lines that are in their columns, as README.md defines them:
+- The values in the fields are a plausible meaning beside any others. If the rules above don't find
+  them, they're listed last, and don't rule out the line's other meanings.
+- They're ruled out by an integer below 1, or a joint that's unknown, repeated or defined elsewhere.
+  Otherwise only a JOINT line's are, if the line is needed for another joint, and the lines that are
+  in their columns have that joint in their fields and not this one.
+- A line with no other plausible repair is reported and left, with no meaning shown. If it's a JOINT
+  line, it may still define the joint in its field.
+- A number is valid if the old program can read it, so a point with only blanks after it is a zero.
 
 What's reported:
 - Numbers may touch if the second fills its field and they can't be one real, or if the old program

@@ -35,6 +35,7 @@ or a file that can't be read or saved, gives 2. The first report ends like this:
       read      LOAD joint=3 fx=-25 fy=0 fz=0
       meant     LOAD joint=3 fx=-250 fy=0 fz=0
       or        LOAD joint=3 fx=0 fy=-250 fz=0
+      or        LOAD joint=3 fx=-25 fy=0 fz=0
       left      more than one repair is plausible
 
     examples/frame.dat: 5 faulty lines, 4 repairable, 1 left for you
@@ -64,8 +65,20 @@ Vector compares turn each line into 64-bit masks of digits, signs, points and bl
 says which repairs count as plausible. A sound model of a million lines (36 MB) is checked in about
 0.05 s, and one with 70,000 slips in 0.4 s.
 
-A slip that leaves a sound line can't be seen, as when three spaces move `5.0` wholly into the next
-field. And the repairs assume that only blanks went wrong, so read the report before using the copy.
+A line is *in its columns* if its name is in place, it has no tab, it has nothing but an `&` outside
+its name and fields, and each field, taken alone, is blank or holds one valid number with no gap,
+which ends in the field's last column or has a point and no exponent. Unless its integers or the
+model's joints rule them out, the values in such a line's fields count as a plausible meaning beside
+any others, so the line is left for you.
+
+## Limits
+
+- Numbers that touch may be reported though they're right. A file can't always say whether `512.5`
+  across a boundary is one number or two.
+- A slip in a line whose numbers aren't at the right of their fields may be repaired wrongly.
+- A slip that leaves a sound line can't be seen, as when three spaces move `5.0` wholly into the next
+  field.
+- The repairs assume that only blanks went wrong, so read the report before using the copy.
 
 ## What's proved, and what's tested
 
@@ -80,8 +93,11 @@ Only tested:
 - The values shown as read come from a plain reader in exact decimals (src/reader.stet). They're
   compared with a separate one in Python on 50,000 random lines, but not with a FORTRAN compiler.
 - The comparison with the field boundaries agrees with one that looks at a field at a time.
-- In random models, a slip of one or two spaces that changes a value is always reported, and one of
-  up to three is never repaired to anything but the original values.
+- In random models with each number at the right of its field, a slip of one or two spaces that
+  changes a value is always reported, and one of up to three is never repaired to anything but the
+  original values.
+- In random correct models with decimals anywhere in their fields, the repaired copy is read exactly
+  as the model is, and a real that's then typed across two real fields is reported.
 - After random damage of any kind, a repaired line is sound and is read as shown, and no other line
   changes.
 - Each kind of fault is reported, and the copy is whole or missing if the power or the disk fails.
