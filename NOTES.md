@@ -31,8 +31,10 @@ Which repairs are plausible:
 - A run of characters may be divided at a sign, between two points, or after an integer if the run
   crosses a boundary. A real that's merely too wide is never divided.
 - A line may only use joints that a JOINT line defines, above or below it, and each only once.
-- A faulty JOINT line can't mean a joint that's defined elsewhere. If it could mean one that the
-  model uses and no other line could define, it isn't taken to mean any other, except as below.
+- A faulty JOINT line can't mean a joint that's defined elsewhere. If it could mean one that no
+  other line could define, and that some line uses in each of its plausible meanings, it isn't taken
+  to mean a joint that's unused or that another line could define, except as below. The same goes if
+  both lines are in their columns, and have that joint in their fields.
 
 Lines that are in their columns, as README.md defines them:
 - The values in the fields are a plausible meaning beside any others. If the rules above don't find

@@ -13,6 +13,7 @@ pub fn check(model: [u8]) -> List<Ruling> {
 
   // The other lines are weighed against the joints, so the faulty JOINT lines are settled first.
   for suspect in suspects { known.add_contender(joints_before_settling(suspect)) }
+  for suspect in suspects { known.note_sure_uses(sure_uses(suspect, known)) }
   for edit suspect in suspects {
     if suspect.card.layout == :joint { settle_joint(edit suspect, edit known) }
   }
@@ -37,8 +38,7 @@ fn scan(model: [u8], edit known: Joints) -> List<Finding> {
 
     if card.is_aligned() {
       integers = Integers(card.line.text, layout)
-      known.note_uses(integers)
-      known.note_uses_as_read(integers)
+      known.note_aligned_uses(integers)
       if integers.new_joint() is some(number) { known.define(number, card.line.number) }
       if known.objection(integers, card.line.number) is not none { suspects.push(Finding { card }) }
     } else {
@@ -65,7 +65,7 @@ fn weigh(edit suspect: Finding, known: Joints) {
   }
 
   suspect.rule_out(candidate => known.objection(Integers(candidate.text, layout), line.number))
-  needed = possible_joints(suspect).filter(number => known.depends_on_contender(number))
+  needed = needed_joints(suspect, known)
   suspect.rule_out(candidate => needless_joint(candidate, needed, known))
   suspect.add_as_typed(typed => {
     known.objection(Integers(typed.text, layout), line.number)
@@ -73,9 +73,33 @@ fn weigh(edit suspect: Finding, known: Joints) {
   })
 }
 
+// The joints that a misaligned line refers to in every meaning that the model allows.
+fn sure_uses(suspect: Finding, known: Joints) -> List<Int> {
+  if suspect.meant.is_empty() { return [] }
+  layout = suspect.card.layout else panic("only a line with a layout has candidates")
+  var meanings = suspect.meant.map(candidate => Integers(candidate.text, layout))
+  if suspect.card.is_in_columns() { meanings.push(Integers(suspect.card.line.text, layout)) }
+  meanings.retain(integers => known.objection(integers, suspect.card.line.number) is none)
+  first = meanings.first() else return []
+  first.used_joints().filter(number => meanings.all(integers => integers.used_joints().has(number)))
+}
+
+// The joints that the model may use and only this line could define. A joint of its own needn't be
+// used at all, so mere guesses at other lines are no reason to give it another. They may only
+// confirm a joint that both lines have in their columns.
+fn needed_joints(suspect: Finding, known: Joints) -> List<Int> {
+  numbers = possible_joints(suspect).filter(number => known.depends_on_contender(number))
+  typed = typed_joint(suspect.card)
+  is_needed = numbers.any(number => {
+    known.is_surely_used(number) or (number == typed and known.is_used_as_read(number))
+  })
+
+  if is_needed { numbers } else { [] }
+}
+
 // If a JOINT line could mean joints that the model needs and no other line provides, it doesn't
-// mean one that the model can do without. But a need may come from a mere guess at another line, so
-// only the joints that are used as read can overrule what was typed in its columns.
+// mean one that the model can do without. But only the joints that are used as read can overrule
+// what was typed in its columns.
 fn needless_joint(candidate: Candidate, needed: [Int], known: Joints) -> Fault? {
   if needed.is_empty() { return none }
   number = new_joint(candidate)

@@ -42,6 +42,17 @@ test "a JOINT line means the joint that the model lacks" {
   expect meant("PIN 1\n JOINT  125.") == ["PIN      1", "JOINT    1       25."]
 }
 
+test "a guess at another line doesn't renumber a joint that no line uses" {
+  // The beam could end at joint 1, which only the line before it could define.
+  model = with_joints([10, 15], "J OINT   12\nBEAM     1   10   1 5")
+  expect meant(model)[..2] == ["JOINT    1         2", "JOINT   12"]
+  expect check(model).map(ruling => ruling.verdict) == [:ambiguous, :ambiguous]
+}
+
+test "a faulty line settles a JOINT line if the model leaves it just one joint" {
+  expect meant(" JOINT   25\nLOAD    2150.0") == ["JOINT    2         5", "LOAD     2     150.0"]
+}
+
 test "two faulty lines are never settled as the same joint" {
   expect meant("JOINT   1\nJOINT  1") == ["JOINT    1"]
 }

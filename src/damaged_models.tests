@@ -27,38 +27,47 @@ fn random_line(edit rng: Rng, layout: Layout, integers: [Int]) -> Text {
   line
 }
 
+// It has any of the joints, its lines come in any order, and some joints may be unused.
 fn sound_model(edit rng: Rng) -> List<List<u8>> {
-  var model = List<Text>()
-  for number in joint_numbers { model.push(random_line(edit rng, :joint, [number])) }
-  for number in joint_numbers { model.push(random_line(edit rng, :pin, [number])) }
-  for layout in [Layout.beam, :beam, :plate, :load, :load, :load] {
-    line = random_line(edit rng, layout, rng.sample(joint_numbers, 5))
+  joints = rng.sample(joint_numbers, rng.between(4, joint_numbers.size))
+  pinned = if rng.chance(0.7) { 0 } else { rng.between(1, joints.size) }
+  var entries = List<Text>()
+  for number in joints { entries.push(random_line(edit rng, :joint, [number])) }
+  for number in joints[..pinned] { entries.push(random_line(edit rng, :pin, [number])) }
+  for layout in rng.sample([Layout.beam, :beam, :plate, :load, :load, :load], rng.between(0, 6)) {
+    label = if layout is :load { [] } else { rng.sample(joint_numbers, 1) }
+    var entry = random_line(edit rng, layout, label + rng.sample(joints, 4))
     if layout.continuation is some(continuation) and rng.chance(0.5) {
-      model.extend([line.pad_end(63) + "&", random_line(edit rng, continuation, [])])
-    } else {
-      model.push(line)
+      entry = "{entry.pad_end(63)}&\n{random_line(edit rng, continuation, [])}"
     }
+
+    entries.push(entry)
   }
 
-  model.map(line => copy line.bytes)
+  rng.shuffle(edit entries)
+  is_trimmed = rng.chance(0.5)
+  entries.join("\n")
+    .lines()
+    .map(line => copy (if is_trimmed { line.trim_end() } else { line }).bytes)
 }
 
-// Adds or drops up to `most` spaces in one place.
+// Adds or drops up to `most` spaces in one place. Slips among the joints do the most harm.
 fn slip(edit rng: Rng, edit line: List<u8>, most: Int) {
-  at = rng.below(line.size)
+  at = rng.below(if rng.chance(0.5) { line.size } else { min(line.size, 20) })
   is_added = rng.chance(0.5)
   for _ in 0..=rng.below(most) {
     if is_added { line.insert(at, ' ') } else if line.get(at) == ' ' { _ = line.remove(at) }
   }
 }
 
-// Returns a sound model, and a copy with a slip in about a third of its lines.
+// Returns a sound model, and a copy with a slip in some of its lines, or in all of them.
 fn with_slips(seed: u64, most: Int) -> (List<u8>, List<u8>) {
   var rng = random.new(seed)
   var model = sound_model(edit rng)
   sound = model.join("\n")
+  share = if rng.chance(0.5) { 0.3 } else { 1.0 }
   for edit line in model {
-    if rng.chance(0.3) { slip(edit rng, edit line, most) }
+    if rng.chance(share) { slip(edit rng, edit line, most) }
   }
 
   (sound, model.join("\n"))
@@ -97,12 +106,26 @@ test "a sound model has no faults" (seed: u64) {
   expect checker.check(sound).is_empty()
 }
 
-test "a slip is never repaired to anything but the original values" (seed: u64) {
-  (sound, slipped) = with_slips(seed, 3)
-  (original, result) = (readings(sound), readings(repaired(slipped)))
-  for ruling in checker.check(slipped) {
+// A wrong repair needs every other meaning to be ruled out too, so it's far rarer than its cause,
+// which is that the original values were missed or ruled out.
+pub fn expect_original_values(original: [u8], damaged: [u8]) {
+  rulings = checker.check(damaged)
+  (intended, result) =
+    (readings(original), readings(spacing.apply(damaged, verdicts.repairs(rulings))))
+  for ruling in rulings {
     (index, typed) = (line_index(ruling), ruling.finding.card.line.text.utf8_lossy())
-    if ruling.verdict is :repair { expect (typed, result[index]) == (typed, original[index]) }
+    if ruling.verdict is :repair { expect (typed, result[index]) == (typed, intended[index]) }
+
+    (meant, reading) = (ruling.finding.meant, intended[index] else panic("a correct line is read"))
+    count = meant.count(candidate => reader.read_line(candidate.text, reading.layout) == reading)
+    if not meant.is_empty() { expect (typed, count) == (typed, 1) }
+  }
+}
+
+test "a slip is never repaired to anything but the original values" (seed: u64) {
+  for offset in 0..u64(10) {
+    (sound, slipped) = with_slips(seed *% 10 +% offset, 3)
+    expect_original_values(sound, slipped)
   }
 }
 

@@ -29,6 +29,16 @@ pub fn Integers.new_joint(self) -> Int? {
   if @layout is :joint and @values[0] > 0 { @values[0] } else { none }
 }
 
+// The joints that the line refers to.
+pub fn Integers.used_joints(self) -> List<Int> {
+  var numbers = List<Int>()
+  for index, field in @fields() {
+    if field.kind is :joint { numbers.push(@values[index]) }
+  }
+
+  numbers
+}
+
 // The first word of a text, if it could be a joint's number.
 pub fn leading_number(text: [u8]) -> Int? {
   number = try (try text.words().first()).to_int()
@@ -39,6 +49,7 @@ data Joint {
   defined_on: Int? = none,        // The line that certainly defines it.
   contenders: Int = 0,            // How many faulty lines may have been meant to define it.
   is_used: Bool = false,          // Some line refers to it, or may have been meant to.
+  is_surely_used: Bool = false,   // Some line refers to it, whichever way that line was meant.
   is_used_as_read: Bool = false,  // A line that's in its columns has it in a field.
 }
 
@@ -66,6 +77,22 @@ pub fn Joints.note_uses(edit self, integers: Integers) {
     if field.kind is :joint and number > 0 { @by_number[number].is_used = true }
   }
 }
+
+// An aligned line has only one meaning, which is what's read from it.
+pub fn Joints.note_aligned_uses(edit self, integers: Integers) {
+  for index, field in integers.fields() {
+    number = integers.values[index]
+    if field.kind is not :joint or number <= 0 { continue }
+    edit joint = @by_number[number]
+    (joint.is_used, joint.is_surely_used, joint.is_used_as_read) = (true, true, true)
+  }
+}
+
+pub fn Joints.note_sure_uses(edit self, numbers: [Int]) {
+  for number in numbers { @by_number[number].is_surely_used = true }
+}
+
+pub fn Joints.is_surely_used(self, number: Int) -> Bool { @by_number[number].is_surely_used }
 
 // The integers have to be those in the fields of a line that's in its columns.
 pub fn Joints.note_uses_as_read(edit self, integers: Integers) {
