@@ -2,7 +2,7 @@
 // rest of the model.
 import ./cards { Card }
 import ./classes { columns_before, columns_between }
-import ./layouts { Field, Layout, line_width, mark_column }
+import ./layouts { Field, Layout, line_width }
 import ./lines { blanks }
 import ./reader { Reading }
 import ./slips { Piece, max_slip }
@@ -24,7 +24,7 @@ pub fn find(card: Card, layout: Layout) -> List<Candidate> {
   if card.body().count(byte => not blanks.has(byte)) > line_width { return [] }
 
   line = card.line.text
-  mark = mark_mask(card)
+  mark = card.mark_mask()
   typed: Reading? = if card.is_in_columns() { reader.read_line(line, layout) } else { none }
   var candidates = List<Candidate>(), readings = Set<Reading>()
   for tab_width in tab_widths {
@@ -43,18 +43,6 @@ pub fn find(card: Card, layout: Layout) -> List<Candidate> {
   }
 
   candidates
-}
-
-// A line that's in its columns may mean just what its fields hold, even if `find` wouldn't divide
-// its characters there.
-pub fn as_typed(card: Card) -> Candidate? {
-  if not card.is_in_columns() { return none }
-  columns = classes.classify(card.line.rest_of_file, card.body_end).ink() | mark_mask(card)
-  Candidate { columns, text: spacing.respace(card.line.text, columns), is_as_typed: true }
-}
-
-fn mark_mask(card: Card) -> u64 {
-  if card.has_mark() { u64(1) << mark_column } else { 0 }
 }
 
 // Where the student saw a character, and the blanks that were typed just before it.

@@ -20,6 +20,11 @@ pub fn Card.body(self) -> [u8] { @line.text[@body_start..@body_end] }
 // The mark, if there is one, is in the column `body_end`.
 pub fn Card.has_mark(self) -> Bool { @body_end < @line.text.size }
 
+// The column that a repair gives the mark, if there is one.
+pub fn Card.mark_mask(self) -> u64 {
+  if @has_mark() { u64(1) << mark_column } else { 0 }
+}
+
 pub fn Card.is_name_misplaced(self) -> Bool {
   @layout is some(layout) and @body_start != layout.keyword.size
 }

@@ -67,9 +67,9 @@ fn weigh(edit suspect: Finding, known: Joints) {
   suspect.rule_out(candidate => known.objection(Integers(candidate.text, layout), line.number))
   needed = needed_joints(suspect, known)
   suspect.rule_out(candidate => needless_joint(candidate, needed, known))
-  suspect.add_as_typed(typed => {
-    known.objection(Integers(typed.text, layout), line.number)
-      else needless_joint(typed, needed, known)
+  suspect.add_origins(origin => {
+    known.objection(Integers(origin.text, layout), line.number)
+      else needless_joint(origin, needed, known)
   })
 }
 
@@ -78,7 +78,7 @@ fn sure_uses(suspect: Finding, known: Joints) -> List<Int> {
   if suspect.meant.is_empty() { return [] }
   layout = suspect.card.layout else panic("only a line with a layout has candidates")
   var meanings = suspect.meant.map(candidate => Integers(candidate.text, layout))
-  if suspect.card.is_in_columns() { meanings.push(Integers(suspect.card.line.text, layout)) }
+  for origin in suspect.origins { meanings.push(Integers(origin.text, layout)) }
   meanings.retain(integers => known.objection(integers, suspect.card.line.number) is none)
   first = meanings.first() else return []
   first.used_joints().filter(number => meanings.all(integers => integers.used_joints().has(number)))
@@ -86,12 +86,13 @@ fn sure_uses(suspect: Finding, known: Joints) -> List<Int> {
 
 // The joints that the model may use and only this line could define. A joint of its own needn't be
 // used at all, so mere guesses at other lines are no reason to give it another. They may only
-// confirm a joint that both lines have in their columns.
+// confirm a joint that both lines have in their columns, if no slip could have put it there.
 fn needed_joints(suspect: Finding, known: Joints) -> List<Int> {
   numbers = possible_joints(suspect).filter(number => known.depends_on_contender(number))
   typed = typed_joint(suspect.card)
   is_needed = numbers.any(number => {
-    known.is_surely_used(number) or (number == typed and known.is_used_as_read(number))
+    known.is_surely_used(number)
+      or (number == typed and known.is_used_as_read(number) and origin_joints(suspect) == [number])
   })
 
   if is_needed { numbers } else { [] }
@@ -121,23 +122,38 @@ fn settle_joint(edit suspect: Finding, edit known: Joints) {
   }
 }
 
-// A line contends for the joint that it defines as it stands, even before that's a candidate.
+// A line contends for the joints of its origins, even before they're candidates.
 fn joints_before_settling(suspect: Finding) -> List<Int> {
   var numbers = possible_joints(suspect)
-  if typed_joint(suspect.card) is some(number) { _ = numbers.push_unique(number) }
+  for number in origin_joints(suspect) { _ = numbers.push_unique(number) }
   numbers
 }
 
-// The joints that a line may have been meant to define. If it has no plausible repair, its joint
-// field or its first word is the best guess, which keeps one typo from being reported on every line
-// that uses the joint.
+// The joints that a line may have been meant to define. If it has no plausible repair, its origins
+// and its joint field or first word are the best guesses, which keep one typo from being reported
+// on every line that uses the joint.
 fn possible_joints(suspect: Finding) -> List<Int> {
   card = suspect.card
   if card.layout != :joint { return [] }
-  var numbers = List<Int>()
-  for candidate in suspect.meant { _ = numbers.push_unique(new_joint(candidate)) }
+  if not suspect.meant.is_empty() { return new_joints(suspect.meant) }
+  var numbers = origin_joints(suspect)
   guess = typed_joint(card) else joints.leading_number(card.body())
-  if numbers.is_empty() and guess is some(number) { numbers.push(number) }
+  if guess is some(number) { _ = numbers.push_unique(number) }
+  numbers
+}
+
+fn origin_joints(suspect: Finding) -> List<Int> {
+  if suspect.card.layout == :joint { new_joints(suspect.origins) } else { [] }
+}
+
+fn new_joints(meanings: [Candidate]) -> List<Int> {
+  var numbers = List<Int>()
+  for meaning in meanings {
+    if Integers(meaning.text, :joint).new_joint() is some(number) {
+      _ = numbers.push_unique(number)
+    }
+  }
+
   numbers
 }
 

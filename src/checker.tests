@@ -98,3 +98,28 @@ test "a JOINT line in its columns may define its joint even if it has no repair"
   model = with_joints([100, 1000], "JOINT   1000.5\nLOAD    100.5")
   expect check(model).map(ruling => ruling.verdict) == [:no_repair, :ambiguous]
 }
+
+test "a line that one slip explains isn't repaired in another way" {
+  (original, slipped) = each(
+    ("JOINT   55         25.001021+0     2.1E5", "JOINT   55      25.001021+0     2.1E5"),
+    ("JOINT    5 5220201.15002502.12        2.", "JOINT    5 5220201.150  02502.12        2."),
+  )
+
+  expect meant(slipped).has(original)
+  expect check(slipped).map(ruling => ruling.verdict) == [:ambiguous]
+}
+
+test "undoing a slip is never the only meaning, so a real that's too wide isn't divided" {
+  expect meant(with_joints([1], "LOAD     1          3.141592654")) == []
+}
+
+test "two lines that slipped alike don't confirm each other's joint" {
+  // Both are read as joint 112, and were typed as joints 1 and 11.
+  model = with_joints([11], "JOINT  112345.6789\nLOAD   1123456.7891")
+  expect meant(model).has("JOINT    112345.6789")
+}
+
+test "a JOINT line with no repair may still define the joint that it had before a slip" {
+  model = "JOINT    1\nJOINT1 2505         25001021000\nPIN  12505"
+  expect check(model).map(ruling => ruling.finding.card.line.number) == [2]
+}

@@ -1,6 +1,6 @@
 // Compares a line's masks with a layout's field boundaries. All the fields are tested at once, with
 // no loop or branch.
-import ./classes { Classes, columns_between }
+import ./classes { Classes, columns_before, columns_between }
 import ./layouts { Field, Layout }
 
 // Masks of a layout's columns: all that are read, the first and last of each field, and those of
@@ -30,6 +30,12 @@ pub fn mask_of(field: Field) -> u64 { columns_between(field.start, field.end) }
 fn Boundaries.after(self, columns: u64) -> u64 {
   stopped = columns | @lasts
   @fields & ~(stopped ^ (stopped -% @firsts))
+}
+
+// Whether `ink` holds the name, an unbroken run at the right of some fields, and nothing else.
+pub fn is_right_aligned(ink: u64, layout: Layout) -> Bool {
+  bounds = boundaries_by_layout[Int(layout)]
+  ink & ~bounds.fields == columns_before(layout.keyword.size) and bounds.after(ink) & ~ink == 0
 }
 
 // A field has a flaw if the flaw's mask has any of that field's columns.

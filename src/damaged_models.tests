@@ -1,4 +1,4 @@
-// Damages random, sound models, and checks what the whole checker makes of them.
+// Damages random, correct models, and checks what the whole checker makes of them.
 import random { Rng }
 import ./cards { Cards }
 import ./checker
@@ -17,28 +17,56 @@ const reals: List<Text> = [
   "12345.678", "-1234.5678",
 ]
 
-fn random_line(edit rng: Rng, layout: Layout, integers: [Int]) -> Text {
+// Numbers in the common forms make a sound model. In any form, two that touch may look like one.
+type Forms = common | any_form
+
+fn random_digits(edit rng: Rng, count: Int) -> Text {
+  var digits = ""
+  for _ in 0..count { digits.push("00125"[rng.below(5)]) }
+  digits
+}
+
+// Its sign, point and exponent are each optional, and it often fills its field.
+fn any_real(edit rng: Rng, width: Int) -> Text {
+  sign = ["", "", "-", "+"][rng.below(4)]
+  exponent = if rng.chance(0.3) { ["E5", "e-2", "E+10", "-3", "+12"][rng.below(5)] } else { "" }
+  point = if rng.chance(0.7) { "." } else { "" }
+  room = width - sign.size - point.size - exponent.size
+  digits = random_digits(edit rng, if rng.chance(0.4) { room } else { rng.between(1, room) })
+  whole = rng.between(0, digits.size)
+  "{sign}{digits[..whole]}{point}{digits[whole..]}{exponent}"
+}
+
+fn random_line(edit rng: Rng, forms: Forms, layout: Layout, integers: [Int]) -> Text {
   var line = layout.keyword.pad_end(layout.fields()[0].start)
   for index, field in layout.fields() {
-    value = if field.is_integer() { "{integers[index]}" } else { reals[rng.below(reals.size)] }
+    is_common = forms is :common or rng.chance(if field.is_integer() { 0.9 } else { 0.3 })
+    value: Text = match (field.is_integer(), is_common) {
+      (true, true) => "{integers[index]}"
+      (true, false) => integers[index].zero_pad(rng.between(1, field.width()))
+      (false, true) => reals[rng.below(reals.size)]
+      (false, false) => any_real(edit rng, field.width())
+    }
+
     line.add(value.pad_start(field.width()))
   }
 
   line
 }
 
-// It has any of the joints, its lines come in any order, and some joints may be unused.
-fn sound_model(edit rng: Rng) -> List<List<u8>> {
+// A correct model with each number at the right of its field. It has any of the joints, its lines
+// come in any order, and some joints may be unused.
+fn right_aligned_model(edit rng: Rng, forms: Forms) -> List<List<u8>> {
   joints = rng.sample(joint_numbers, rng.between(4, joint_numbers.size))
   pinned = if rng.chance(0.7) { 0 } else { rng.between(1, joints.size) }
   var entries = List<Text>()
-  for number in joints { entries.push(random_line(edit rng, :joint, [number])) }
-  for number in joints[..pinned] { entries.push(random_line(edit rng, :pin, [number])) }
+  for number in joints { entries.push(random_line(edit rng, forms, :joint, [number])) }
+  for number in joints[..pinned] { entries.push(random_line(edit rng, forms, :pin, [number])) }
   for layout in rng.sample([Layout.beam, :beam, :plate, :load, :load, :load], rng.between(0, 6)) {
     label = if layout is :load { [] } else { rng.sample(joint_numbers, 1) }
-    var entry = random_line(edit rng, layout, label + rng.sample(joints, 4))
+    var entry = random_line(edit rng, forms, layout, label + rng.sample(joints, 4))
     if layout.continuation is some(continuation) and rng.chance(0.5) {
-      entry = "{entry.pad_end(63)}&\n{random_line(edit rng, continuation, [])}"
+      entry = "{entry.pad_end(63)}&\n{random_line(edit rng, forms, continuation, [])}"
     }
 
     entries.push(entry)
@@ -60,23 +88,23 @@ fn slip(edit rng: Rng, edit line: List<u8>, most: Int) {
   }
 }
 
-// Returns a sound model, and a copy with a slip in some of its lines, or in all of them.
-fn with_slips(seed: u64, most: Int) -> (List<u8>, List<u8>) {
+// Returns a correct model, and a copy with a slip in some of its lines, or in all of them.
+fn with_slips(seed: u64, forms: Forms, most: Int) -> (List<u8>, List<u8>) {
   var rng = random.new(seed)
-  var model = sound_model(edit rng)
-  sound = model.join("\n")
+  var model = right_aligned_model(edit rng, forms)
+  correct = model.join("\n")
   share = if rng.chance(0.5) { 0.3 } else { 1.0 }
   for edit line in model {
     if rng.chance(share) { slip(edit rng, edit line, most) }
   }
 
-  (sound, model.join("\n"))
+  (correct, model.join("\n"))
 }
 
-fn mangled_model(seed: u64) -> List<u8> {
+fn mangled_model(seed: u64, forms: Forms) -> List<u8> {
   typos = "   \t\t&&015.-Ex"
   var rng = random.new(seed)
-  var model = sound_model(edit rng).filter(_ => rng.chance(0.9))
+  var model = right_aligned_model(edit rng, forms).filter(_ => rng.chance(0.9))
   for edit line in model {
     while rng.chance(0.3) { slip(edit rng, edit line, 8) }
     while rng.chance(0.3) {
@@ -102,7 +130,7 @@ pub fn repaired(model: [u8]) -> List<u8> {
 pub fn line_index(ruling: Ruling) -> Int { ruling.finding.card.line.number - 1 }
 
 test "a sound model has no faults" (seed: u64) {
-  (sound, _) = with_slips(seed, 1)
+  (sound, _) = with_slips(seed, :common, 1)
   expect checker.check(sound).is_empty()
 }
 
@@ -122,16 +150,16 @@ pub fn expect_original_values(original: [u8], damaged: [u8]) {
   }
 }
 
-test "a slip is never repaired to anything but the original values" (seed: u64) {
+test "a slip is never repaired to anything but the original values" (seed: u64, forms: Forms) {
   for offset in 0..u64(10) {
-    (sound, slipped) = with_slips(seed *% 10 +% offset, 3)
-    expect_original_values(sound, slipped)
+    (correct, slipped) = with_slips(seed *% 10 +% offset, forms, 3)
+    expect_original_values(correct, slipped)
   }
 }
 
 // Three spaces can move 5.0 wholly into the next field, which makes another sound line.
 test "a slip of one or two spaces that changes a value is reported" (seed: u64) {
-  (sound, slipped) = with_slips(seed, 2)
+  (sound, slipped) = with_slips(seed, :common, 2)
   (original, result) = (readings(sound), readings(slipped))
   reported = checker.check(slipped).map(line_index)
   for index, typed in slipped.utf8_lossy().lines() {
@@ -141,8 +169,9 @@ test "a slip of one or two spaces that changes a value is reported" (seed: u64) 
 
 test "after any damage, repaired lines are sound and read as shown, and no others change" (
   seed: u64,
+  forms: Forms,
 ) {
-  model = mangled_model(seed)
+  model = mangled_model(seed, forms)
   result = repaired(model)
   (rulings, read_after) = (checker.check(model), readings(result))
   (before, after) = (model.lines(), result.lines())
@@ -161,7 +190,7 @@ test "after any damage, repaired lines are sound and read as shown, and no other
   expect checker.check(result).all(ruling => left.has(line_index(ruling)))
 }
 
-test "the quick test passes just the lines in which no fault is found" (seed: u64) {
-  model = mangled_model(seed)
+test "the quick test passes just the lines in which no fault is found" (seed: u64, forms: Forms) {
+  model = mangled_model(seed, forms)
   for card in Cards(model) { expect card.is_aligned() == faults.find(card).is_empty() }
 }

@@ -2,30 +2,48 @@
 import ./candidates { Candidate }
 import ./cards { Card }
 import ./faults { Fault }
+import ./origins
 import ./reader
 
 pub data Finding {
   card: Card,
   faults: List<Fault> = [],
-  meant: List<Candidate> = [],  // The plausible repairs.
-  ruled_out: List<Fault> = [],  // Why the rest of the model excludes the other candidates.
+  meant: List<Candidate> = [],    // The plausible repairs.
+  origins: List<Candidate> = [],  // These are plausible too, but only beside another.
+  ruled_out: List<Fault> = [],    // Why the rest of the model excludes the other candidates.
 }
 
 // Every candidate counts as plausible until it has been weighed against the model.
 pub fn Finding.of_misaligned(card: Card) -> Finding {
-  meant = if card.layout is some(layout) { candidates.find(card, layout) } else { [] }
-  Finding { card, faults: faults.find(card), meant }
+  found = faults.find(card)
+  layout = card.layout else return Finding { card, faults: found }
+  Finding {
+    card,
+    faults: found,
+    meant: candidates.find(card, layout),
+    origins: origins.find(card, layout),
+  }
 }
 
 pub fn Finding.rule_out(edit self, objection: fn(Candidate) -> Fault?) {
   for candidate in take replace(edit @meant, []) { @consider(candidate, objection) }
 }
 
-// Adds what the fields hold, once the other candidates have been weighed. It's never added alone,
-// or a real that's too wide would pass as two.
-pub fn Finding.add_as_typed(edit self, objection: fn(Candidate) -> Fault?) {
-  if @meant.is_empty() or @meant.any(candidate => candidate.is_as_typed) { return }
-  if candidates.as_typed(@card) is some(typed) { @consider(typed, objection) }
+// Adds the origins that the search missed, once its candidates have been weighed. They're never
+// added alone, or a real that's too wide would pass as two.
+pub fn Finding.add_origins(edit self, objection: fn(Candidate) -> Fault?) {
+  if @meant.is_empty() { return }
+  for origin in take replace(edit @origins, []) {
+    if not @has_meaning(origin) { @consider(origin, objection) }
+  }
+}
+
+fn Finding.has_meaning(self, origin: Candidate) -> Bool {
+  if origin.is_as_typed { return @meant.any(candidate => candidate.is_as_typed) }
+  if @meant.any(candidate => candidate.columns == origin.columns) { return true }
+  layout = @card.layout else panic("only a line with a layout has candidates")
+  reading = reader.read_line(origin.text, layout)
+  @meant.any(candidate => reader.read_line(candidate.text, layout) == reading)
 }
 
 fn Finding.consider(edit self, take candidate: Candidate, objection: fn(Candidate) -> Fault?) {
