@@ -13,6 +13,8 @@
 7. Lines with nothing wrong, and my original file, are never changed.
 8. If every line is in its columns, and the joints and continuations are in order as read, the
    repaired copy is read exactly as my file is. Numbers that touch may still be reported.
+9. If an editor turns a correct line's spaces into tabs, at a width from 2 to 8, the line is repaired
+   to its original values or left for me.
 
 ## Other rules
 The old program reads blanks as zeros, and its layouts are built in. Moving blanks includes replacing
@@ -37,9 +39,9 @@ Which repairs are plausible:
   both lines are in their columns and have that joint in their fields, unless the JOINT line is one
   slip from defining another.
 - If adding or dropping up to three spaces in one place would put each number at the right of its
-  field, that's a plausible meaning beside any others, but never alone. If the rules above don't
-  find it, it's listed after those that they do. A JOINT line with no repair may still define its
-  joint.
+  field, or if tabs at a width from 2 to 8 would put the line in its columns, that's a plausible
+  meaning beside any others, but never alone. If the rules above don't find it, it's listed after
+  those that they do. A JOINT line with no repair may still define its joint.
 
 Lines that are in their columns, as README.md defines them:
 - The values in the fields are a plausible meaning beside any others. If the rules above don't find

@@ -20,6 +20,9 @@ pub fn Card.body(self) -> [u8] { @line.text[@body_start..@body_end] }
 // The mark, if there is one, is in the column `body_end`.
 pub fn Card.has_mark(self) -> Bool { @body_end < @line.text.size }
 
+// The columns that hold the name and the body.
+pub fn Card.ink(self) -> u64 { classes.classify(@line.rest_of_file, @body_end).ink() }
+
 // The column that a repair gives the mark, if there is one.
 pub fn Card.mark_mask(self) -> u64 {
   if @has_mark() { u64(1) << mark_column } else { 0 }

@@ -123,3 +123,8 @@ test "a JOINT line with no repair may still define the joint that it had before 
   model = "JOINT    1\nJOINT1 2505         25001021000\nPIN  12505"
   expect check(model).map(ruling => ruling.finding.card.line.number) == [2]
 }
+
+test "a line whose tabs may be two columns wide isn't repaired as if they were one" {
+  expect meant(with_joints([10], "LOAD\t\t10\t\t\t\t\t\t\t\t125."))
+    == ["LOAD    10      125.", "LOAD    10                125."]
+}

@@ -44,7 +44,7 @@ fn random_line(edit rng: Rng, layout: Layout, integers: [Int]) -> Text {
 }
 
 // Its lines come in any order, and some of its joints may be unused.
-fn correct_model(edit rng: Rng) -> Text {
+pub fn correct_model(edit rng: Rng) -> Text {
   joints = rng.sample(joint_numbers, rng.between(5, 9))
   var entries = List<Text>()
   for number in joints { entries.push(random_line(edit rng, :joint, [number])) }

@@ -18,7 +18,7 @@ const reals: List<Text> = [
 ]
 
 // Numbers in the common forms make a sound model. In any form, two that touch may look like one.
-type Forms = common | any_form
+pub type Forms = common | any_form
 
 fn random_digits(edit rng: Rng, count: Int) -> Text {
   var digits = ""
@@ -56,7 +56,7 @@ fn random_line(edit rng: Rng, forms: Forms, layout: Layout, integers: [Int]) -> 
 
 // A correct model with each number at the right of its field. It has any of the joints, its lines
 // come in any order, and some joints may be unused.
-fn right_aligned_model(edit rng: Rng, forms: Forms) -> List<List<u8>> {
+pub fn right_aligned_model(edit rng: Rng, forms: Forms) -> List<List<u8>> {
   joints = rng.sample(joint_numbers, rng.between(4, joint_numbers.size))
   pinned = if rng.chance(0.7) { 0 } else { rng.between(1, joints.size) }
   var entries = List<Text>()

@@ -5,36 +5,75 @@ import ./cards { Card }
 import ./classes { columns_before, columns_between }
 import ./columns
 import ./layouts { Layout, line_width }
+import ./lines { Line }
 import ./reader { Reading }
 import ./slips { max_slip }
 import ./spacing
 
-// Returns the lines with each number at the right of its field that are one slip away, and then the
-// line itself if it's in its columns. Some of them may be read alike.
+// An editor that turned spaces into tabs may have used any width up to this.
+const max_tab_width = 8
+
+// Some of the results may be read alike.
 pub fn find(card: Card, layout: Layout) -> List<Candidate> {
-  if card.line.text.has('\t') or (card.overrun() is some(column) and column < card.body_end) {
-    return []
+  if card.line.text.has('\t') { untabbed(card, layout) } else { unslipped(card, layout) }
+}
+
+// Returns the lines with each number at the right of its field that are one slip away, and then the
+// line itself if it's in its columns.
+fn unslipped(card: Card, layout: Layout) -> List<Candidate> {
+  if card.overrun() is some(column) and column < card.body_end { return [] }
+
+  typed: Reading? = if card.is_in_columns() {
+    reader.read_line(card.line.text, layout)
+  } else {
+    none
   }
 
-  line = card.line.text
-  ink = classes.classify(card.line.rest_of_file, card.body_end).ink()
-  mark = card.mark_mask()
-  typed: Reading? = if card.is_in_columns() { reader.read_line(line, layout) } else { none }
   var origins = List<Candidate>()
-  for unslipped in before_slip(ink, layout) {
-    text = spacing.respace(line, unslipped | mark)
-    reading = reader.read_line(text, layout)
-    if reading != typed and is_valid(text, reading) {
-      origins.push(Candidate { columns: unslipped | mark, text, is_as_typed: false })
+  for ink in before_slip(card.ink(), layout) {
+    origin = with_ink(card, ink, is_as_typed: false)
+    reading = reader.read_line(origin.text, layout)
+    if reading != typed and is_valid(origin.text, reading) { origins.push(origin) }
+  }
+
+  if typed is not none { origins.push(with_ink(card, card.ink(), is_as_typed: true)) }
+  origins
+}
+
+// Returns the line as it looks at each tab width that puts it in its columns.
+fn untabbed(card: Card, layout: Layout) -> List<Candidate> {
+  var origins = List<Candidate>()
+  for tab_width in 2..=max_tab_width {
+    text = expand_tabs(card.line.text, tab_width)
+    body_start = expand_tabs(card.line.text[..card.body_start], tab_width).size
+    body_end = expand_tabs(card.line.text[..card.body_end], tab_width).size
+    line = Line { ..card.line, text, rest_of_file: text }
+    expanded = Card { ..card, line, body_start, body_end }
+    if expanded.is_in_columns() and is_valid(text, reader.read_line(text, layout)) {
+      origins.push(with_ink(card, expanded.ink(), is_as_typed: false))
     }
   }
 
-  if typed is not none {
-    text = spacing.respace(line, ink | mark)
-    origins.push(Candidate { columns: ink | mark, text, is_as_typed: true })
+  origins
+}
+
+fn expand_tabs(line: [u8], tab_width: Int) -> List<u8> {
+  var text = List<u8>()
+  for byte in line {
+    if byte == '\t' {
+      text.grow_to((text.size + 1).round_up(tab_width), ' ')
+    } else {
+      text.push(byte)
+    }
   }
 
-  origins
+  text
+}
+
+// Moves the card's name and body to the columns in `ink`.
+fn with_ink(card: Card, ink: u64, is_as_typed: Bool) -> Candidate {
+  mask = ink | card.mark_mask()
+  Candidate { columns: mask, text: spacing.respace(card.line.text, mask), is_as_typed }
 }
 
 fn is_valid(line: [u8], reading: Reading) -> Bool {
