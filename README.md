@@ -76,8 +76,8 @@ any others, so the line is left for you.
 - Numbers that touch may be reported though they're right. A file can't always say whether `512.5`
   across a boundary is one number or two.
 - A slip in a line whose numbers aren't at the right of their fields may be repaired wrongly.
-- A slip that leaves a sound line can't be seen, as when three spaces move `5.0` wholly into the next
-  field.
+- A slip that leaves a sound line can't be seen, as when two spaces move `5.` wholly into the next
+  field, or three move `5.0`.
 - The repairs assume that only blanks went wrong, so read the report before using the copy.
 
 ## What's proved, and what's tested
@@ -93,9 +93,11 @@ Only tested:
 - The values shown as read come from a plain reader in exact decimals (src/reader.stet). They're
   compared with a separate one in Python on 50,000 random lines, but not with a FORTRAN compiler.
 - The comparison with the field boundaries agrees with one that looks at a field at a time.
-- In random models with each number at the right of its field, a slip of one or two spaces that
-  changes a value is always reported, and one of up to three is never repaired to anything but the
-  original values.
+- In random models with each number at the right of its field, a line with one slip of up to three
+  spaces is never repaired to anything but its original values. If the slip changes a value, it's
+  reported, unless the line has a decimal that's no longer than the slip, such as `5.`.
+- In random correct models of any style, a line whose spaces an editor turned into tabs, at a width
+  from 2 to 8, is reported, and is either repaired to its original values or left.
 - In random correct models with decimals anywhere in their fields, the repaired copy is read exactly
   as the model is, and a real that's then typed across two real fields is reported.
 - After random damage of any kind, a repaired line is sound and is read as shown, and no other line

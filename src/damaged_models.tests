@@ -26,8 +26,9 @@ fn random_digits(edit rng: Rng, count: Int) -> Text {
   digits
 }
 
-// Its sign, point and exponent are each optional, and it often fills its field.
+// Its sign, point and exponent are each optional, and it's often blank, tiny or full.
 fn any_real(edit rng: Rng, width: Int) -> Text {
+  if rng.chance(0.4) { return ["", "", "", "5.", ".5", "1.5"][rng.below(6)] }
   sign = ["", "", "-", "+"][rng.below(4)]
   exponent = if rng.chance(0.3) { ["E5", "e-2", "E+10", "-3", "+12"][rng.below(5)] } else { "" }
   point = if rng.chance(0.7) { "." } else { "" }
@@ -157,14 +158,45 @@ test "a slip is never repaired to anything but the original values" (seed: u64, 
   }
 }
 
-// Three spaces can move 5.0 wholly into the next field, which makes another sound line.
-test "a slip of one or two spaces that changes a value is reported" (seed: u64) {
+// Each of the common decimals has at least three characters.
+test "a slip of one or two spaces that changes a common value is reported" (seed: u64) {
   (sound, slipped) = with_slips(seed, :common, 2)
   (original, result) = (readings(sound), readings(slipped))
   reported = checker.check(slipped).map(line_index)
   for index, typed in slipped.utf8_lossy().lines() {
     if not reported.has(index) { expect (typed, result[index]) == (typed, original[index]) }
   }
+}
+
+// Whether the line has a decimal that a slip of `most` spaces can move wholly out of its field.
+fn has_short_decimal(line: [u8], layout: Layout, most: Int) -> Bool {
+  padded = reader.pad(line)
+  layout.fields().any(field => {
+    number = padded[field.start..field.end].trim()
+    number.has('.') and number.size <= most
+  })
+}
+
+test "a slip that changes a value is reported, unless it's as long as one of the line's decimals" (
+  seed: u64,
+  forms: Forms,
+) {
+  for round in 0..6 {
+    most = 1 + round % 3
+    (correct, slipped) = with_slips(seed *% 6 +% u64(round), forms, most)
+    (original, result) = (readings(correct), readings(slipped))
+    reported = checker.check(slipped).map(line_index)
+    for index, line in correct.lines() {
+      if reported.has(index) or result[index] == original[index] { continue }
+      typed = slipped.lines()[index].utf8_lossy()
+      expect (typed, has_short_decimal(line, (try original[index]).layout, most)) == (typed, true)
+    }
+  }
+}
+
+test "a decimal that slips wholly into the next field leaves a sound line" {
+  decimal = each("5.", ".5", "5.0")
+  expect checker.check("JOINT    1{" ".repeat(10)}{decimal}").is_empty()
 }
 
 test "after any damage, repaired lines are sound and read as shown, and no others change" (
