@@ -75,12 +75,22 @@ pub fn Card.is_in_columns(self) -> Bool {
 }
 
 // An iterator over a file's cards.
-pub type Cards { lines: Lines, old_program: Reader = Reader(), previous: Layout? = none }
+pub type Cards {
+  pub readonly lines: Lines,
+  old_program: Reader = Reader(),
+  previous: Layout? = none,
+}
 
 pub fn Cards.new(file: [u8]) -> Cards { Cards { lines: Lines(file) } }
 
 pub Cards is Iterator {
   fn next(edit self) -> Card? {
+    claim @lines.file == old @lines.file
+    claim if result is some(card) {
+      card.line.is_in(@lines.file)
+        and old @lines.line_number < card.line.number == @lines.line_number
+    }
+
     line = try @lines.next()
     read_as = @old_program.advance(line.text)
     (layout, body_start) = if read_as is some(named) and not named.is_continuation() {

@@ -2,12 +2,15 @@
 import ./candidates { Candidate }
 import ./cards { Card, Cards }
 import ./faults { Fault }
-import ./findings { Finding }
+import ./findings { Finding, are_about }
 import ./joints { Integers, Joints }
 import ./verdicts { Ruling }
 
 // Returns a ruling on each faulty line, in order.
 pub fn check(model: [u8]) -> List<Ruling> {
+  claim are_about(result.map(ruling => ruling.finding), model)
+  claim every ruling in result { not ruling.finding.faults.is_empty() }
+
   var known = Joints()
   var suspects = scan(model, edit known)
 
@@ -15,22 +18,32 @@ pub fn check(model: [u8]) -> List<Ruling> {
   for suspect in suspects { known.add_contender(joints_before_settling(suspect)) }
   for suspect in suspects { known.note_sure_uses(sure_uses(suspect, known)) }
   for edit suspect in suspects {
+    invariant are_about(suspects, model)
+
     if suspect.card.layout == :joint { settle_joint(edit suspect, edit known) }
   }
 
   for edit suspect in suspects {
+    invariant are_about(suspects, model)
+
     if suspect.card.layout != :joint { weigh(edit suspect, known) }
   }
 
   suspects.retain(suspect => suspect.is_faulty())
+  prove are_about(suspects, model)
   verdicts.decide_all(suspects, known)
 }
 
 // The only pass over the whole model. It returns the misaligned lines, and the aligned ones whose
 // joints aren't in order so far, though they may be defined further down.
 fn scan(model: [u8], edit known: Joints) -> List<Finding> {
+  claim are_about(result, model)
+
   var suspects = List<Finding>()
   for card in Cards(model) {
+    invariant _rest.lines.file == model and are_about(suspects, model)
+    invariant every suspect in suspects { suspect.line_number() <= _rest.lines.line_number }
+
     layout = card.layout else {
       suspects.push(Finding.of_misaligned(card))
       continue
@@ -54,6 +67,9 @@ fn scan(model: [u8], edit known: Joints) -> List<Finding> {
 
 // Checks a suspect's joints, or those of its candidates, against the model.
 fn weigh(edit suspect: Finding, known: Joints) {
+  claim identical(suspect.card, old suspect.card)
+  claim if suspect.card.is_aligned() { identical(suspect.meant, old suspect.meant) }
+
   layout = suspect.card.layout else return
   line = suspect.card.line
   if suspect.card.is_aligned() {
@@ -111,6 +127,9 @@ fn needless_joint(candidate: Candidate, needed: [Int], known: Joints) -> Fault? 
 
 // Weighs a JOINT line, and records which joints it may still define.
 fn settle_joint(edit suspect: Finding, edit known: Joints) {
+  claim identical(suspect.card, old suspect.card)
+  claim if suspect.card.is_aligned() { identical(suspect.meant, old suspect.meant) }
+
   before = joints_before_settling(suspect)
   weigh(edit suspect, known)
   after = possible_joints(suspect)

@@ -6,7 +6,6 @@ import ./faults
 import ./layouts { Layout }
 import ./lines { Lines }
 import ./reader { Reader, Reading }
-import ./spacing
 import ./verdicts { Ruling }
 
 // Many of these begin with another, so that a wrong division often names a real joint.
@@ -124,9 +123,7 @@ pub fn readings(model: [u8]) -> List<Reading?> {
   })
 }
 
-pub fn repaired(model: [u8]) -> List<u8> {
-  spacing.apply(model, verdicts.repairs(checker.check(model)))
-}
+pub fn repaired(model: [u8]) -> List<u8> { verdicts.repaired_copy(model, checker.check(model)) }
 
 pub fn line_index(ruling: Ruling) -> Int { ruling.finding.card.line.number - 1 }
 
@@ -139,8 +136,7 @@ test "a sound model has no faults" (seed: u64) {
 // which is that the original values were missed or ruled out.
 pub fn expect_original_values(original: [u8], damaged: [u8]) {
   rulings = checker.check(damaged)
-  (intended, result) =
-    (readings(original), readings(spacing.apply(damaged, verdicts.repairs(rulings))))
+  (intended, result) = (readings(original), readings(verdicts.repaired_copy(damaged, rulings)))
   for ruling in rulings {
     (index, typed) = (line_index(ruling), ruling.finding.card.line.text.utf8_lossy())
     if ruling.verdict is :repair { expect (typed, result[index]) == (typed, intended[index]) }

@@ -13,8 +13,25 @@ pub data Finding {
   ruled_out: List<Fault> = [],    // Why the rest of the model excludes the other candidates.
 }
 
+pub spec fn Finding.line_number(self) -> Int { @card.line.number }
+
+// Whether each finding is about a later line of the model than those before it, and no repair is
+// offered for a line that's aligned.
+pub spec fn are_about(findings: [Finding], model: [u8]) -> Bool {
+  (every finding in findings {
+    finding.card.line.is_in(model) and (finding.meant.is_empty() or not finding.card.is_aligned())
+  })
+    and every later in 0..findings.size {
+      every earlier in 0..later {
+        findings[earlier].line_number() < findings[later].line_number()
+      }
+    }
+}
+
 // Every candidate counts as plausible until it has been weighed against the model.
 pub fn Finding.of_misaligned(card: Card) -> Finding {
+  claim identical(result.card, card)
+
   found = faults.find(card)
   layout = card.layout else return Finding { card, faults: found }
   Finding {

@@ -1,4 +1,5 @@
 // Splits a file into the lines that matter to the old program.
+import ./spacing { line_at }
 
 pub data Line {
   number: Int,
@@ -7,16 +8,45 @@ pub data Line {
   rest_of_file: [u8],  // This begins with the line, and lets vector loads run past its end.
 }
 
+// Whether this is the file's line with that number, all but its ending.
+pub spec fn Line.is_in(self, file: [u8]) -> Bool {
+  end = @start + @text.size
+  end <= file.size
+    and @text == file[@start..end]
+    and @rest_of_file == file[@start..]
+    and not @text.has('\n')
+    and @number == line_at(file, @start)
+    and (@start == 0 or file[@start - 1] == '\n')
+    and (ends_line(file, end) or (file[end] == '\r' and ends_line(file, end + 1)))
+}
+
+spec fn ends_line(file: [u8], offset: Int) -> Bool {
+  offset == file.size or file.get(offset) == '\n'
+}
+
 pub const blanks = ascii_set(" \t")
 
 // An iterator that passes over comments and blank lines.
-pub type Lines { file: [u8], offset: Size = 0, line_number: Int = 0 }
+pub type Lines { pub readonly file: [u8], offset: Size = 0, pub readonly line_number: Int = 0 }
+  claim if @offset < @file.size {
+    @line_number + 1 == line_at(@file, @offset) and (@offset == 0 or @file[@offset - 1] == '\n')
+  }
 
 pub fn Lines.new(file: [u8]) -> Lines { Lines { file } }
 
 pub Lines is Iterator {
   fn next(edit self) -> Line? {
+    claim @file == old @file
+    claim if result is some(line) {
+      line.is_in(@file) and old @line_number < line.number == @line_number
+    }
+
     while @offset < @file.size {
+      invariant @file == old @file and old @line_number <= @line_number
+      invariant if @offset < @file.size {
+        @line_number + 1 == line_at(@file, @offset) and (@offset == 0 or @file[@offset - 1] == '\n')
+      }
+
       start = @offset
       var end = start + @file[start..].find_or_end('\n')
       @offset = min(end + 1, @file.size)

@@ -14,6 +14,15 @@ claim before io.save(_, saved, _) {
   any io.read(_, _) returned model { ink(saved) == ink(model) }
 }
 
+// Sound lines, and lines that are left for the student, are saved exactly as they were.
+claim before io.save(_, saved, _) {
+  any io.read(_, _) returned model {
+    any checker.check(checked) returned rulings {
+      checked == model and verdicts.spares_other_lines(saved, model, rulings)
+    }
+  }
+}
+
 claim never uses files except [files.read, io.save]
 
 // Catches numbers that stray across the fixed columns of a structural model file.
@@ -58,10 +67,9 @@ fn repair(file: cli.File, out: cli.File) -> Outcome {
   if io.is_same_file(file.path(), out.path()) { fail SameFile {} }
   model = io.read(file.path())
   rulings = checker.check(model)
-  repairs = verdicts.repairs(rulings)
-  io.save(out.path(), spacing.apply(model, repairs))
+  io.save(out.path(), verdicts.repaired_copy(model, rulings))
   print_report(file, rulings, "repaired in {out.text()}")
-  if repairs.size == rulings.size { :clean } else { :faulty }
+  if rulings.all(ruling => ruling.verdict is :repair) { :clean } else { :faulty }
 }
 
 fn print_report(file: cli.File, rulings: [Ruling], repaired: Str) {

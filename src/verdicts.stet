@@ -5,7 +5,7 @@ import ./columns
 import ./findings { Finding }
 import ./joints { Integers, Joints }
 import ./layouts { Layout, mark_column }
-import ./spacing { Repair }
+import ./spacing { Repair, ink, is_line_kept }
 
 pub type Verdict =
   | repair
@@ -24,8 +24,12 @@ pub type Ruling { pub readonly finding: Finding, pub readonly verdict: Verdict }
 pub fn decide_all(take findings: List<Finding>, known: Joints) -> List<Ruling> {
   from findings
 
+  claim identical(result.map(ruling => ruling.finding), old findings)
+
   var rulings = List<Ruling>()
-  for finding in take findings {
+  for at, finding in take findings {
+    invariant identical(rulings.map(ruling => ruling.finding), (old findings)[..at])
+
     is_announced = rulings.last() is some(previous)
       and previous.verdict is :repair
       and previous.finding.card.continued_on == finding.card.line.number
@@ -60,13 +64,40 @@ fn has_flaws(repaired: [u8], layout: Layout) -> Bool {
   not columns.find_flaws(body, layout).is_empty()
 }
 
-pub fn repairs(rulings: [Ruling]) -> List<Repair> {
+fn repairs(rulings: [Ruling]) -> List<Repair> {
   // Each repair is the one plausible repair of a faulty line.
   claim every repair in result {
-    any ruling in rulings { is_only_repair(repair, ruling.finding) }
+    any ruling in rulings {
+      ruling.verdict is :repair and is_only_repair(repair, ruling.finding)
+    }
   }
 
   rulings.filter_map(ruling => ruling.repair())
+}
+
+// Returns the model with each repair made.
+pub fn repaired_copy(model: [u8], rulings: [Ruling]) -> List<u8> {
+  proved require findings.are_about(rulings.map(ruling => ruling.finding), model)
+
+  claim ink(result) == ink(model)
+  claim spares_other_lines(result, model, rulings)
+
+  spacing.apply(model, repairs(rulings))
+}
+
+// A line may only differ if it isn't aligned, and it has just one plausible repair, which is
+// chosen. A line that's left for the student is the same, byte for byte.
+pub spec fn spares_other_lines(saved: [u8], model: [u8], rulings: [Ruling]) -> Bool {
+  (every number: Int {
+    is_line_kept(model, saved, number) or any ruling in rulings {
+      ruling.finding.line_number() == number and not ruling.finding.card.is_aligned()
+    }
+  })
+    and every ruling in rulings {
+      if ruling.finding.meant.size != 1 or ruling.verdict is not :repair {
+        is_line_kept(model, saved, ruling.finding.line_number())
+      }
+    }
 }
 
 spec fn is_only_repair(repair: Repair, finding: Finding) -> Bool {
