@@ -23,6 +23,11 @@ claim before io.save(_, saved, _) {
   }
 }
 
+// Nothing is saved over a file that was read.
+claim before io.save(target, _, _) {
+  every io.read(source, _) returned _ { io.is_same_file(source, target) returned false }
+}
+
 claim never uses files except [files.read, io.save]
 
 // Catches numbers that stray across the fixed columns of a structural model file.
