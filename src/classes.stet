@@ -14,10 +14,14 @@ pub fn Classes.others(self) -> u64 { ~(@digits | @signs | @points | @exponents |
 
 // The columns before `end`, which may be past the last one.
 pub fn columns_before(end: Size) -> u64 {
+  claim every column in 0..64 { has_column(result, column) == (column < end) }
+
   if end >= line_width { u64.max_value() } else { (u64(1) << end) - 1 }
 }
 
 pub fn columns_between(start: Size, end: Size) -> u64 {
+  claim every column in 0..64 { has_column(result, column) == (start <= column < end) }
+
   columns_before(end) & ~columns_before(start)
 }
 
@@ -47,7 +51,7 @@ spec fn Classes.describes(self, column: Int, byte: u8) -> Bool {
     and has_column(@blanks, column) == (byte == ' ')
 }
 
-spec fn has_column(mask: u64, column: Int) -> Bool {
+pub spec fn has_column(mask: u64, column: Int) -> Bool {
   0 <= column < 64 and (mask >> column) & 1 == 1
 }
 

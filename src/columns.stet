@@ -1,6 +1,8 @@
 // Compares a line's masks with a layout's field boundaries. All the fields are tested at once, with
 // no loop or branch.
-import ./classes { Classes, columns_before, columns_between }
+part proofs/columns
+
+import ./classes { Classes, columns_before, columns_between, has_column }
 import ./layouts { Field, Layout }
 
 // Masks of a layout's columns: all that are read, the first and last of each field, and those of
@@ -51,7 +53,49 @@ pub fn Flaws.is_empty(self) -> Bool { @straddling | @unreadable | @gaps | @short
 
 // `line` should have its name and its continuation mark blanked out.
 pub fn find_flaws(line: Classes, layout: Layout) -> Flaws {
-  bounds = boundaries_by_layout[Int(layout)]
+  claim if result.is_empty() {
+    every index in 0..layout.fields().size { keeps_to_field(line, layout, index) }
+  } by {
+    no_flaw_is_missed(line, layout)
+  }
+
+  compare(line, boundaries_by_layout[Int(layout)])
+}
+
+// What the comparison has to make sure of, for one field.
+pub spec fn keeps_to_field(line: Classes, layout: Layout, index: Int) -> Bool {
+  fields = layout.fields()
+  field = fields[index]
+  is_apart = not has_column(line.ink(), field.start - 1)
+    or not has_column(line.ink(), field.start)
+    or (index > 0 and may_touch(line, fields[index - 1], field))
+  is_apart and has_harmless_blanks(line, field)
+}
+
+// The second number fills its field, and the two can't be one real.
+spec fn may_touch(line: Classes, first: Field, second: Field) -> Bool {
+  line.blanks & columns_between(second.start, second.end) == 0
+    and (first.is_integer()
+      or (has_column(line.signs, second.start) and not has_column(line.exponents, first.end - 1))
+      or (line.points & columns_between(first.start, first.end) != 0
+        and line.points & columns_between(second.start, second.end) != 0))
+}
+
+// The zeros that blanks are read as change nothing, as they only follow a whole decimal that has no
+// exponent.
+spec fn has_harmless_blanks(line: Classes, field: Field) -> Bool {
+  inside = columns_between(field.start, field.end)
+  ink = line.ink() & inside
+  every column in 0..64 {
+    if has_column(ink, column - 1) and has_column(line.blanks & inside, column) {
+      ink & ~columns_before(column) == 0
+        and line.points & inside != 0
+        and (line.exponents | (line.signs & (ink <<% 1))) & ink == 0
+    }
+  }
+}
+
+inline fn compare(line: Classes, bounds: Boundaries) -> Flaws {
   begun = bounds.after(line.ink())
   blank_zeros = line.blanks & begun
   in_fraction = bounds.after(line.points)
