@@ -55,7 +55,8 @@ Lines that are in their columns, as README.md defines them:
 
 What's reported:
 - Numbers may touch if the second fills its field and they can't be one real, or if the old program
-  divides them in the only plausible place.
+  divides them in the only plausible place. Two reals that touch always need a sign between them, or
+  a point each.
 - Anything in a column that isn't read is a fault, even past column 64.
 - An aligned line with an unknown, repeated or redefined joint is reported, and never repaired. Only
   its first such fault is named. Beam and plate numbers needn't be unique.

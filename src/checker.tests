@@ -31,6 +31,11 @@ test "a straddle is reported even if it happens to change no value" {
   expect meant(with_joints([1], "LOAD     1      500.0")) == ["LOAD     1     500.0"]
 }
 
+test "so is a real that has only a zero on the wrong side of a boundary" {
+  model = each("JOINT    1         0.1234567", "JOINT    5 12345.678        +02215.205")
+  expect check(model).map(ruling => ruling.verdict) == [:repair]
+}
+
 test "a JOINT line doesn't mean a joint that's defined elsewhere" {
   expect meant(with_joints([12], "JOINT   125.")) == ["JOINT    1       25."]
   expect check(with_joints([1], "JOINT   125.")).is_empty()

@@ -5,7 +5,9 @@ import ./checker
 import ./faults
 import ./layouts { Layout }
 import ./lines { Lines }
+import ./numbers { Value }
 import ./reader { Reader, Reading }
+import ./report
 import ./verdicts { Ruling }
 
 // Many of these begin with another, so that a wrong division often names a real joint.
@@ -221,4 +223,92 @@ test "after any damage, repaired lines are sound and read as shown, and no other
 test "the quick test passes just the lines in which no fault is found" (seed: u64, forms: Forms) {
   model = mangled_model(seed, forms)
   for card in Cards(model) { expect card.is_aligned() == faults.find(card).is_empty() }
+}
+
+test "after any damage, the printed report says what's read from each repaired line" (
+  seed: u64,
+  forms: Forms,
+) {
+  model = mangled_model(seed, forms)
+  (before, after) = (readings(model), readings(repaired(model)))
+  for ruling in checker.check(model) {
+    rows = report.describe_ruling("in", ruling).lines().map(row => row.words().list().join(" "))
+    index = line_index(ruling)
+    expect rows.has("read {report.describe_reading(before[index])}")
+    expect rows.any(row => row.starts_with("repair ")) == (ruling.verdict is :repair)
+    if ruling.verdict is :repair {
+      expect rows.filter(row => row.starts_with("meant ") or row.starts_with("or "))
+        == ["meant {report.describe_reading(after[index])}"]
+    }
+  }
+}
+
+test "after any damage, no line is repaired onto a joint that's missing or in doubt" (
+  seed: u64,
+  forms: Forms,
+) {
+  model = mangled_model(seed, forms)
+  (rulings, result) = (checker.check(model), readings(repaired(model)))
+  var defined = List<Value?>()
+  for index, reading in result {
+    match rulings.first_where(ruling => line_index(ruling) == index) {
+      some(ruling) if ruling.verdict is not :repair => {
+        // A JOINT line that's left still has a joint, if all its meanings agree on that.
+        finding = ruling.finding
+        meant = finding.meant.map(candidate => reader.read_line(candidate.text, :joint).values[0])
+        if finding.card.layout == :joint and meant.all(joint => joint == meant[0]) {
+          defined.extend(meant.first_items(1))
+        }
+      }
+      else => if reading is some(line) and line.layout is :joint { defined.push(line.values[0]) }
+    }
+  }
+
+  for ruling in rulings {
+    if ruling.verdict is not :repair { continue }
+    reading = try result[line_index(ruling)]
+    for index, field in reading.layout.fields() {
+      if field.kind is :joint { expect defined.has(reading.values[index]) }
+    }
+  }
+}
+
+fn announces_continuation(line: [u8]) -> Bool {
+  (line.starts_with("BEAM ") or line.starts_with("LOAD ")) and line.get(63) == '&'
+}
+
+// This looks at characters, and shares nothing with the masks or the cards.
+fn expect_plainly_sound(previous: [u8], line: [u8], next: [u8], layout: Layout) {
+  expect not line.has('\t')
+  expect line.starts_with("&") == layout.is_continuation()
+  expect line[1..].has('&') == (announces_continuation(line) and next.trim().starts_with("&"))
+  if line.starts_with("&") { expect previous.get(63) == '&' }
+
+  (padded, fields) = (reader.pad(line), layout.fields())
+  for index, field in fields {
+    number = padded[field.start..field.end]
+    expect not number.trim().has(' ')
+    if number.trim() != "." {
+      expect numbers.read_real(number) is some(value) and value == numbers.read_real(number.trim())
+    }
+
+    if index == 0 or fields[index - 1].is_integer() { continue }
+    left = padded[fields[index - 1].start..field.start]
+    if not left.ends_with(" ") and not number.starts_with(" ") {
+      expect numbers.is_sign(number[0]) or (left.has('.') and number.has('.'))
+    }
+  }
+}
+
+test "after any damage, every tab, broken continuation and straddling real is reported" (
+  seed: u64,
+  forms: Forms,
+) {
+  model = mangled_model(seed, forms)
+  (lines, reported) = (model.lines(), checker.check(model).map(line_index))
+  for index, reading in readings(model) {
+    if reported.has(index) { continue }
+    (previous, next) = (lines.get(index - 1) else [], lines.get(index + 1) else [])
+    expect_plainly_sound(previous, lines[index], next, (try reading).layout)
+  }
 }

@@ -2,6 +2,8 @@
 import ./candidates { Candidate }
 import ./cards { Card }
 import ./faults { Fault }
+import ./layouts { Field }
+import ./numbers
 import ./origins
 import ./reader
 
@@ -82,7 +84,14 @@ fn Finding.is_false_alarm(self) -> Bool {
   })
 
   // A straddle hides a field's other faults, such as blanks that are read as zeros.
-  @faults.all(fault => fault is :straddle(_, _))
+  @faults.all(fault => fault is :straddle(left, right) and could_be_two(typed, left, right))
     and is_divided_alike
     and reader.read_line(typed, layout) == reader.read_line(meant, layout)
+}
+
+// Two reals that touch need a sign or a second point to tell them apart. Counting the meanings
+// isn't enough, since 0.1234567 is read alike whether or not it's divided after the zero.
+fn could_be_two(line: [u8], left: Field, right: Field) -> Bool {
+  (first, second) = (line[left.start..left.end], line[right.start..right.end])
+  left.is_integer() or numbers.is_sign(second[0]) or (first.has('.') and second.has('.'))
 }
