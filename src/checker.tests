@@ -133,3 +133,8 @@ test "a line whose tabs may be two columns wide isn't repaired as if they were o
   expect meant(with_joints([10], "LOAD\t\t10\t\t\t\t\t\t\t\t125."))
     == ["LOAD    10      125.", "LOAD    10                125."]
 }
+
+test "a line with more characters than there are columns is reported and left" {
+  model = with_joints([1], "LOAD     1" + each("1", " 1", "\t1").repeat(each(65, 5000)))
+  expect check(model).map(ruling => ruling.verdict) == [:no_repair]
+}

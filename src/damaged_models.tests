@@ -312,3 +312,9 @@ test "after any damage, every tab, broken continuation and straddling real is re
     expect_plainly_sound(previous, lines[index], next, (try reading).layout)
   }
 }
+
+test "comments, blank lines and CR LF change no repair, and are kept" (seed: u64, forms: Forms) {
+  model = mangled_model(seed, forms)
+  between = each("\r\n", "\n*\tLOAD  1 &\n", "\r\n \t\r\n\n")
+  expect repaired(model.replace("\n", between)) == repaired(model).replace("\n", between)
+}

@@ -62,3 +62,17 @@ test "only the first few of many candidates are listed" {
   expect rows.size == 6
   expect rows[5] == "  ruled out {ruling.finding.ruled_out.size - 5} more"
 }
+
+test "each reason for leaving a line with one plausible repair is given" {
+  (lines, reason) = each(
+    ("LOAD     1 &", "the continuation has to be put right first"),
+    ("JOINT    7      1O.0\nPIN 7", "a faulty JOINT line has to be put right first"),
+    (
+      "LOAD 1 100 1234.56789",
+      "two numbers would still look like one, so give each a decimal point",
+    ),
+  )
+
+  model = "JOINT    1\n{lines}"
+  expect checker.check(model).last().map(describe_verdict) == "  left      {reason}\n"
+}
