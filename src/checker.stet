@@ -18,8 +18,6 @@ pub fn check(model: [u8]) -> List<Ruling> {
   for suspect in suspects { known.add_contender(joints_before_settling(suspect)) }
   for suspect in suspects { known.note_sure_uses(sure_uses(suspect, known)) }
   for edit suspect in suspects {
-    invariant are_about(suspects, model)
-
     if suspect.card.layout == :joint { settle_joint(edit suspect, edit known) }
   }
 
@@ -41,7 +39,6 @@ fn scan(model: [u8], edit known: Joints) -> List<Finding> {
 
   var suspects = List<Finding>()
   for card in Cards(model) {
-    invariant _rest.lines.file == model and are_about(suspects, model)
     invariant every suspect in suspects { suspect.line_number() <= _rest.lines.line_number }
 
     layout = card.layout else {

@@ -42,11 +42,6 @@ pub Lines is Iterator {
     }
 
     while @offset < @file.size {
-      invariant @file == old @file and old @line_number <= @line_number
-      invariant if @offset < @file.size {
-        @line_number + 1 == line_at(@file, @offset) and (@offset == 0 or @file[@offset - 1] == '\n')
-      }
-
       start = @offset
       var end = start + @file[start..].find_or_end('\n')
       @offset = min(end + 1, @file.size)

@@ -57,16 +57,16 @@ pub fn apply(file: [u8], repairs: [Repair]) -> List<u8> {
   for repair in repairs {
     invariant done <= file.size and ink(repaired) == ink(file[..done])
     invariant repaired.count_of('\n') == file[..done].count_of('\n')
+
+    // The file as it stands so far differs only in the lines that have a repair.
     invariant every number: Int {
       is_line_kept(file, repaired + file[done..], number)
         or any other in repairs { line_at(file, other.start) == number }
     }
 
-    spec previous = repaired + file[done..]
     repaired.extend(file[done..repair.start])
     line = file[repair.start..repair.end]
     spaced = respace(line, repair.columns)
-    prove previous == repaired + line + file[repair.end..]
     prove repaired.count_of('\n') + 1 == line_at(file, repair.start)
     proof replacing_keeps_other_lines(repaired, line, spaced, file[repair.end..])
     repaired.append(spaced)

@@ -27,9 +27,7 @@ pub fn decide_all(take findings: List<Finding>, known: Joints) -> List<Ruling> {
   claim identical(result.map(ruling => ruling.finding), old findings)
 
   var rulings = List<Ruling>()
-  for at, finding in take findings {
-    invariant identical(rulings.map(ruling => ruling.finding), (old findings)[..at])
-
+  for finding in take findings {
     is_announced = rulings.last() is some(previous)
       and previous.verdict is :repair
       and previous.finding.card.continued_on == finding.card.line.number

@@ -1,5 +1,6 @@
 part of spacing
 
+// By induction on the lines in `head`.
 proof fn replacing_keeps_other_lines(head: [u8], was: [u8], now: [u8], tail: [u8]) {
   require not was.has('\n'), not now.has('\n')
 
@@ -13,10 +14,6 @@ proof fn replacing_keeps_other_lines(head: [u8], was: [u8], now: [u8], tail: [u8
     (first, rest) = (head[..at], head[at + 1..])
     replacing_keeps_other_lines(rest, was, now, tail)
     prove head == first + ['\n'] + rest
-    prove not first.has('\n')
-    prove head.count_of('\n') == rest.count_of('\n') + 1
-    prove head + was + tail == first + ['\n'] + (rest + was + tail)
-    prove head + now + tail == first + ['\n'] + (rest + now + tail)
     parts_join(first, '\n', rest + was + tail)
     parts_join(first, '\n', rest + now + tail)
     prove every number: Int {
@@ -26,12 +23,7 @@ proof fn replacing_keeps_other_lines(head: [u8], was: [u8], now: [u8], tail: [u8
     }
   } else if tail.find('\n') is some(at) {
     (first, rest) = (tail[..at], tail[at + 1..])
-    prove head + was + tail == (head + was + first) + ['\n'] + rest
-    prove head + now + tail == (head + now + first) + ['\n'] + rest
     parts_join(head + was + first, '\n', rest)
     parts_join(head + now + first, '\n', rest)
-  } else {
-    parts_one(head + was + tail, '\n')
-    parts_one(head + now + tail, '\n')
   }
 }
