@@ -36,12 +36,12 @@ Which repairs are plausible:
 - A faulty JOINT line can't mean a joint that's defined elsewhere. If it could mean one that no
   other line could define, and that some line uses in each of its plausible meanings, it isn't taken
   to mean a joint that's unused or that another line could define, except as below. The same goes if
-  both lines are in their columns and have that joint in their fields, unless the JOINT line is one
-  slip from defining another.
+  both lines are in their columns and have that joint in their fields.
 - If adding or dropping up to three spaces in one place would put each number at the right of its
   field, or if tabs at a width from 2 to 8 would put the line in its columns, that's a plausible
   meaning beside any others, but never alone. If the rules above don't find it, it's listed after
-  those that they do. A JOINT line with no repair may still define its joint.
+  those that they do. A JOINT line with no repair may still define its joint, and the need for
+  another joint never rules that one out.
 
 Lines that are in their columns, as README.md defines them:
 - The values in the fields are a plausible meaning beside any others. If the rules above don't find

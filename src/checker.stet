@@ -78,11 +78,11 @@ fn weigh(edit suspect: Finding, known: Joints) {
   }
 
   suspect.rule_out(candidate => known.objection(Integers(candidate.text, layout), line.number))
-  needed = needed_joints(suspect, known)
-  suspect.rule_out(candidate => needless_joint(candidate, needed, known))
+  (needed, restored) = (needed_joints(suspect, known), restored_joints(suspect))
+  suspect.rule_out(candidate => needless_joint(candidate, needed, restored, known))
   suspect.add_origins(origin => {
     known.objection(Integers(origin.text, layout), line.number)
-      else needless_joint(origin, needed, known)
+      else needless_joint(origin, needed, restored, known)
   })
 }
 
@@ -99,24 +99,31 @@ fn sure_uses(suspect: Finding, known: Joints) -> List<Int> {
 
 // The joints that the model may use and only this line could define. A joint of its own needn't be
 // used at all, so mere guesses at other lines are no reason to give it another. They may only
-// confirm a joint that both lines have in their columns, if no slip could have put it there.
+// confirm a joint that both lines have in their columns.
 fn needed_joints(suspect: Finding, known: Joints) -> List<Int> {
   numbers = possible_joints(suspect).filter(number => known.depends_on_contender(number))
   typed = typed_joint(suspect.card)
   is_needed = numbers.any(number => {
-    known.is_surely_used(number)
-      or (number == typed and known.is_used_as_read(number) and origin_joints(suspect) == [number])
+    known.is_surely_used(number) or (number == typed and known.is_used_as_read(number))
   })
 
   if is_needed { numbers } else { [] }
 }
 
+// The joints that a JOINT line defines once a slip or its tabs are undone.
+fn restored_joints(suspect: Finding) -> List<Int> {
+  if suspect.card.layout != :joint { return [] }
+  new_joints(suspect.origins.filter(origin => not origin.is_as_typed))
+}
+
 // If a JOINT line could mean joints that the model needs and no other line provides, it doesn't
 // mean one that the model can do without. But only the joints that are used as read can overrule
-// what was typed in its columns.
-fn needless_joint(candidate: Candidate, needed: [Int], known: Joints) -> Fault? {
+// what was typed in its columns. Nothing overrules a restored joint, as the model may simply lack
+// the other.
+fn needless_joint(candidate: Candidate, needed: [Int], restored: [Int], known: Joints) -> Fault? {
   if needed.is_empty() { return none }
   number = new_joint(candidate)
+  if restored.has(number) { return none }
   is_overruled = not candidate.is_as_typed
     or (needed.any(other => known.is_used_as_read(other)) and not known.is_used_as_read(number))
   if is_overruled and not needed.has(number) { :needless_joint(number) } else { none }

@@ -55,7 +55,11 @@ test "a guess at another line doesn't renumber a joint that no line uses" {
 }
 
 test "a faulty line settles a JOINT line if the model leaves it just one joint" {
-  expect meant(" JOINT   25\nLOAD    2150.0") == ["JOINT    2         5", "LOAD     2     150.0"]
+  expect meant(" JOINT  255.\nLOAD    2150.0") == ["JOINT    2       55.", "LOAD     2     150.0"]
+}
+
+test "a JOINT line that slipped isn't renumbered to supply a joint that's missing" {
+  expect meant(" JOINT   12\nPIN      1") == ["JOINT    1         2", "JOINT   12"]
 }
 
 test "two faulty lines are never settled as the same joint" {

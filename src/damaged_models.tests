@@ -156,6 +156,24 @@ test "a slip is never repaired to anything but the original values" (seed: u64, 
   }
 }
 
+test "a JOINT line keeps its values even if the model lacks some other joints" (seed: u64) {
+  for offset in 0..u64(5) {
+    var rng = random.new(seed *% 5 +% offset)
+    var model = right_aligned_model(edit rng, :common)
+    model = model.filter(line => not line.starts_with("JOINT") or rng.chance(0.6))
+    original = readings(model.join("\n"))
+    for edit line in model { slip(edit rng, edit line, 3) }
+
+    slipped = model.join("\n")
+    result = readings(repaired(slipped))
+    for ruling in checker.check(slipped) {
+      if ruling.verdict is :repair and ruling.finding.card.layout == :joint {
+        expect result[line_index(ruling)] == original[line_index(ruling)]
+      }
+    }
+  }
+}
+
 // Each of the common decimals has at least three characters.
 test "a slip of one or two spaces that changes a common value is reported" (seed: u64) {
   (sound, slipped) = with_slips(seed, :common, 2)
