@@ -1,5 +1,10 @@
 # Notes
 
+## Open questions
+- Does rule 5 cover a line whose joint has no JOINT line, or a JOINT line that was itself repaired
+  wrongly? It's taken not to. If joint 21 is missing, `LOAD    2 1` is repaired onto joint 2, since
+  leaving it would mean that the model's joints could never rule a repair out.
+
 ## Rules that must always hold
 1. A repair only moves blanks. It never changes, adds, drops or reorders a digit, a sign, a decimal
    point or anything else that I typed.

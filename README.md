@@ -61,9 +61,10 @@ an `&` in column 64 it takes the next line for a continuation, whatever that lin
 
 Vector compares turn each line into 64-bit masks of digits, signs, points and blanks
 (src/classes.stet). A few dozen bit operations compare those with all the field boundaries at once
-(src/columns.stet). Only a line that fails is searched for repairs (src/candidates.stet). NOTES.md
+(src/columns.stet). Only a line that fails is searched for repairs (src/candidates.stet), and has its
+slip or its tabs undone exactly, in case the search missed that meaning (src/origins.stet). NOTES.md
 says which repairs count as plausible. A sound model of a million lines (36 MB) is checked in about
-0.05 s, and one with 70,000 slips in 0.4 s.
+0.06 s, and one with 70,000 slips in 0.6 s.
 
 A line is *in its columns* if its name is in place, it has no tab, it has nothing but an `&` outside
 its name and fields, and each field, taken alone, is blank or holds one valid number with no gap,
@@ -75,7 +76,9 @@ any others, so the line is left for you.
 
 - Numbers that touch may be reported though they're right. A file can't always say whether `512.5`
   across a boundary is one number or two.
-- A slip in a line whose numbers aren't at the right of their fields may be repaired wrongly.
+- A slip in a line whose numbers aren't at the right of their fields may be repaired wrongly. So may
+  a line with several slips, with one of more than three spaces, or with both a slip and a tab.
+- A slipped line whose joint has no JOINT line may be repaired onto a joint that has one.
 - A slip that leaves a sound line can't be seen, as when two spaces move `5.` wholly into the next
   field, or three move `5.0`.
 - The repairs assume that only blanks went wrong, so read the report before using the copy.
@@ -85,23 +88,32 @@ any others, so the line is left for you.
 Proved, for every run that doesn't panic:
 - A repair only moves blanks. Apart from spaces and tabs, the file that's saved has the same bytes
   in the same order as the file that was read, and the program writes no file in any other way.
-- A line for which two plausible repairs were found is called ambiguous, and each repair that's
-  chosen is the only plausible one found for its line. Finding them is only tested.
+- A line is saved byte for byte, under the same line number, unless a fault and exactly one plausible
+  repair were found for it. So a line for which two were found is left as it was, and so is any line
+  that passes the quick test of its columns. Finding the faults and the repairs is only tested, and
+  so is printing them.
 - The masks put the character in each of a line's 64 columns in the right class.
+- If the masks pass the comparison, no number has a gap, and only a decimal with no exponent stops
+  short. A number touches the one before only if it fills its field, and an integer, a sign or a
+  second point tells them apart. That a line which fails is then reported is only tested.
+
+Checked on every run: the copy isn't the original file. It's proved that nothing is saved unless that
+check has passed.
 
 Only tested:
 - The values shown as read come from a plain reader in exact decimals (src/reader.stet). They're
   compared with a separate one in Python on 50,000 random lines, but not with a FORTRAN compiler.
-- The comparison with the field boundaries agrees with one that looks at a field at a time.
-- In random models with each number at the right of its field, a line with one slip of up to three
-  spaces is never repaired to anything but its original values. If the slip changes a value, it's
-  reported, unless the line has a decimal that's no longer than the slip, such as `5.`.
+- The comparison also finds unreadable numbers and stray characters, and raises no other alarms. It
+  agrees with one that looks at a field at a time.
+- In random correct models with each number at the right of its field, a line with one slip of up to
+  three spaces is never repaired to anything but its original values. If the slip changes a value,
+  it's reported, unless the line has a decimal that's no longer than the slip, such as `5.`. These
+  models have numbers of any form, lines in any order, and joints that no line uses.
 - In random correct models of any style, a line whose spaces an editor turned into tabs, at a width
   from 2 to 8, is reported, and is either repaired to its original values or left.
 - In random correct models with decimals anywhere in their fields, the repaired copy is read exactly
   as the model is, and a real that's then typed across two real fields is reported.
-- After random damage of any kind, a repaired line is sound and is read as shown, and no other line
-  changes.
+- After random damage of any kind, a repaired line is sound, is read as the report says, and uses
+  only joints that the model has. Every tab and broken continuation is reported, and so is a run
+  across two real fields that has no sign at the boundary and no second point.
 - Each kind of fault is reported, and the copy is whole or missing if the power or the disk fails.
-
-That the copy isn't the original file is checked on every run.

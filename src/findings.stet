@@ -11,7 +11,7 @@ pub data Finding {
   card: Card,
   faults: List<Fault> = [],
   meant: List<Candidate> = [],    // The plausible repairs.
-  origins: List<Candidate> = [],  // These are plausible too, but only beside another.
+  origins: List<Candidate> = [],  // These join `meant` later, if it has any others.
   ruled_out: List<Fault> = [],    // Why the rest of the model excludes the other candidates.
 }
 
