@@ -11,7 +11,7 @@ import ./report
 import ./verdicts { Ruling }
 
 // Many of these begin with another, so that a wrong division often names a real joint.
-const joint_numbers = [1, 2, 5, 12, 15, 25, 125, 150, 1250, 12500, 12505]
+pub const joint_numbers = [1, 2, 5, 12, 15, 25, 125, 150, 1250, 12500, 12505]
 
 const reals: List<Text> = [
   "", "", "0", "5", "50", "-250", "0.0", "5.0", "500.0", "-12.5", "125.", ".125", "2.1E5", "1.5E-3",
@@ -82,7 +82,7 @@ pub fn right_aligned_model(edit rng: Rng, forms: Forms) -> List<List<u8>> {
 }
 
 // Adds or drops up to `most` spaces in one place. Slips among the joints do the most harm.
-fn slip(edit rng: Rng, edit line: List<u8>, most: Int) {
+pub fn slip(edit rng: Rng, edit line: List<u8>, most: Int) {
   at = rng.below(if rng.chance(0.5) { line.size } else { min(line.size, 20) })
   is_added = rng.chance(0.5)
   for _ in 0..=rng.below(most) {

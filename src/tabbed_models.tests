@@ -20,7 +20,7 @@ fn with_tabs(line: [u8], tab_width: Int, least_spaces: Int) -> List<u8> {
 expect with_tabs("LOAD     1 2.5  ", 4, 2) == "LOAD\t 1 2.5\t".bytes
 
 // An editor with any tab width from 2 to 8 changes some of the lines, or all of them.
-fn edited(edit rng: Rng, model: [u8]) -> List<u8> {
+pub fn edited(edit rng: Rng, model: [u8]) -> List<u8> {
   (tab_width, least_spaces) = (rng.between(2, 8), rng.between(1, 2))
   share = if rng.chance(0.5) { 0.3 } else { 1.0 }
   var lines = List<List<u8>>()
