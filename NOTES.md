@@ -1,9 +1,7 @@
 # Notes
 
 ## Open questions
-- Does rule 5 cover a line whose joint has no JOINT line, or a JOINT line that was itself repaired
-  wrongly? It's taken not to. If joint 21 is missing, `LOAD    2 1` is repaired onto joint 2, since
-  leaving it would mean that the model's joints could never rule a repair out.
+None.
 
 ## Rules that must always hold
 1. A repair only moves blanks. It never changes, adds, drops or reorders a digit, a sign, a decimal
@@ -75,5 +73,9 @@ What's reported:
 What's repaired:
 - A line is repaired only if that leaves nothing wrong with it. An `&` is never added or removed, and
   is moved to column 64 only if a continuation follows.
+- A line is left, with its one plausible repair shown, if undoing its tabs, or at most one slip from
+  the right of its fields, gives readable values that were ruled out. So if joint 21 is missing,
+  `LOAD    2 1` isn't repaired onto joint 2. Nor is any line repaired onto a joint that only such a
+  JOINT line's repair would define.
 - A repaired line has each number at the right of its field, no trailing blanks, and its own ending.
 - The copy is written even if lines are left, and replaces any file of its name but the original.

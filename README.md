@@ -78,7 +78,6 @@ any others, so the line is left for you.
   across a boundary is one number or two.
 - A slip in a line whose numbers aren't at the right of their fields may be repaired wrongly. So may
   a line with several slips, with one of more than three spaces, or with both a slip and a tab.
-- A slipped line whose joint has no JOINT line may be repaired onto a joint that has one.
 - A slip that leaves a sound line can't be seen, as when two spaces move `5.` wholly into the next
   field, or three move `5.0`.
 - The repairs assume that only blanks went wrong, so read the report before using the copy.
@@ -111,6 +110,8 @@ Only tested:
   models have numbers of any form, lines in any order, and joints that no line uses.
 - In random correct models of any style, a line whose spaces an editor turned into tabs, at a width
   from 2 to 8, is reported, and is either repaired to its original values or left.
+- In random models with each number at the right of its field, and joints that are unknown, repeated,
+  left out or defined twice, such a slip or such tabs are still repaired only to the values typed.
 - In random correct models with decimals anywhere in their fields, the repaired copy is read exactly
   as the model is, and a real that's then typed across two real fields is reported.
 - After random damage of any kind, a repaired line is sound, is read as the report says, and uses

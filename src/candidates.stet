@@ -13,6 +13,10 @@ pub data Candidate {
   columns: u64,
   text: List<u8>,
   is_as_typed: Bool,  // The typed line is in its columns, and its fields hold these same values.
+
+  // Undoing the line's tabs gives these values, or so does undoing at most one slip, with each
+  // number then at the right of its field. Only origins.stet looks for this.
+  is_restored: Bool = false,
 }
 
 // An editor may have shown tabs at any of these widths. The old program's is 1.

@@ -110,7 +110,8 @@ fn needed_joints(suspect: Finding, known: Joints) -> List<Int> {
   if is_needed { numbers } else { [] }
 }
 
-// The joints that a JOINT line defines once a slip or its tabs are undone.
+// The joints that a JOINT line defines once a slip or its tabs are undone, unless that leaves the
+// values in its fields as they are.
 fn restored_joints(suspect: Finding) -> List<Int> {
   if suspect.card.layout != :joint { return [] }
   new_joints(suspect.origins.filter(origin => not origin.is_as_typed))
@@ -138,11 +139,18 @@ fn settle_joint(edit suspect: Finding, edit known: Joints) {
   weigh(edit suspect, known)
   after = possible_joints(suspect)
   known.remove_contender(before)
-  if after is [only] and not suspect.meant.is_empty() {
+  if after is [only] and is_sure_to_define(suspect, only) {
     known.define(only, suspect.card.line.number)
   } else {
     known.add_contender(after)
   }
+}
+
+// `number` is the line's one possible joint. If another meaning may have been typed, the line only
+// counts as defining the joint that's in its columns.
+fn is_sure_to_define(suspect: Finding, number: Int) -> Bool {
+  not suspect.meant.is_empty()
+    and (not suspect.has_lost_origin() or typed_joint(suspect.card) == number)
 }
 
 // A line contends for the joints of its origins, even before they're candidates.

@@ -52,9 +52,15 @@ pub fn Finding.rule_out(edit self, objection: fn(Candidate) -> Fault?) {
 // added alone, or a real that's too wide would pass as two.
 pub fn Finding.add_origins(edit self, objection: fn(Candidate) -> Fault?) {
   if @meant.is_empty() { return }
-  for origin in take replace(edit @origins, []) {
+  for origin in copy @origins {
     if not @has_meaning(origin) { @consider(origin, objection) }
   }
+}
+
+// Whether undoing a slip or tabs gives a line that has been ruled out. That may still be what the
+// student typed, as a model can have mistakes in its joints too.
+pub fn Finding.has_lost_origin(self) -> Bool {
+  @origins.any(origin => origin.is_restored and not @has_meaning(origin))
 }
 
 fn Finding.has_meaning(self, origin: Candidate) -> Bool {

@@ -1,4 +1,4 @@
-// Works backward from a faulty line to the correct lines that it could have come from. The search
+// Works backward from a faulty line to the readable lines that it could have come from. The search
 // in candidates.stet goes by what looks likely, so it can miss the one that it did come from.
 import ./candidates { Candidate }
 import ./cards { Card }
@@ -13,9 +13,9 @@ import ./spacing
 // An editor that turned spaces into tabs may have used any width up to this.
 const max_tab_width = 8
 
-// Some of the results may be read alike.
+// Some of the results may be read alike, and their integers may be blank or below 1.
 pub fn find(card: Card, layout: Layout) -> List<Candidate> {
-  if card.line.text.has('\t') { untabbed(card, layout) } else { unslipped(card, layout) }
+  if card.line.text.has('\t') { untabbed(card) } else { unslipped(card, layout) }
 }
 
 // Returns the lines with each number at the right of its field that are one slip away, and then the
@@ -30,18 +30,26 @@ fn unslipped(card: Card, layout: Layout) -> List<Candidate> {
   }
 
   var origins = List<Candidate>()
+  var is_restored = columns.is_right_aligned(card.ink(), layout)
   for ink in before_slip(card.ink(), layout) {
-    origin = with_ink(card, ink, is_as_typed: false)
+    origin = restore(card, ink)
     reading = reader.read_line(origin.text, layout)
-    if reading != typed and is_valid(origin.text, reading) { origins.push(origin) }
+    if reading == typed {
+      is_restored = true
+    } else if reading.values.all(value => value is not none) {
+      origins.push(origin)
+    }
   }
 
-  if typed is not none { origins.push(with_ink(card, card.ink(), is_as_typed: true)) }
+  if typed is not none {
+    origins.push(Candidate { ..restore(card, card.ink()), is_as_typed: true, is_restored })
+  }
+
   origins
 }
 
 // Returns the line as it looks at each tab width that puts it in its columns.
-fn untabbed(card: Card, layout: Layout) -> List<Candidate> {
+fn untabbed(card: Card) -> List<Candidate> {
   var origins = List<Candidate>()
   for tab_width in 2..=max_tab_width {
     text = expand_tabs(card.line.text, tab_width)
@@ -49,9 +57,7 @@ fn untabbed(card: Card, layout: Layout) -> List<Candidate> {
     body_end = expand_tabs(card.line.text[..card.body_end], tab_width).size
     line = Line { ..card.line, text, rest_of_file: text }
     expanded = Card { ..card, line, body_start, body_end }
-    if expanded.is_in_columns() and is_valid(text, reader.read_line(text, layout)) {
-      origins.push(with_ink(card, expanded.ink(), is_as_typed: false))
-    }
+    if expanded.is_in_columns() { origins.push(restore(card, expanded.ink())) }
   }
 
   origins
@@ -71,15 +77,10 @@ fn expand_tabs(line: [u8], tab_width: Int) -> List<u8> {
 }
 
 // Moves the card's name and body to the columns in `ink`.
-fn with_ink(card: Card, ink: u64, is_as_typed: Bool) -> Candidate {
+fn restore(card: Card, ink: u64) -> Candidate {
   mask = ink | card.mark_mask()
-  Candidate { columns: mask, text: spacing.respace(card.line.text, mask), is_as_typed }
-}
-
-fn is_valid(line: [u8], reading: Reading) -> Bool {
-  reading.values.all(value => value is not none) and reading.layout.fields().all(field => {
-    not field.is_integer() or (reader.read_integer(line, field) is some(number) and number > 0)
-  })
+  text = spacing.respace(card.line.text, mask)
+  Candidate { columns: mask, text, is_as_typed: false, is_restored: true }
 }
 
 // Tries adding and dropping a few spaces before each of the columns in `ink`, and returns the masks

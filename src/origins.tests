@@ -21,14 +21,22 @@ test "a line that's in its columns is its own last origin" {
     == ["LOAD     1    -250.0", "LOAD     1       -250.0"]
 }
 
-test "no slip explains a long way to move, a typo or a missing joint" {
-  line = each("LOAD12     500.0", "LOAD    12    5OO.0", "LOAD          500", "PIN     0")
-  expect origins_of(line) == []
+test "no slip explains a long way to move or a typo" {
+  expect origins_of(each("LOAD12     500.0", "LOAD    12    5OO.0")) == []
+}
+
+test "a line may have come from one whose joint is blank or zero" {
+  expect origins_of("LOAD          500") == ["LOAD             500"]
+  expect origins_of("PIN     0") == ["PIN      0"]
 }
 
 test "tabs are undone at each width that puts the line in its columns" {
   expect origins_of("LOAD\t\t12\t\t\t\t\t\t\t\t125.") == ["LOAD    12                125."]
-  expect origins_of("JOINT\t 10.0\t\t3.5")
-    == ["JOINT    10.0       3.5", "JOINT   10.0         3.5", "JOINT    10.0           3.5"]
+  expect origins_of("JOINT\t 10.0\t\t3.5") == [
+    "JOINT    10.0       3.5",
+    "JOINT      10.0          3.5",
+    "JOINT   10.0         3.5",
+    "JOINT    10.0           3.5",
+  ]
   expect origins_of("LOAD\t1\t500") == []
 }

@@ -30,6 +30,7 @@ fn describe_verdict(ruling: Ruling) -> Text {
     :broken_continuation => "the continuation has to be put right first"
     :doubtful_joint => "a faulty JOINT line has to be put right first"
     :run_together => "two numbers would still look like one, so give each a decimal point"
+    :doubtful_meaning => "you may have meant what's ruled out, and a repair would hide that"
   }
 
   row("left", reason)

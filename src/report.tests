@@ -66,6 +66,7 @@ test "only the first few of many candidates are listed" {
 test "each reason for leaving a line with one plausible repair is given" {
   (lines, reason) = each(
     ("LOAD     1 &", "the continuation has to be put right first"),
+    ("LOAD    1 2", "you may have meant what's ruled out, and a repair would hide that"),
     ("JOINT    7      1O.0\nPIN 7", "a faulty JOINT line has to be put right first"),
     (
       "LOAD 1 100 1234.56789",

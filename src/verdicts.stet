@@ -15,6 +15,8 @@ pub type Verdict =
   | broken_continuation
   | doubtful_joint
   | run_together
+  // There's one plausible repair, but it might hide a mistake in the line's integers.
+  | doubtful_meaning
 
 pub type Ruling { pub readonly finding: Finding, pub readonly verdict: Verdict }
   claim if @finding.meant.size >= 2 { @verdict is :ambiguous }
@@ -53,7 +55,8 @@ fn decide(finding: Finding, only: Candidate, is_announced: Bool, known: Joints) 
 
   if stays_broken { return :broken_continuation }
   if not known.are_certain(Integers(only.text, layout)) { return :doubtful_joint }
-  if has_flaws(only.text, layout) { :run_together } else { :repair }
+  if has_flaws(only.text, layout) { return :run_together }
+  if finding.has_lost_origin() { :doubtful_meaning } else { :repair }
 }
 
 fn has_flaws(repaired: [u8], layout: Layout) -> Bool {

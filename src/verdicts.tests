@@ -36,16 +36,15 @@ test "a slip isn't repaired in a way that hides a mistake in the line's joints" 
     "LOAD     12              -500.0",  // There's no joint 12.
     "LOAD    1 2",
     "LOAD    12345.6789",                        // Two spaces were dropped.
-    "JOINT   12\n JOINT   12",                   // The joint is defined twice.
+    "JOINT   25\n JOINT   25",                   // The joint is defined twice.
     "JOINT   12\nBEAM      1   12   12",         // The beam ends where it starts.
     "JOINT    2\nBEAM      1   12",              // It has only one end.
     "JOINT   12\nBEAM\t11   15   12 1582.0766",  // There's no joint 15.
   )
 
-  [verdict] = verdicts_on(lines) else panic("there's one faulty line")
-  expect verdict is not :repair
+  expect verdicts_on(lines) == [:doubtful_meaning]
 }
 
 test "a second definition of a joint doesn't supply another to repair a line onto" {
-  expect not verdicts_on("JOINT   25\n JOINT   25\nPIN 2").has(:repair)
+  expect verdicts_on("JOINT   25\n JOINT   25\nPIN 2") == [:doubtful_meaning, :doubtful_joint]
 }
