@@ -142,3 +142,10 @@ test "a line with more characters than there are columns is reported and left" {
   model = with_joints([1], "LOAD     1" + each("1", " 1", "\t1").repeat(each(65, 5000)))
   expect check(model).map(ruling => ruling.verdict) == [:no_repair]
 }
+
+test "a fault later in a JOINT line doesn't move a correct line onto another joint" {
+  faulty = each("JOINT   216.0       3,5", "JOINT   216.0       3.5".pad_end(45) + "apex")
+  others = each("JOINT    2\nLOAD    2150.0", "JOINT    215.0\nPIN     21")
+  model = "{faulty}\n{others}"
+  expect verdicts.repaired_copy(model, check(model)).utf8_lossy() == model
+}
