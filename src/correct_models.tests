@@ -2,7 +2,7 @@
 // checker makes of them.
 import random { Rng }
 import ./checker
-import ./damaged_models { line_index, readings, repaired }
+import ./damaged_models { line_index, readings, repaired, slip }
 import ./layouts { Field, Layout }
 import ./reader
 
@@ -76,6 +76,31 @@ test "if a correct line is given any meanings, just one is what's read from it" 
     (meant, reading) = (ruling.finding.meant, try original[line_index(ruling)])
     expect meant.is_empty()
       or meant.count(candidate => reader.read_line(candidate.text, reading.layout) == reading) == 1
+  }
+}
+
+// Adds something that no move of blanks can mend, anywhere after the joint's number.
+fn add_typo(edit rng: Rng, edit line: List<u8>) {
+  at = rng.between(10, if rng.chance(0.8) { line.size } else { 70 })
+  line.grow_to(at + 1, ' ')
+  line[at] = "O,l#"[rng.below(4)]
+}
+
+test "JOINT lines with typos, slipped or not, change nothing that's read from the others" (
+  seed: u64,
+) {
+  var rng = random.new(seed)
+  for _ in 0..5 {
+    model = correct_model(edit rng)
+    var lines = model.lines().map(line => copy line.bytes)
+    for edit line in lines {
+      if not line.starts_with("JOINT") or rng.chance(0.6) { continue }
+      add_typo(edit rng, edit line)
+      if rng.chance(0.5) { slip(edit rng, edit line, 8) }
+    }
+
+    damaged = lines.join("\n")
+    expect readings(repaired(damaged)) == readings(damaged)
   }
 }
 
