@@ -64,6 +64,8 @@ What's reported:
 - An aligned line with an unknown, repeated or redefined joint is reported, and never repaired. Only
   its first such fault is named. Beam and plate numbers needn't be unique.
 - Using a joint that a faulty JOINT line may define isn't a fault, but no line is repaired onto it.
+- A JOINT line with no plausible repair may define any joint that its digits begin with, unless an
+  integer stands apart at the right of its joint field.
 - Comments, and lines of only spaces and tabs, are ignored, even between a line and its continuation.
 - A line with a tab is reported for its first tab, and not for its columns.
 - At most five plausible repairs and five reasons against others are listed, with a count of the rest.

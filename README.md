@@ -113,7 +113,8 @@ Only tested:
 - In random models with each number at the right of its field, and joints that are unknown, repeated,
   left out or defined twice, such a slip or such tabs are still repaired only to the values typed.
 - In random correct models with decimals anywhere in their fields, the repaired copy is read exactly
-  as the model is, and a real that's then typed across two real fields is reported.
+  as the model is, and a real that's then typed across two real fields is reported. A letter or
+  a comma after the joint in some JOINT lines changes nothing that's read from the other lines.
 - After random damage of any kind, a repaired line is sound, is read as the report says, and uses
   only joints that the model has. Every tab and broken continuation is reported, and so is a run
   across two real fields that has no sign at the boundary and no second point.

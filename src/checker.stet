@@ -161,15 +161,14 @@ fn joints_before_settling(suspect: Finding) -> List<Int> {
 }
 
 // The joints that a line may have been meant to define. If it has no plausible repair, its origins
-// and its joint field or first word are the best guesses, which keep one typo from being reported
-// on every line that uses the joint.
+// and its first digits are the best guesses. They keep one typo from being reported on every line
+// that uses the joint, and those lines from being repaired onto another.
 fn possible_joints(suspect: Finding) -> List<Int> {
   card = suspect.card
   if card.layout != :joint { return [] }
   if not suspect.meant.is_empty() { return new_joints(suspect.meant) }
   var numbers = origin_joints(suspect)
-  guess = typed_joint(card) else joints.leading_number(card.body())
-  if guess is some(number) { _ = numbers.push_unique(number) }
+  for number in joints.leading_numbers(card) { _ = numbers.push_unique(number) }
   numbers
 }
 

@@ -71,6 +71,11 @@ test "a faulty JOINT line isn't reported again wherever its joint is used" {
   expect check(model).map(ruling => ruling.finding.card.line.number) == [1]
 }
 
+test "but it doesn't excuse another joint, if its own stands apart in its field" {
+  model = "JOINT   12      3O.0\nPIN      1\nPIN    123"
+  expect check(model).map(ruling => ruling.finding.card.line.number) == [1, 2, 3]
+}
+
 test "a joint that touches the one before and stops short is reported" {
   expect meant(with_joints([125, 1250], "BEAM     2 1250125")) == ["BEAM     2 1250  125"]
 }

@@ -1,6 +1,8 @@
 // Keeps track of the model's joints, and checks a line's joint numbers against them.
+import ./cards { Card }
 import ./faults { Fault }
 import ./layouts { Field, Layout }
+import ./lines { blanks }
 import ./reader
 
 // A joint's number has five columns.
@@ -39,9 +41,26 @@ pub fn Integers.used_joints(self) -> List<Int> {
   numbers
 }
 
-// The first word of a text, if it could be a joint's number.
-pub fn leading_number(text: [u8]) -> Int? {
-  number = try (try text.words().first()).to_int()
+// The joint numbers that a JOINT line's body could begin with. Unless one stands apart at the right
+// of its field, it may have a gap in it, or run into the next number.
+pub fn leading_numbers(card: Card) -> List<Int> {
+  (text, field) = (card.line.text, Layout.joint.fields()[0])
+  first = card.body().words().first() else return []
+  if text.skip(card.body_start, " ") + first.size == field.end and to_joint(first) is some(number) {
+    return [number]
+  }
+
+  characters = card.body().filter(byte => not blanks.has(byte))
+  var numbers = List<Int>()
+  for size in 1..=min(field.width(), characters.size) {
+    if to_joint(characters[..size]) is some(number) { numbers.push(number) }
+  }
+
+  numbers
+}
+
+fn to_joint(text: [u8]) -> Int? {
+  number = try text.to_int()
   if 1 <= number <= max_joint { number } else { none }
 }
 
