@@ -154,3 +154,13 @@ test "a fault later in a JOINT line doesn't move a correct line onto another joi
   model = "{faulty}\n{others}"
   expect verdicts.repaired_copy(model, check(model)).utf8_lossy() == model
 }
+
+test "listed numbers aren't run together because one happens to end a field" {
+  (line, listed) = each(
+    ("JOINT 56 -234 2.10E8 -7510.1", "JOINT   56      -234    2.10E8   -7510.1"),
+    ("JOINT  434  60338  2.7055  -33", "JOINT  434     60338    2.7055       -33"),
+    ("JOINT 19 1.51E-4 7.5 -3332", "JOINT   19   1.51E-4       7.5     -3332"),
+  )
+
+  expect meant(line).has(listed)
+}
