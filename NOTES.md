@@ -29,12 +29,14 @@ Which repairs are plausible:
 - A number may belong to a field that's up to three columns away, to one that holds more than a third
   of it, or to one that's no farther than that. Without a point, or with an exponent, the distance
   is to the field's last column.
-- A number that ends in a real field's last column, and is the only one to begin there, stays.
+- A number that ends in a real field's last column, and is the only one to begin there, stays,
+  unless the line could be a list, with no tab and no gap of over three spaces after its integers.
 - Numbers that are listed with up to three spaces between them, or a tab for each field, may go in
   successive fields. A tab is also tried at widths of 1, 4 and 8.
 - One gap of up to three spaces inside a number may be closed.
 - A run of characters may be divided at a sign, between two points, or after an integer if the run
-  crosses a boundary. A real that's merely too wide is never divided.
+  crosses a boundary. A real that's merely too wide is never divided. The second number can't begin
+  with a zero and another digit, unless it's an integer that fills its own columns.
 - A line may only use joints that a JOINT line defines, above or below it, and each only once.
 - A faulty JOINT line can't mean a joint that's defined elsewhere. If it could mean one that no
   other line could define, and that some line uses in each of its plausible meanings, it isn't taken

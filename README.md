@@ -112,6 +112,8 @@ Only tested:
   from 2 to 8, is reported, and is either repaired to its original values or left.
 - In random models with each number at the right of its field, and joints that are unknown, repeated,
   left out or defined twice, such a slip or such tabs are still repaired only to the values typed.
+- In random correct models, a line that's retyped as a list, with one to three spaces between its
+  numbers and no field skipped, is repaired to those numbers or left.
 - In random correct models with decimals anywhere in their fields, the repaired copy is read exactly
   as the model is, and a real that's then typed across two real fields is reported. A letter or
   a comma after the joint in some JOINT lines changes nothing that's read from the other lines.

@@ -53,7 +53,12 @@ pub fn find(card: Card, layout: Layout) -> List<Candidate> {
 data Position { column: Int, spaces: Int, tabs: Int }
 
 // `characters` is the line's body without its blanks, and there's a position for each.
-type Search { fields: [Field], characters: List<u8>, positions: List<Position> }
+type Search {
+  fields: [Field],
+  characters: List<u8>,
+  positions: List<Position>,
+  is_list: Bool = false,
+}
 
 fn Search.new(card: Card, layout: Layout, tab_width: Int) -> Search {
   var search = Search { fields: layout.fields(), characters: [], positions: [] }
@@ -75,7 +80,17 @@ fn Search.new(card: Card, layout: Layout, tab_width: Int) -> Search {
     }
   }
 
+  search.is_list = is_list(search.positions, search.fields)
   search
+}
+
+// Whether the line has no tab, and no wide gap after its integer fields. Its numbers may then be in
+// their columns by chance.
+fn is_list(positions: [Position], fields: [Field]) -> Bool {
+  integers_end = fields.last_where(field => field.is_integer())?.end else 0
+  positions.all(position => {
+    position.tabs == 0 and (position.spaces <= max_slip or position.column < integers_end)
+  })
 }
 
 // The characters before `placed` have gone to `columns`, in the fields before `next_field`. The
@@ -122,6 +137,8 @@ fn Search.can_place(self, progress: Progress, size: Int, index: Int) -> Bool {
   if @touches_previous(first) {
     if skipped > 0 or not @can_cut_before(progress, end, index) { return false }
     if piece.text.all(byte => byte.is_digit()) { return is_in_reach }
+  } else if @is_list and skipped == 0 and not piece.has_gap() and not @touches_previous(end) {
+    return true
   } else if @settled_field(piece, progress) is some(settled) {
     return index == settled
   }
@@ -132,6 +149,7 @@ fn Search.can_place(self, progress: Progress, size: Int, index: Int) -> Bool {
 // Whether a number in field `index` could begin where the latest one ends, with no blank between.
 fn Search.can_cut_before(self, progress: Progress, end: Int, index: Int) -> Bool {
   (latest, piece) = (@piece(progress.latest, progress.placed), @piece(progress.placed, end))
+  if @fields[index].is_integer() and piece.fills(@fields[index]) { return true }
   if not slips.may_touch(latest, piece, @fields[index]) { return false }
   run = @run_around(progress.placed, progress.latest, end)
   slips.can_split(run, piece, @fields[index - 1], @fields)

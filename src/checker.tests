@@ -164,3 +164,8 @@ test "listed numbers aren't run together because one happens to end a field" {
 
   expect meant(line).has(listed)
 }
+
+test "a joint that zeros make as wide as its field isn't divided among them" {
+  model = with_joints([5, 25], "BEAM    1200025    5 0.5 2.1E5")
+  expect meant(model).has("BEAM    1200025    5       0.5     2.1E5")
+}

@@ -43,7 +43,11 @@ pub fn Piece.suits(self, field: Field) -> Bool {
   }
 }
 
-fn Piece.has_gap(self) -> Bool { @end - @start > @text.size }
+pub fn Piece.has_gap(self) -> Bool { @end - @start > @text.size }
+
+pub fn Piece.fills(self, field: Field) -> Bool {
+  @start == field.start and @end == field.end and not @has_gap()
+}
 
 // Closing a gap and then cutting anywhere could make almost any number. So a piece with a gap may
 // touch another only where the second has a visible reason to begin. `field` is the second's.
