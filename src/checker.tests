@@ -169,3 +169,8 @@ test "a joint that zeros make as wide as its field isn't divided among them" {
   model = with_joints([5, 25], "BEAM    1200025    5 0.5 2.1E5")
   expect meant(model).has("BEAM    1200025    5       0.5     2.1E5")
 }
+
+test "an indented line's loads aren't repaired into the next fields" {
+  line = "LOAD    26    315.96      -9.9"
+  expect meant(with_joints([26], each("    ", "        ") + line)).has(line)
+}
