@@ -1,4 +1,4 @@
-// Turns the spaces of random, correct models into tabs, as an editor would.
+// Turns the spaces of random, correct models into tabs, or indents their lines, as an editor would.
 import random { Rng }
 import ./checker
 import ./correct_models { correct_model }
@@ -57,5 +57,26 @@ test "so is a line with decimals anywhere in their fields" (seed: u64) {
   for _ in 0..5 {
     model = correct_model(edit rng)
     expect_tabs_undone(edit rng, model)
+  }
+}
+
+test "so is a line of either style that's indented by any spaces and tabs" (
+  seed: u64,
+  forms: Forms,
+) {
+  var rng = random.new(seed)
+  for model in [
+    right_aligned_model(edit rng, forms).join("\n"),
+    correct_model(edit rng).into_bytes(),
+  ] {
+    var lines = model.lines().map(line => copy line)
+    for edit line in lines {
+      if rng.chance(0.5) { continue }
+      for _ in 0..rng.between(1, 12) {
+        line.insert(0, if rng.chance(0.1) { '\t' } else { ' ' })
+      }
+    }
+
+    expect_original_values(model, lines.join("\n"))
   }
 }
