@@ -43,10 +43,10 @@ Which repairs are plausible:
   to mean a joint that's unused or that another line could define, except as below. The same goes if
   both lines are in their columns and have that joint in their fields.
 - If adding or dropping up to three spaces in one place would put each number at the right of its
-  field, or if tabs at a width from 2 to 8 would put the line in its columns, that's a plausible
-  meaning beside any others, but never alone. If the rules above don't find it, it's listed after
-  those that they do. A JOINT line with no repair may still define its joint, and the need for
-  another joint never rules that one out.
+  field, or if removing its indent, or tabs at a width from 2 to 8, would put the line in its
+  columns, that's a plausible meaning beside any others, but never alone. If the rules above don't
+  find it, it's listed after those that they do. A JOINT line with no repair may still define its
+  joint, and the need for another joint never rules that one out.
 
 Lines that are in their columns, as README.md defines them:
 - The values in the fields are a plausible meaning beside any others. If the rules above don't find
@@ -77,9 +77,9 @@ What's reported:
 What's repaired:
 - A line is repaired only if that leaves nothing wrong with it. An `&` is never added or removed, and
   is moved to column 64 only if a continuation follows.
-- A line is left, with its one plausible repair shown, if undoing its tabs, or at most one slip from
-  the right of its fields, gives readable values that were ruled out. So if joint 21 is missing,
-  `LOAD    2 1` isn't repaired onto joint 2. Nor is any line repaired onto a joint that only such a
-  JOINT line's repair would define.
+- A line is left, with its one plausible repair shown, if undoing its tabs, its indent, or at most
+  one slip from the right of its fields, gives readable values that were ruled out. So if joint 21
+  is missing, `LOAD    2 1` isn't repaired onto joint 2. Nor is any line repaired onto a joint that
+  only such a JOINT line's repair would define.
 - A repaired line has each number at the right of its field, no trailing blanks, and its own ending.
 - The copy is written even if lines are left, and replaces any file of its name but the original.

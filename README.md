@@ -109,7 +109,8 @@ Only tested:
   it's reported, unless the line has a decimal that's no longer than the slip, such as `5.`. These
   models have numbers of any form, lines in any order, and joints that no line uses.
 - In random correct models of any style, a line whose spaces an editor turned into tabs, at a width
-  from 2 to 8, is reported, and is either repaired to its original values or left.
+  from 2 to 8, is reported, and is either repaired to its original values or left. A line that's
+  indented by any amount is repaired to no other values either.
 - In random models with each number at the right of its field, and joints that are unknown, repeated,
   left out or defined twice, such a slip or such tabs are still repaired only to the values typed.
 - In random correct models, a line that's retyped as a list, with one to three spaces between its

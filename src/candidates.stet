@@ -14,8 +14,8 @@ pub data Candidate {
   text: List<u8>,
   is_as_typed: Bool,  // The typed line is in its columns, and its fields hold these same values.
 
-  // Undoing the line's tabs gives these values, or so does undoing at most one slip, with each
-  // number then at the right of its field. Only origins.stet looks for this.
+  // Undoing the line's tabs or its indent gives these values, or undoing at most one slip does,
+  // with each number then at the right of its field. Only origins.stet looks for this.
   is_restored: Bool = false,
 }
 

@@ -110,8 +110,8 @@ fn needed_joints(suspect: Finding, known: Joints) -> List<Int> {
   if is_needed { numbers } else { [] }
 }
 
-// The joints that a JOINT line defines once a slip or its tabs are undone, unless that leaves the
-// values in its fields as they are.
+// The joints that a JOINT line defines once a slip, an indent or tabs are undone, unless that
+// leaves the values in its fields as they are.
 fn restored_joints(suspect: Finding) -> List<Int> {
   if suspect.card.layout != :joint { return [] }
   new_joints(suspect.origins.filter(origin => not origin.is_as_typed))

@@ -44,7 +44,7 @@ test "a JOINT line doesn't mean a joint that's defined elsewhere" {
 test "a JOINT line means the joint that the model lacks" {
   expect meant("JOINT   125.") == ["JOINT    1       25.", "JOINT   12        5."]
   expect meant("JOINT   125.\nPIN      1") == ["JOINT    1       25."]
-  expect meant("PIN 1\n JOINT  125.") == ["PIN      1", "JOINT    1       25."]
+  expect meant("PIN 1\nJ OINT  125.") == ["PIN      1", "JOINT    1       25."]
 }
 
 test "a guess at another line doesn't renumber a joint that no line uses" {
@@ -55,7 +55,7 @@ test "a guess at another line doesn't renumber a joint that no line uses" {
 }
 
 test "a faulty line settles a JOINT line if the model leaves it just one joint" {
-  expect meant(" JOINT  255.\nLOAD    2150.0") == ["JOINT    2       55.", "LOAD     2     150.0"]
+  expect meant("J OINT  255.\nLOAD    2150.0") == ["JOINT    2       55.", "LOAD     2     150.0"]
 }
 
 test "a JOINT line that slipped isn't renumbered to supply a joint that's missing" {
@@ -172,5 +172,10 @@ test "a joint that zeros make as wide as its field isn't divided among them" {
 
 test "an indented line's loads aren't repaired into the next fields" {
   line = "LOAD    26    315.96      -9.9"
-  expect meant(with_joints([26], each("    ", "        ") + line)).has(line)
+  expect meant(with_joints([26], "    {line}")).has(line)
+  expect meant(with_joints([26], "        {line}")) == []
+}
+
+test "an indented JOINT line isn't renumbered to supply a joint that's missing" {
+  expect meant(" JOINT  125.\nPIN      1") == ["JOINT    1       25.", "JOINT  125."]
 }

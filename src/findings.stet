@@ -57,8 +57,8 @@ pub fn Finding.add_origins(edit self, objection: fn(Candidate) -> Fault?) {
   }
 }
 
-// Whether undoing a slip or tabs gives a line that has been ruled out. That may still be what the
-// student typed, as a model can have mistakes in its joints too.
+// Whether undoing a slip, an indent or tabs gives a line that has been ruled out. That may still be
+// what the student typed, as a model can have mistakes in its joints too.
 pub fn Finding.has_lost_origin(self) -> Bool {
   @origins.any(origin => origin.is_restored and not @has_meaning(origin))
 }

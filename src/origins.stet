@@ -5,7 +5,7 @@ import ./cards { Card }
 import ./classes { columns_before, columns_between }
 import ./columns
 import ./layouts { Layout, line_width }
-import ./lines { Line }
+import ./lines { Line, blanks }
 import ./reader { Reading }
 import ./slips { max_slip }
 import ./spacing
@@ -15,7 +15,21 @@ const max_tab_width = 8
 
 // Some of the results may be read alike, and their integers may be blank or below 1.
 pub fn find(card: Card, layout: Layout) -> List<Candidate> {
-  if card.line.text.has('\t') { untabbed(card) } else { unslipped(card, layout) }
+  var origins = if card.line.text.has('\t') { untabbed(card) } else { unslipped(card, layout) }
+  if unindented(card) is some(origin) { _ = origins.push_unique(origin) }
+  origins
+}
+
+// Returns the line without the blanks before its name, if that puts it in its columns.
+fn unindented(card: Card) -> Candidate? {
+  indent = card.line.text.skip(0, blanks)
+  if indent == 0 { return none }
+
+  text = card.line.text[indent..]
+  line = Line { ..card.line, text, rest_of_file: text }
+  (body_start, body_end) = (card.body_start - indent, card.body_end - indent)
+  moved = Card { ..card, line, body_start, body_end }
+  if moved.is_in_columns() { restore(card, moved.ink()) } else { none }
 }
 
 // Returns the lines with each number at the right of its field that are one slip away, and then the
