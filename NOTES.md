@@ -1,7 +1,17 @@
 # Notes
 
 ## Open questions
-None.
+- Should `repair` mend only lines that one slip, an indent, tabs or a list explains? It mends any
+  line with one plausible repair, and rule 5's slip is taken to be up to three spaces in one place.
+  In random models, about 1 repair in 5 is wrong after a slip of four or five spaces, 1 in 20 after
+  a slip and tabs, and 1 in 250 after two slips. Being stricter would leave `LOAD    2150.0` too.
+- Should a line that's in its columns be repaired because its joint is unknown? It is, unless rule 5
+  forbids that. So if joint 21's JOINT line is missing, or was repaired wrongly, a correct
+  `LOAD    2150.0` is moved to joint 2, but `LOAD    2112345.678`, one slip from joint 21, is left.
+- Should a sound continuation count as faulty when only the `&` before it has slipped? It does, so it
+  may be realigned, or "left for you" with exit code 1 though the copy is sound.
+- Does the old program end a line at a lone CR? It's taken not to, so such a file is one line, and
+  has "no faults" if it begins with a comment. It could be reported instead.
 
 ## Rules that must always hold
 1. A repair only moves blanks. It never changes, adds, drops or reorders a digit, a sign, a decimal

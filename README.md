@@ -55,16 +55,17 @@ comment.
 
 Blanks in a field are zeros, even in an exponent. A continued line has `&` in column 64, and its
 continuation has `&` in column 1. The old program skips a line whose name it doesn't know, and after
-an `&` in column 64 it takes the next line for a continuation, whatever that line is.
+an `&` in column 64 it takes the next line for a continuation, whatever its name. Only comments and
+blank lines are passed over.
 
 ## How it works
 
 Vector compares turn each line into 64-bit masks of digits, signs, points and blanks
 (src/classes.stet). A few dozen bit operations compare those with all the field boundaries at once
 (src/columns.stet). Only a line that fails is searched for repairs (src/candidates.stet), and has its
-slip or its tabs undone exactly, in case the search missed that meaning (src/origins.stet). NOTES.md
-says which repairs count as plausible. A sound model of a million lines (36 MB) is checked in about
-0.06 s, and one with 70,000 slips in 0.6 s.
+slip, indent or tabs undone exactly, in case the search missed that meaning (src/origins.stet).
+NOTES.md says which repairs count as plausible. A sound model of a million lines (36 MB) is checked
+in about 0.06 s, and one with 70,000 slipped loads in 0.6 s.
 
 A line is *in its columns* if its name is in place, it has no tab, it has nothing but an `&` outside
 its name and fields, and each field, taken alone, is blank or holds one valid number with no gap,
@@ -78,9 +79,14 @@ any others, so the line is left for you.
   across a boundary is one number or two.
 - A slip in a line whose numbers aren't at the right of their fields may be repaired wrongly. So may
   a line with several slips, with one of more than three spaces, or with both a slip and a tab.
+- If a line's joint touches the next number and has no JOINT line, the line may be repaired onto a
+  joint that has one, or pass as sound if it's read as such a joint.
 - A slip that leaves a sound line can't be seen, as when two spaces move `5.` wholly into the next
   field, or three move `5.0`.
-- The repairs assume that only blanks went wrong, so read the report before using the copy.
+- The repairs assume that only blanks went wrong, so read the report before using the copy. `12..5`
+  may be repaired into `12.` and `.5`.
+- A long, unbroken run of digits can be divided in thousands of ways. A thousand such PLATE lines
+  can take from several seconds to a minute, and from 400 MB to 3 GB.
 
 ## What's proved, and what's tested
 
@@ -90,11 +96,12 @@ Proved, for every run that doesn't panic:
 - A line is saved byte for byte, under the same line number, unless a fault and exactly one plausible
   repair were found for it. So a line for which two were found is left as it was, and so is any line
   that passes the quick test of its columns. Finding the faults and the repairs is only tested, and
-  so is printing them.
+  so are printing them, and that a repair is made at all and in the columns shown.
 - The masks put the character in each of a line's 64 columns in the right class.
 - If the masks pass the comparison, no number has a gap, and only a decimal with no exponent stops
   short. A number touches the one before only if it fills its field, and an integer, a sign or a
-  second point tells them apart. That a line which fails is then reported is only tested.
+  second point tells them apart. Leaving a line's name and `&` out of the masks is only tested. So is
+  reporting a line that fails, which isn't done if its numbers only touch and have no other meaning.
 
 Checked on every run: the copy isn't the original file. It's proved that nothing is saved unless that
 check has passed.
