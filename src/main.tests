@@ -293,3 +293,88 @@ test "a real that's too wide doesn't pass as two" with scenarios {
     expect run_command("check in") == CommandResult { exit_code: 1, stdout }
   })
 }
+
+test "a slip of four spaces doesn't move a joint's coordinates" with scenarios {
+  model = """
+    JOINT       23      12.0      14.0
+    PIN     23
+
+    """
+  stdout = """
+    in:1: 23 stops short in x (columns 11-20), and blanks are read as zeros
+      fields         [-j-][---x----][---y----][---z----]
+      typed     JOINT       23      12.0      14.0
+      read      JOINT joint=0 x=23000000 y=12 z=14
+      meant     JOINT joint=23 x=0 y=12 z=14
+      or        JOINT joint=23 x=12 y=14 z=0
+      left      more than one repair is plausible
+
+    in: 1 faulty line, 0 repaired in out, 1 left for you
+
+    """
+  with_model(model, () => {
+    expect run_command("repair in out") == CommandResult { exit_code: 1, stdout }
+    expect read_file("out") == model
+  })
+}
+
+test "a load that a long slip explains is left, and the next is still repaired" with scenarios {
+  model = """
+    JOINT    3
+    LOAD     3          500.0    -250.0
+    LOAD     3      500
+
+    """
+  stdout = """
+    in:2: 500.0    - can't be read as fy (columns 21-30)
+    in:2: -250.0 straddles fy (columns 21-30) and fz (columns 31-40)
+      fields         [-j-][---fx---][---fy---][---fz---]                       &
+      typed     LOAD     3          500.0    -250.0
+      read      LOAD joint=3 fx=0 fy=error fz=250
+      meant     LOAD joint=3 fx=0 fy=500 fz=-250
+      or        LOAD joint=3 fx=500 fy=-250 fz=0
+      left      more than one repair is plausible
+
+    in:3: 500 stops short in fx (columns 11-20), and blanks are read as zeros
+      fields         [-j-][---fx---][---fy---][---fz---]                       &
+      typed     LOAD     3      500
+      read      LOAD joint=3 fx=5000 fy=0 fz=0
+      meant     LOAD joint=3 fx=500 fy=0 fz=0
+      repair    LOAD     3       500
+
+    in: 2 faulty lines, 1 repaired in out, 1 left for you
+
+    """
+  with_model(model, () => {
+    expect run_command("repair in out") == CommandResult { exit_code: 1, stdout }
+    expect read_file("out") == model.replace("3      500\n", "3       500\n")
+  })
+}
+
+test "a slip is undone even if it pushed a number past column 64" with scenarios {
+  model = """
+    JOINT    1
+    JOINT    2
+    JOINT    3
+    JOINT    4
+    PLATE    1    1    2    3    4          .1525         1 704.05002
+
+    """
+  stdout = """
+    in:5: 1 704. has a gap in poisson (columns 51-60), and blanks are read as zeros
+    in:5: 704.05002 uses column 65, which isn't read
+      fields         [-p-][-a-][-b-][-c-][-d-][-depth--][modulus-][poisson-]
+      typed     PLATE    1    1    2    3    4          .1525         1 704.05002
+      read      PLATE plate=1 a=1 b=2 c=3 d=4 depth=0 modulus=0.1525 poisson=10704
+      meant     PLATE plate=1 a=1 b=2 c=3 d=4 depth=0 modulus=0.1525 poisson=1704.05002
+      or        PLATE plate=1 a=1 b=2 c=3 d=4 depth=0.1525 modulus=1 poisson=704.05002
+      left      more than one repair is plausible
+
+    in: 1 faulty line, 0 repaired in out, 1 left for you
+
+    """
+  with_model(model, () => {
+    expect run_command("repair in out") == CommandResult { exit_code: 1, stdout }
+    expect read_file("out") == model
+  })
+}
