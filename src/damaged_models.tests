@@ -151,9 +151,19 @@ pub fn expect_original_values(original: [u8], damaged: [u8]) {
 
 test "a slip is never repaired to anything but the original values" (seed: u64, forms: Forms) {
   for offset in 0..u64(10) {
-    (correct, slipped) = with_slips(seed *% 10 +% offset, forms, 3)
+    (correct, slipped) = with_slips(seed *% 10 +% offset, forms, 5)
     expect_original_values(correct, slipped)
   }
+}
+
+// Only five spaces in a PLATE line reach that far, which random slips seldom draw.
+test "nor is a slip that pushes a number past column 64, wherever it is" (seed: u64, forms: Forms) {
+  var rng = random.new(seed)
+  integers = rng.sample(joint_numbers, 5)
+  joints = integers[1..].map(number => "JOINT{"{number}".pad_start(5)}\n").join("")
+  line = random_line(edit rng, forms, :plate, integers)
+  slipped = List.filled_by(line.size, at => "{line[..at]}     {line[at..]}\n").join("")
+  expect_original_values(joints + "{line}\n".repeat(line.size), joints + slipped)
 }
 
 test "a JOINT line keeps its values even if the model lacks some other joints" (seed: u64) {
@@ -162,7 +172,7 @@ test "a JOINT line keeps its values even if the model lacks some other joints" (
     var model = right_aligned_model(edit rng, :common)
     model = model.filter(line => not line.starts_with("JOINT") or rng.chance(0.6))
     original = readings(model.join("\n"))
-    for edit line in model { slip(edit rng, edit line, 3) }
+    for edit line in model { slip(edit rng, edit line, 5) }
 
     slipped = model.join("\n")
     result = readings(repaired(slipped))
@@ -197,9 +207,9 @@ test "a slip that changes a value is reported, unless it's as long as one of the
   seed: u64,
   forms: Forms,
 ) {
-  for round in 0..6 {
-    most = 1 + round % 3
-    (correct, slipped) = with_slips(seed *% 6 +% u64(round), forms, most)
+  for round in 0..10 {
+    most = 1 + round % 5
+    (correct, slipped) = with_slips(seed *% 10 +% u64(round), forms, most)
     (original, result) = (readings(correct), readings(slipped))
     reported = checker.check(slipped).map(line_index)
     for index, line in correct.lines() {

@@ -43,7 +43,7 @@ test "whatever is wrong with the joints, a slip is repaired to the values typed,
     var model = mistaken_model(edit rng, forms)
     original = model.join("\n")
     for edit line in model {
-      if rng.chance(0.5) { slip(edit rng, edit line, 3) }
+      if rng.chance(0.5) { slip(edit rng, edit line, 5) }
     }
 
     expect_repairs_to_restore(original, model.join("\n"))
