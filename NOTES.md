@@ -1,13 +1,6 @@
 # Notes
 
 ## Open questions
-- Should `repair` mend only lines that one slip, an indent, tabs or a list explains? It mends any
-  line with one plausible repair, and rule 5's slip is taken to be up to three spaces in one place.
-  In random models, about 1 repair in 5 is wrong after a slip of four or five spaces, 1 in 20 after
-  a slip and tabs, and 1 in 250 after two slips. Being stricter would leave `LOAD    2150.0` too.
-- Should a line that's in its columns be repaired because its joint is unknown? It is, unless rule 5
-  forbids that. So if joint 21's JOINT line is missing, or was repaired wrongly, a correct
-  `LOAD    2150.0` is moved to joint 2, but `LOAD    2112345.678`, one slip from joint 21, is left.
 - Should a sound continuation count as faulty when only the `&` before it has slipped? It does, so it
   may be realigned, or "left for you" with exit code 1 though the copy is sound.
 - Does the old program end a line at a lone CR? It's taken not to, so such a file is one line, and
@@ -19,9 +12,9 @@
 2. A line with two plausible repairs is left for me, exactly as it was.
 3. The values shown as read are exactly what a plain fixed-column reader gets.
 4. After a repair, the old program reads the values that I was shown as meant.
-5. If I type a line's numbers at the right of their fields, a slipped space is never "repaired" into
-   values that I didn't mean. A slip in any other line may be. No line is repaired onto a joint that
-   isn't in my model.
+5. If I type a line's numbers at the right of their fields, one slip of up to five spaces is never
+   repaired into values that I didn't mean. A slip in any other line may be. No line is repaired
+   onto a joint that isn't in my model.
 6. No straddling number, tab among my data or broken continuation goes unreported.
 7. Lines with nothing wrong, and my original file, are never changed.
 8. If every line is in its columns, and the joints and continuations are in order as read, the
@@ -31,7 +24,8 @@
 
 ## Other rules
 The old program reads blanks as zeros, and its layouts are built in. Moving blanks includes replacing
-a tab, and changing how many blanks a line has.
+a tab, and changing how many blanks a line has. A slip is up to five spaces, added or dropped in one
+place, even if it pushes a number past column 64.
 
 Which repairs are plausible:
 - The numbers keep their order, each is valid for its field and fits it, and every integer is given
@@ -52,11 +46,11 @@ Which repairs are plausible:
   other line could define, and that some line uses in each of its plausible meanings, it isn't taken
   to mean a joint that's unused or that another line could define, except as below. The same goes if
   both lines are in their columns and have that joint in their fields.
-- If adding or dropping up to three spaces in one place would put each number at the right of its
-  field, or if removing its indent, or tabs at a width from 2 to 8, would put the line in its
-  columns, that's a plausible meaning beside any others, but never alone. If the rules above don't
-  find it, it's listed after those that they do. A JOINT line with no repair may still define its
-  joint, and the need for another joint never rules that one out.
+- If undoing a slip would put each number at the right of its field, or if removing its indent, or
+  tabs at a width from 2 to 8, would put the line in its columns, that's a plausible meaning beside
+  any others, but never alone. If the rules above don't find it, it's listed after those that they
+  do. A JOINT line with no repair may still define its joint, and the need for another joint never
+  rules that one out.
 
 Lines that are in their columns, as README.md defines them:
 - The values in the fields are a plausible meaning beside any others. If the rules above don't find

@@ -78,11 +78,11 @@ any others, so the line is left for you.
 - Numbers that touch may be reported though they're right. A file can't always say whether `512.5`
   across a boundary is one number or two.
 - A slip in a line whose numbers aren't at the right of their fields may be repaired wrongly. So may
-  a line with several slips, with one of more than three spaces, or with both a slip and a tab.
+  a line with several slips, with one of more than five spaces, or with both a slip and a tab.
 - If a line's joint touches the next number and has no JOINT line, the line may be repaired onto a
   joint that has one, or pass as sound if it's read as such a joint.
 - A slip that leaves a sound line can't be seen, as when two spaces move `5.` wholly into the next
-  field, or three move `5.0`.
+  field, or five move `500.0`.
 - The repairs assume that only blanks went wrong, so read the report before using the copy. `12..5`
   may be repaired into `12.` and `.5`.
 - A long, unbroken run of digits can be divided in thousands of ways. A thousand such PLATE lines
@@ -112,7 +112,7 @@ Only tested:
 - The comparison also finds unreadable numbers and stray characters, and raises no other alarms. It
   agrees with one that looks at a field at a time.
 - In random correct models with each number at the right of its field, a line with one slip of up to
-  three spaces is never repaired to anything but its original values. If the slip changes a value,
+  five spaces is never repaired to anything but its original values. If the slip changes a value,
   it's reported, unless the line has a decimal that's no longer than the slip, such as `5.`. These
   models have numbers of any form, lines in any order, and joints that no line uses.
 - In random correct models of any style, a line whose spaces an editor turned into tabs, at a width

@@ -5,7 +5,7 @@ import ./classes { columns_before, columns_between }
 import ./layouts { Field, Layout, line_width }
 import ./lines { blanks }
 import ./reader { Reading }
-import ./slips { Piece, max_slip }
+import ./slips { Piece, max_drift }
 import ./spacing
 
 // A line as it may have been meant, and the columns of its characters.
@@ -89,7 +89,7 @@ fn Search.new(card: Card, layout: Layout, tab_width: Int) -> Search {
 fn is_list(positions: [Position], fields: [Field]) -> Bool {
   integers_end = fields.last_where(field => field.is_integer())?.end else 0
   positions.all(position => {
-    position.tabs == 0 and (position.spaces <= max_slip or position.column < integers_end)
+    position.tabs == 0 and (position.spaces <= max_drift or position.column < integers_end)
   })
 }
 
@@ -168,13 +168,13 @@ fn Search.settled_field(self, piece: Piece, progress: Progress) -> Int? {
 // few spaces between them. `skipped` fields lie between this one and the previous number's.
 fn is_listed_for(position: Position, field: Field, skipped: Int) -> Bool {
   if position.tabs > 0 { return position.spaces == 0 and position.tabs == skipped + 1 }
-  skipped == 0 and position.spaces <= max_slip and position.column < field.start
+  skipped == 0 and position.spaces <= max_drift and position.column < field.start
 }
 
 // A number has no blanks in it, or else a few spaces slipped into it at one place.
 fn Search.hangs_together(self, first: Int, end: Int) -> Bool {
   inner = @positions[first + 1..end]
-  inner.all(position => position.tabs == 0 and position.spaces <= max_slip)
+  inner.all(position => position.tabs == 0 and position.spaces <= max_drift)
     and inner.count(position => position.spaces > 0) <= 1
 }
 

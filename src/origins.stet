@@ -2,16 +2,17 @@
 // in candidates.stet goes by what looks likely, so it can miss the one that it did come from.
 import ./candidates { Candidate }
 import ./cards { Card }
-import ./classes { columns_before, columns_between }
 import ./columns
 import ./layouts { Layout, line_width }
 import ./lines { Line, blanks }
 import ./reader { Reading }
-import ./slips { max_slip }
 import ./spacing
 
 // An editor that turned spaces into tabs may have used any width up to this.
 const max_tab_width = 8
+
+// A slip adds or drops up to this many spaces in one place.
+const max_slip = 5
 
 // Some of the results may be read alike, and their integers may be blank or below 1.
 pub fn find(card: Card, layout: Layout) -> List<Candidate> {
@@ -35,8 +36,7 @@ fn unindented(card: Card) -> Candidate? {
 // Returns the lines with each number at the right of its field that are one slip away, and then the
 // line itself if it's in its columns.
 fn unslipped(card: Card, layout: Layout) -> List<Candidate> {
-  if card.overrun() is some(column) and column < card.body_end { return [] }
-
+  slipped = wide_ink(card) else return []
   typed: Reading? = if card.is_in_columns() {
     reader.read_line(card.line.text, layout)
   } else {
@@ -45,7 +45,7 @@ fn unslipped(card: Card, layout: Layout) -> List<Candidate> {
 
   var origins = List<Candidate>()
   var is_restored = columns.is_right_aligned(card.ink(), layout)
-  for ink in before_slip(card.ink(), layout) {
+  for ink in before_slip(slipped, layout) {
     origin = restore(card, ink)
     reading = reader.read_line(origin.text, layout)
     if reading == typed {
@@ -97,21 +97,42 @@ fn restore(card: Card, ink: u64) -> Candidate {
   Candidate { columns: mask, text, is_as_typed: false, is_restored: true }
 }
 
+// The columns that hold the name and the body, even those past the old program's last. Returns none
+// if they go on farther than a slip could have pushed them.
+fn wide_ink(card: Card) -> i128? {
+  var ink = i128(card.ink())
+  for column in line_width..card.body_end {
+    if card.line.text[column] == ' ' { continue }
+    if column >= line_width + max_slip { return none }
+    ink |= i128(1) << column
+  }
+
+  ink
+}
+
 // Tries adding and dropping a few spaces before each of the columns in `ink`, and returns the masks
 // in which that puts every number at the right of its field.
-fn before_slip(ink: u64, layout: Layout) -> List<u64> {
+fn before_slip(ink: i128, layout: Layout) -> List<u64> {
   var found = List<u64>()
-  for column in 0..line_width {
+  for column in 0..line_width + max_slip {
     if (ink >> column) & 1 == 0 { continue }
-    (kept, moved) = (ink & columns_before(column), ink & ~columns_before(column))
+    moved = (ink >> column) << column
+    kept = ink - moved
     for distance in 1..=max_slip {
-      (left, right) = (kept | (moved >> distance), kept | (moved <<% distance))
-      fits_left = distance <= column and ink & columns_between(column - distance, column) == 0
-      fits_right = moved >> (line_width - distance) == 0
-      if fits_left and columns.is_right_aligned(left, layout) { found.push(left) }
-      if fits_right and columns.is_right_aligned(right, layout) { found.push(right) }
+      has_room = distance <= column and kept >> (column - distance) == 0
+      if has_room and right_aligned(kept | (moved >> distance), layout) is some(left) {
+        found.push(left)
+      }
+
+      if right_aligned(kept | (moved << distance), layout) is some(right) { found.push(right) }
     }
   }
 
   found
+}
+
+// Returns `ink` as a mask of 64 columns, if it has each number at the right of its field.
+fn right_aligned(ink: i128, layout: Layout) -> u64? {
+  mask = try u64.of(ink)
+  if columns.is_right_aligned(mask, layout) { mask } else { none }
 }

@@ -9,6 +9,8 @@ test "a slip is undone wherever it is" {
     "   LOAD    12     500.0",
     "LO AD    12     500.0",
     "LOAD 12     500.0",
+    "LOAD12     500.0",
+    "     LOAD    12     500.0",
     "LOAD    1   2     500.0",
     "LOAD    12     500 .0",
   )
@@ -22,7 +24,7 @@ test "a line that's in its columns is its own last origin" {
 }
 
 test "no slip explains a long way to move or a typo" {
-  expect origins_of(each("LOAD12     500.0", "LOAD    12    5OO.0")) == []
+  expect origins_of(each("PIN1", "PIN            1", "LOAD    12    5OO.0")) == []
 }
 
 test "a line may have come from one whose joint is blank or zero" {
@@ -39,4 +41,11 @@ test "tabs are undone at each width that puts the line in its columns" {
     "JOINT    10.0           3.5",
   ]
   expect origins_of("LOAD\t1\t500") == []
+}
+
+test "a slip may push a number to column 65, and no farther" {
+  line = "PLATE    1    1    2    3    4".pad_end(54) + "0.3125"
+  at = each(56, 59)
+  expect origins_of("{line[..at]}     {line[at..]}") == [line]
+  expect origins_of(line[..at] + " ".repeat(each(6, 100)) + line[at..]) == []
 }

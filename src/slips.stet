@@ -2,17 +2,18 @@
 import ./layouts { Field }
 import ./numbers
 
-// Slips of up to this many columns are always considered.
-pub const max_slip = 3
+// The search lets a number lie this many columns from its field, and allows this many spaces inside
+// a number or between those of a list. origins.stet undoes longer slips.
+pub const max_drift = 3
 
 // Some of a line's characters, taken as one number. They lie in the columns from `start` to `end`,
 // and `text` leaves out any blanks among them.
 pub data Piece { text: [u8], start: Int, end: Int }
 
-// A field is in reach if it's within `max_slip`, or no farther than one that the piece lies in.
+// A field is in reach if it's within `max_drift`, or no farther than one that the piece lies in.
 pub fn Piece.can_reach(self, field: Field, fields: [Field]) -> Bool {
   slip = @slip_to(field)
-  slip <= max_slip or fields.any(other => @lies_in(other) and slip <= @slip_to(other))
+  slip <= max_drift or fields.any(other => @lies_in(other) and slip <= @slip_to(other))
 }
 
 // More than a third of the piece is in the field.
@@ -73,7 +74,7 @@ pub fn can_split(whole: Piece, second: Piece, first_field: Field, fields: [Field
   // Two reals may have lost the few blanks between them. But a number that's too wide for its
   // field mustn't be "repaired" by leaving a digit in the next.
   second.start == first_field.end
-    and second.text.size >= first_field.width() - max_slip
+    and second.text.size >= first_field.width() - max_drift
     and whole.text.size <= first_field.width()
 }
 
