@@ -378,3 +378,26 @@ test "a slip is undone even if it pushed a number past column 64" with scenarios
     expect read_file("out") == model
   })
 }
+
+test "a doubled point is left, unless the line is in its columns" with scenarios {
+  model = """
+    JOINT    3
+    LOAD     3     12..5
+    LOAD     3       12..5
+
+    """
+  stdout = """
+    in:2: 12..5 can't be read as fx (columns 11-20)
+      fields         [-j-][---fx---][---fy---][---fz---]                       &
+      typed     LOAD     3     12..5
+      read      LOAD joint=3 fx=error fy=0 fz=0
+      left      no plausible repair moves only blanks
+
+    in: 1 faulty line, 0 repaired in out, 1 left for you
+
+    """
+  with_model(model, () => {
+    expect run_command("repair in out") == CommandResult { exit_code: 1, stdout }
+    expect read_file("out") == model
+  })
+}
