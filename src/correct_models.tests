@@ -1,8 +1,9 @@
 // Types random, correct models in every style that the old program reads, and checks what the whole
 // checker makes of them.
 import random { Rng }
+import ./cards { Cards }
 import ./checker
-import ./damaged_models { line_index, readings, repaired, slip }
+import ./damaged_models { Forms, line_index, readings, repaired, right_aligned_model, slip }
 import ./layouts { Field, Layout }
 import ./reader
 
@@ -121,5 +122,32 @@ test "a real that's typed across two real fields of a correct model is reported"
     lines[index] = "{lines[index][..left.start]}{across}{lines[index][right.end..]}"
     damaged = lines.join("\n")
     expect (lines[index], checker.check(damaged).map(line_index).has(index)) == (lines[index], true)
+  }
+}
+
+test "a line with any of its points doubled is reported and left, unless it's in its columns" (
+  seed: u64,
+  forms: Forms,
+) {
+  var rng = random.new(seed)
+  for model in [
+    right_aligned_model(edit rng, forms).join("\n"),
+    correct_model(edit rng).into_bytes(),
+  ] {
+    var lines = model.lines().map(line => copy line)
+    for edit line in lines {
+      points = List.filled_by(line.size, at => at).filter(at => line[at] == '.')
+      line.insert(rng.choice(points) else continue, '.')
+      if rng.chance(0.5) { slip(edit rng, edit line, 5) }
+    }
+
+    damaged = lines.join("\n")
+    rulings = checker.check(damaged)
+    for card in Cards(damaged) {
+      if not card.line.text.contains("..") or card.is_in_columns() { continue }
+      typed = card.line.text.utf8_lossy()
+      ruling = rulings.first_where(ruling => ruling.finding.card.line.number == card.line.number)
+      expect (typed, ruling?.verdict) == (typed, :no_repair)
+    }
   }
 }
