@@ -41,6 +41,7 @@ Which repairs are plausible:
 - A run of characters may be divided at a sign, between two points, or after an integer if the run
   crosses a boundary. A real that's merely too wide is never divided. The second number can't begin
   with a zero and another digit, unless it's an integer that fills its own columns.
+- A line with two points side by side has no plausible repair, unless it's in its columns.
 - A line may only use joints that a JOINT line defines, above or below it, and each only once.
 - A faulty JOINT line can't mean a joint that's defined elsewhere. If it could mean one that no
   other line could define, and that some line uses in each of its plausible meanings, it isn't taken

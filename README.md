@@ -84,7 +84,8 @@ any others, so the line is left for you.
 - A slip that leaves a sound line can't be seen, as when two spaces move `5.` wholly into the next
   field, or five move `500.0`.
 - The repairs assume that only blanks went wrong, so read the report before using the copy. `12..5`
-  may be repaired into `12.` and `.5`.
+  is left, unless a boundary between its points puts the line in its columns, but `12.5.5` may be
+  repaired into two numbers.
 - A long, unbroken run of digits can be divided in thousands of ways. A thousand such PLATE lines
   can take from several seconds to a minute, and from 400 MB to 3 GB.
 
@@ -125,6 +126,8 @@ Only tested:
 - In random correct models with decimals anywhere in their fields, the repaired copy is read exactly
   as the model is, and a real that's then typed across two real fields is reported. A letter or
   a comma after the joint in some JOINT lines changes nothing that's read from the other lines.
+- In random correct models, a line with a doubled point, slipped or not, is reported and left with no
+  repair, unless it's in its columns.
 - After random damage of any kind, a repaired line is sound, is read as the report says, and uses
   only joints that the model has. Every tab and broken continuation is reported, and so is a run
   across two real fields that has no sign at the boundary and no second point.

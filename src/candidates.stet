@@ -28,8 +28,12 @@ pub fn find(card: Card, layout: Layout) -> List<Candidate> {
   if card.body().count(byte => not blanks.has(byte)) > line_width { return [] }
 
   line = card.line.text
-  mark = card.mark_mask()
   typed: Reading? = if card.is_in_columns() { reader.read_line(line, layout) } else { none }
+
+  // A doubled point is a typo, and dividing the number there would invent another.
+  if typed is none and line.contains("..") { return [] }
+
+  mark = card.mark_mask()
   var candidates = List<Candidate>(), readings = Set<Reading>()
   for tab_width in tab_widths {
     var found = List<u64>()

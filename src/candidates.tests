@@ -70,3 +70,10 @@ test "two reals that lost the blank between them could still be two" {
   expect repairs_of("LOAD     1         512345.678")
     == ["LOAD     1         5 12345.678", "LOAD     1          512345.678"]
 }
+
+test "points that are side by side are only divided in a line that's in its columns" {
+  expect repairs_of(each("LOAD     1     12..5", "LOAD 1 12..5", "LOAD\t1\t12..5")) == []
+  expect repairs_of("LOAD     1       12..5") == ["LOAD     1       12.        .5"]
+  expect repairs_of("LOAD     1    12.5.5")
+    == ["LOAD     1       12.       5.5", "LOAD     1      12.5        .5"]
+}
