@@ -401,3 +401,23 @@ test "a doubled point is left, unless the line is in its columns" with scenarios
     expect read_file("out") == model
   })
 }
+
+fn refusal(line_number: Int) -> CommandResult {
+  advice = "so save the file with LF or CRLF endings"
+  stderr = "colcheck: line {line_number} has a carriage return that doesn't end it, {advice}\n"
+  CommandResult { exit_code: 2, stderr }
+}
+
+test "a file with only carriage returns for line endings is refused" with scenarios {
+  with_model("* frame\rJOINT    1\rLOAD     1      500\r", () => {
+    expect run_command(each("check in", "repair in out")) == refusal(1)
+    expect read_file("out") is none
+    expect run_command("show in") == CommandResult {}
+  })
+}
+
+test "a carriage return may come before a line feed, or end the file" with scenarios {
+  with_model("* frame\r\nJOINT    1\r\nLOAD     1       500\r", () => {
+    expect run_command("check in") == CommandResult { stdout: "in: no faults\n" }
+  })
+}
