@@ -24,6 +24,15 @@ spec fn ends_line(file: [u8], offset: Int) -> Bool {
   offset == file.size or file.get(offset) == '\n'
 }
 
+// A carriage return that's neither just before a line feed nor the file's last byte.
+pub spec fn is_stray_return(file: [u8], offset: Int) -> Bool {
+  file.get(offset) == '\r' and not ends_line(file, offset + 1)
+}
+
+pub spec fn has_plain_endings(file: [u8]) -> Bool {
+  every offset in 0..file.size { not is_stray_return(file, offset) }
+}
+
 pub const blanks = ascii_set(" \t")
 
 // An iterator that passes over comments and blank lines.

@@ -28,6 +28,13 @@ claim before io.save(target, _, _) {
   every io.read(source, _) returned _ { io.is_same_file(source, target) returned false }
 }
 
+// A file with a stray carriage return is never judged, and nothing is saved once one has been read.
+claim before checker.check(model) { lines.has_plain_endings(model) }
+
+claim before io.save(_, _, _) {
+  every io.read(_, _) returned model { lines.has_plain_endings(model) }
+}
+
 claim never uses files except [files.read, io.save]
 
 // Catches numbers that stray across the fixed columns of a structural model file.

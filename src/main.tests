@@ -1,5 +1,5 @@
 // These tests run the real main on a simulated machine.
-import server/scenarios { CommandResult, check_all_or_nothing, read_file, run_command }
+import server/scenarios { CommandResult, check_all_or_nothing, read_file, run_command, write_file }
 
 // Runs a test's commands on a machine that has `model` in the file "in".
 fn with_model(model: Str, scene: fn()) {
@@ -419,5 +419,32 @@ test "a file with only carriage returns for line endings is refused" with scenar
 test "a carriage return may come before a line feed, or end the file" with scenarios {
   with_model("* frame\r\nJOINT    1\r\nLOAD     1       500\r", () => {
     expect run_command("check in") == CommandResult { stdout: "in: no faults\n" }
+  })
+}
+
+type Snippet = joint | comment | line_feed | carriage_return
+
+table Snippet.text(self) -> Str {
+  :joint           => "JOINT 1"
+  :comment         => "* note"
+  :line_feed       => "\n"
+  :carriage_return => "\r"
+}
+
+test "just the files with a carriage return inside a line are refused, and an earlier copy stays" (
+  snippets: List<Snippet>,
+) with scenarios {
+  model = snippets.map(snippet => snippet.text()).join("")
+  first = model.split('\n').list().find_where(line => line.trim_suffix("\r").has('\r'))
+  with_model(model, () => {
+    write_file("out", "earlier")
+    for command in ["check in", "repair in out"] {
+      match first {
+        some(index) => expect run_command(command) == refusal(index + 1)
+        none => expect run_command(command) is CommandResult { exit_code: 0 | 1, stderr: "", .. }
+      }
+    }
+
+    expect (read_file("out") == "earlier") == (first is not none)
   })
 }
