@@ -3,8 +3,6 @@
 ## Open questions
 - Should a sound continuation count as faulty when only the `&` before it has slipped? It does, so it
   may be realigned, or "left for you" with exit code 1 though the copy is sound.
-- Does the old program end a line at a lone CR? It's taken not to, so such a file is one line, and
-  has "no faults" if it begins with a comment. It could be reported instead.
 
 ## Rules that must always hold
 1. A repair only moves blanks. It never changes, adds, drops or reorders a digit, a sign, a decimal
@@ -21,6 +19,7 @@
    repaired copy is read exactly as my file is. Numbers that touch may still be reported.
 9. If an editor turns a correct line's spaces into tabs, at a width from 2 to 8, the line is repaired
    to its original values or left for me.
+10. A file that's refused leaves any earlier copy as it was.
 
 ## Other rules
 The old program reads blanks as zeros, and its layouts are built in. Moving blanks includes replacing

@@ -17,7 +17,7 @@ against the rest of the model.
     tmp/colcheck layouts                                   # the columns of each line type
 
 `check` exits with 1 if a line is faulty, and `repair` if one is left for you. A wrong command line,
-or a file that can't be read or saved, gives 2. The first report ends like this:
+or a file that's refused or can't be read or saved, gives 2. The first report ends like this:
 
     examples/frame.dat:12: 2150.0 straddles joint (columns 6-10) and fx (columns 11-20)
       fields         [-j-][---fx---][---fy---][---fz---]                       &
@@ -75,6 +75,9 @@ any others, so the line is left for you.
 
 ## Limits
 
+- Lines have to end with LF or CRLF. `check` and `repair` refuse a file with a carriage return, even
+  in a comment, that's neither just before a line feed nor the file's last byte. They name the first
+  such line, counting by line feeds, and print no report and save nothing. `show` takes any file.
 - Numbers that touch may be reported though they're right. A file can't always say whether `512.5`
   across a boundary is one number or two.
 - A slip in a line whose numbers aren't at the right of their fields may be repaired wrongly. So may
@@ -98,6 +101,9 @@ Proved, for every run that doesn't panic:
   repair were found for it. So a line for which two were found is left as it was, and so is any line
   that passes the quick test of its columns. Finding the faults and the repairs is only tested, and
   so are printing them, and that a repair is made at all and in the columns shown.
+- A file with a carriage return that doesn't end a line is never checked, and nothing is saved once
+  it has been read. The search for one finds the first such line, and finds none in any other file.
+  The message and the exit code are only tested.
 - The masks put the character in each of a line's 64 columns in the right class.
 - If the masks pass the comparison, no number has a gap, and only a decimal with no exponent stops
   short. A number touches the one before only if it fills its field, and an integer, a sign or a

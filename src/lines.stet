@@ -1,4 +1,5 @@
 // Splits a file into the lines that matter to the old program.
+import masks
 import ./spacing { line_at }
 
 pub data Line {
@@ -31,6 +32,46 @@ pub spec fn is_stray_return(file: [u8], offset: Int) -> Bool {
 
 pub spec fn has_plain_endings(file: [u8]) -> Bool {
   every offset in 0..file.size { not is_stray_return(file, offset) }
+}
+
+// Returns the number of the first line that has a stray carriage return.
+pub fn find_stray_return(file: [u8]) -> Int? {
+  claim (result is none) == has_plain_endings(file)
+  claim if result is some(number) {
+    any offset in 0..file.size {
+      is_stray_return(file, offset)
+        and number == line_at(file, offset)
+        and every earlier in 0..offset { not is_stray_return(file, earlier) }
+    }
+  }
+
+  for offset in skip_plain_blocks(file)..file.size - 1 {
+    invariant every earlier in 0..offset { not is_stray_return(file, earlier) }
+
+    if file[offset] == '\r' and file[offset + 1] != '\n' {
+      prove is_stray_return(file, offset)
+      return file[..offset].count(byte => byte == '\n') + 1
+    }
+  }
+
+  none
+}
+
+// Passes over 64 bytes at a time, since stopping at each line of a CRLF file would be slow.
+simd fn skip_plain_blocks(file: [u8]) -> Size {
+  claim result <= file.size
+  claim every offset in 0..result { not is_stray_return(file, offset) }
+
+  var done: Size = 0
+  while file.size - done > 64 {
+    invariant done <= file.size and every offset in 0..done { not is_stray_return(file, offset) }
+
+    block = file[done..done + 65]
+    if masks.bitmask_x64(k => (block[k] == '\r') & (block[k + 1] != '\n')) != 0 { break }
+    done += 64
+  }
+
+  done
 }
 
 pub const blanks = ascii_set(" \t")
@@ -77,4 +118,11 @@ fn is_ignored(text: [u8]) -> Bool { text is ['*', ..] or text.all(byte => blanks
 test "comments, blank lines and line endings are left out" {
   found = Lines("* note\r\nab\r\n \t\n\n c").map(line => (line.number, line.start, line.text.size))
   expect found == [(2, 8, 2), (5, 16, 2)]
+}
+
+test "a stray carriage return is found wherever it lies in a long file" {
+  lines_before = each(0..100)
+  file = "*\r\n".repeat(lines_before) + each("\r\r\n", "\r*") + "*\r\n".repeat(each(0, 50))
+  expect find_stray_return(file) == lines_before + 1
+  expect find_stray_return("*\r\n".repeat(lines_before) + "\r") is none
 }

@@ -62,8 +62,24 @@ fn show(model: [u8]) {
   )
 }
 
-fn check(file: cli.File) -> Outcome {
+type StrayReturn { line_number: Int }
+
+StrayReturn is Shown {
+  fn text(self) -> LogLine {
+    advice: LogLine = "so save the file with LF or CRLF endings"
+    "line {@line_number} has a carriage return that doesn't end it, {advice}"
+  }
+}
+
+// Nobody can say how the old program takes a stray carriage return, so such a file is refused.
+fn read_model(file: cli.File) -> List<u8> {
   model = io.read(file.path())
+  if lines.find_stray_return(model) is some(line_number) { fail StrayReturn { line_number } }
+  model
+}
+
+fn check(file: cli.File) -> Outcome {
+  model = read_model(file)
   rulings = checker.check(model)
   print_report(file, rulings, "repairable")
   if rulings.is_empty() { :clean } else { :faulty }
@@ -77,7 +93,7 @@ SameFile is Shown {
 
 fn repair(file: cli.File, out: cli.File) -> Outcome {
   if io.is_same_file(file.path(), out.path()) { fail SameFile {} }
-  model = io.read(file.path())
+  model = read_model(file)
   rulings = checker.check(model)
   io.save(out.path(), verdicts.repaired_copy(model, rulings))
   print_report(file, rulings, "repaired in {out.text()}")
