@@ -448,3 +448,57 @@ test "just the files with a carriage return inside a line are refused, and an ea
     expect (read_file("out") == "earlier") == (first is not none)
   })
 }
+
+test "a sound continuation counts as repaired, as typed, once the & above it is" with scenarios {
+  model = """
+    JOINT    3
+    LOAD     3     500.0                                          &
+    &                500   5.
+
+    """
+  stdout = """
+    in:2: the & is in column 63, and not in 64
+      fields         [-j-][---fx---][---fy---][---fz---]                       &
+      typed     LOAD     3     500.0                                          &
+      read      LOAD joint=3 fx=500 fy=0 fz=0
+      meant     LOAD joint=3 fx=500 fy=0 fz=0
+      repair    LOAD     3     500.0                                           &
+
+    in:3: the line before doesn't announce this continuation with & in column 64
+      fields              [---mx---][---my---][---mz---]
+      typed     &                500   5.
+      read      nothing, as the line is skipped
+      meant     LOAD continuation mx=500 my=5 mz=0
+      repair    &                500   5.
+
+    in: 2 faulty lines, 2 repaired in out, 0 left for you
+
+    """
+  with_model(model, () => {
+    expect run_command("repair in out") == CommandResult { stdout }
+    expect read_file("out") == model.replace(" &\n", "  &\n")
+  })
+}
+
+test "a sound continuation that nothing announces has one meaning, and is left" with scenarios {
+  model = """
+    JOINT    3
+    LOAD     3     500.0
+    &                500   5.
+
+    """
+  stdout = """
+    in:3: the line before doesn't announce this continuation with & in column 64
+      fields              [---mx---][---my---][---mz---]
+      typed     &                500   5.
+      read      nothing, as the line is skipped
+      meant     LOAD continuation mx=500 my=5 mz=0
+      left      the continuation has to be put right first
+
+    in: 1 faulty line, 0 repairable, 1 left for you
+
+    """
+  with_model(model, () => {
+    expect run_command("check in") == CommandResult { exit_code: 1, stdout }
+  })
+}
