@@ -1,8 +1,7 @@
 # Notes
 
 ## Open questions
-- Should a sound continuation count as faulty when only the `&` before it has slipped? It does, so it
-  may be realigned, or "left for you" with exit code 1 though the copy is sound.
+None.
 
 ## Rules that must always hold
 1. A repair only moves blanks. It never changes, adds, drops or reorders a digit, a sign, a decimal
@@ -14,7 +13,8 @@
    repaired into values that I didn't mean. A slip in any other line may be. No line is repaired
    onto a joint that isn't in my model.
 6. No straddling number, tab among my data or broken continuation goes unreported.
-7. Lines with nothing wrong, and my original file, are never changed.
+7. Lines with nothing wrong, and my original file, are never changed. A continuation with nothing
+   wrong in it is never changed, whatever is wrong with the line before.
 8. If every line is in its columns, and the joints and continuations are in order as read, the
    repaired copy is read exactly as my file is. Numbers that touch may still be reported.
 9. If an editor turns a correct line's spaces into tabs, at a width from 2 to 8, the line is repaired
@@ -85,5 +85,10 @@ What's repaired:
   one slip from the right of its fields, gives readable values that were ruled out. So if joint 21
   is missing, `LOAD    2 1` isn't repaired onto joint 2. Nor is any line repaired onto a joint that
   only such a JOINT line's repair would define.
-- A repaired line has each number at the right of its field, no trailing blanks, and its own ending.
+- A continuation that would have no fault if the line before announced it is reported only as
+  unannounced, even if its numbers touch. Its one meaning is the values in its fields, and it's
+  saved byte for byte. If the line before is repaired so as to announce it, it counts as repaired,
+  and its `repair` row shows it as typed. Otherwise it's left.
+- Any other repaired line has each number at the right of its field, no trailing blanks, and its own
+  ending.
 - The copy is written even if lines are left, and replaces any file of its name but the original.

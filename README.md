@@ -85,7 +85,8 @@ any others, so the line is left for you.
 - If a line's joint touches the next number and has no JOINT line, the line may be repaired onto a
   joint that has one, or pass as sound if it's read as such a joint.
 - A slip that leaves a sound line can't be seen, as when two spaces move `5.` wholly into the next
-  field, or five move `500.0`.
+  field, or five move `500.0`. If that line is a continuation, and the `&` above it slipped too, it
+  counts as repaired with the values in its fields.
 - The repairs assume that only blanks went wrong, so read the report before using the copy. `12..5`
   is left, unless a boundary between its points puts the line in its columns, but `12.5.5` may be
   repaired into two numbers.
@@ -101,6 +102,8 @@ Proved, for every run that doesn't panic:
   repair were found for it. So a line for which two were found is left as it was, and so is any line
   that passes the quick test of its columns. Finding the faults and the repairs is only tested, and
   so are printing them, and that a repair is made at all and in the columns shown.
+- A continuation that's found to have no fault but being unannounced is saved byte for byte too.
+  Finding that is only tested.
 - A file with a carriage return that doesn't end a line is never checked, and nothing is saved once
   it has been read. The search for one finds the first such line, and finds none in any other file.
   The message and the exit code are only tested.
@@ -132,8 +135,11 @@ Only tested:
 - In random correct models with decimals anywhere in their fields, the repaired copy is read exactly
   as the model is, and a real that's then typed across two real fields is reported. A letter or
   a comma after the joint in some JOINT lines changes nothing that's read from the other lines.
-- In random correct models, a line with a doubled point, slipped or not, is reported and left with no
-  repair, unless it's in its columns.
+- In random correct models, a line with a doubled point, slipped or not, is reported and left with
+  no repair, unless it's in its columns.
+- In random correct models, a sound continuation is saved as typed, whatever damage the line before
+  has. If it's reported as unannounced, it has one meaning, and is called repaired just if the copy
+  announces it.
 - After random damage of any kind, a repaired line is sound, is read as the report says, and uses
   only joints that the model has. Every tab and broken continuation is reported, and so is a run
   across two real fields that has no sign at the boundary and no second point.

@@ -84,6 +84,8 @@ fn weigh(edit suspect: Finding, known: Joints) {
     known.objection(Integers(origin.text, layout), line.number)
       else needless_joint(origin, needed, restored, known)
   })
+
+  suspect.excuse_if_only_unannounced()
 }
 
 // The joints that a misaligned line refers to in every meaning that the model allows.

@@ -134,6 +134,12 @@ test "a sound model has no faults" (seed: u64) {
   expect checker.check(sound).is_empty()
 }
 
+// Whether the line is a continuation that has no fault once it's announced.
+fn is_sound_continuation(line: [u8]) -> Bool {
+  announced = concat(["JOINT    1\n", "LOAD     1".pad_end(63), "&\n", line])
+  line.starts_with("&") and checker.check(announced).is_empty()
+}
+
 // A wrong repair needs every other meaning to be ruled out too, so it's far rarer than its cause,
 // which is that the original values were missed or ruled out.
 pub fn expect_original_values(original: [u8], damaged: [u8]) {
@@ -141,6 +147,14 @@ pub fn expect_original_values(original: [u8], damaged: [u8]) {
   (intended, result) = (readings(original), readings(verdicts.repaired_copy(damaged, rulings)))
   for ruling in rulings {
     (index, typed) = (line_index(ruling), ruling.finding.card.line.text.utf8_lossy())
+
+    // A slip that leaves a sound line can't be seen, even if it's reported for the line before.
+    if ruling.finding.is_only_unannounced {
+      expect is_sound_continuation(typed)
+      expect ruling.finding.meant.map(candidate => candidate.text.utf8_lossy()) == [typed]
+      continue
+    }
+
     if ruling.verdict is :repair { expect (typed, result[index]) == (typed, intended[index]) }
 
     (meant, reading) = (ruling.finding.meant, intended[index] else panic("a correct line is read"))
@@ -236,7 +250,7 @@ test "after any damage, repaired lines are sound and read as shown, and no other
   expect before.size == after.size
   for index, line in after {
     if rulings.first_where(ruling => line_index(ruling) == index) is some(ruling)
-        and ruling.verdict is :repair {
+        and ruling.is_mended() {
       expect line == ruling.finding.meant[0].text
       expect read_after[index] == reader.read_line(line, try ruling.finding.card.layout)
     } else {
@@ -244,7 +258,7 @@ test "after any damage, repaired lines are sound and read as shown, and no other
     }
   }
 
-  left = rulings.filter(ruling => ruling.verdict is not :repair).map(line_index)
+  left = rulings.filter(ruling => not ruling.is_mended()).map(line_index)
   expect checker.check(result).all(ruling => left.has(line_index(ruling)))
 }
 
@@ -263,8 +277,8 @@ test "after any damage, the printed report says what's read from each repaired l
     rows = report.describe_ruling("in", ruling).lines().map(row => row.words().list().join(" "))
     index = line_index(ruling)
     expect rows.has("read {report.describe_reading(before[index])}")
-    expect rows.any(row => row.starts_with("repair ")) == (ruling.verdict is :repair)
-    if ruling.verdict is :repair {
+    expect rows.any(row => row.starts_with("repair ")) == ruling.is_mended()
+    if ruling.is_mended() {
       expect rows.filter(row => row.starts_with("meant ") or row.starts_with("or "))
         == ["meant {report.describe_reading(after[index])}"]
     }

@@ -13,6 +13,9 @@ pub data Finding {
   meant: List<Candidate> = [],    // The plausible repairs.
   origins: List<Candidate> = [],  // These join `meant` later, if it has any others.
   ruled_out: List<Fault> = [],    // Why the rest of the model excludes the other candidates.
+
+  // The line is a continuation that would have no fault if the line before announced it.
+  is_only_unannounced: Bool = false,
 }
 
 pub spec fn Finding.line_number(self) -> Int { @card.line.number }
@@ -76,6 +79,17 @@ fn Finding.consider(edit self, take candidate: Candidate, objection: fn(Candidat
     some(fault) => { _ = @ruled_out.push_unique(fault) }
     none => @meant.push(candidate)
   }
+}
+
+// Leaves a continuation that has no fault of its own with just the meaning that it was typed with.
+// Its meanings have to be weighed first, since they decide whether numbers that touch are a fault.
+pub fn Finding.excuse_if_only_unannounced(edit self) {
+  if not @faults.has(:unannounced) { return }
+  announced = Finding { ..self, faults: faults.find(Card { ..@card, read_as: @card.layout }) }
+  if announced.is_faulty() { return }
+
+  typed = Candidate { columns: @card.ink(), text: @card.line.text, is_as_typed: true }
+  self = Finding { card: @card, faults: [:unannounced], meant: [typed], is_only_unannounced: true }
 }
 
 pub fn Finding.is_faulty(self) -> Bool { not @faults.is_empty() and not @is_false_alarm() }

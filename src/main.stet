@@ -97,7 +97,7 @@ fn repair(file: cli.File, out: cli.File) -> Outcome {
   rulings = checker.check(model)
   io.save(out.path(), verdicts.repaired_copy(model, rulings))
   print_report(file, rulings, "repaired in {out.text()}")
-  if rulings.all(ruling => ruling.verdict is :repair) { :clean } else { :faulty }
+  if rulings.all(ruling => ruling.is_mended()) { :clean } else { :faulty }
 }
 
 fn print_report(file: cli.File, rulings: [Ruling], repaired: Str) {

@@ -24,7 +24,7 @@ pub fn describe_ruling(file_name: Str, ruling: Ruling) -> Text {
 
 fn describe_verdict(ruling: Ruling) -> Text {
   reason = match ruling.verdict {
-    :repair => return row("repair", printable(ruling.finding.meant[0].text))
+    :repair | :announced => return row("repair", printable(ruling.finding.meant[0].text))
     :no_repair => "no plausible repair moves only blanks"
     :ambiguous => "more than one repair is plausible"
     :broken_continuation => "the continuation has to be put right first"
@@ -62,7 +62,7 @@ fn count_unlisted(label: Str, total: Int) -> Text {
 pub fn summary(file_name: Str, rulings: [Ruling], repaired: Str) -> Text {
   if rulings.is_empty() { return "{file_name}: no faults\n" }
   faulty = rulings.size.with_noun("faulty line", "faulty lines")
-  repairs = rulings.count(ruling => ruling.verdict is :repair)
+  repairs = rulings.count(ruling => ruling.is_mended())
   left = rulings.size - repairs
   "{file_name}: {faulty}, {repairs.with_commas()} {repaired}, {left.with_commas()} left for you\n"
 }

@@ -9,6 +9,8 @@ import ./spacing { Repair, ink, is_line_kept }
 
 pub type Verdict =
   | repair
+  // The line is a continuation, and the repair of the line before is all that it needs.
+  | announced
   | no_repair
   | ambiguous
   // In these cases there's one plausible repair, but the line would still be faulty after it.
@@ -21,6 +23,10 @@ pub type Verdict =
 pub type Ruling { pub readonly finding: Finding, pub readonly verdict: Verdict }
   claim if @finding.meant.size >= 2 { @verdict is :ambiguous }
   claim if @verdict is :repair { @finding.meant.size == 1 }
+  claim if @finding.is_only_unannounced { @verdict is not :repair }
+
+// Whether the line has no fault in the repaired copy.
+pub fn Ruling.is_mended(self) -> Bool { @verdict is :repair | :announced }
 
 // `findings` have to be in the order of their lines.
 pub fn decide_all(take findings: List<Finding>, known: Joints) -> List<Ruling> {
@@ -54,6 +60,7 @@ fn decide(finding: Finding, only: Candidate, is_announced: Bool, known: Joints) 
   })
 
   if stays_broken { return :broken_continuation }
+  if finding.is_only_unannounced { return :announced }
   if not known.are_certain(Integers(only.text, layout)) { return :doubtful_joint }
   if has_flaws(only.text, layout) { return :run_together }
   if finding.has_lost_origin() { :doubtful_meaning } else { :repair }

@@ -48,3 +48,15 @@ test "a slip isn't repaired in a way that hides a mistake in the line's joints" 
 test "a second definition of a joint doesn't supply another to repair a line onto" {
   expect verdicts_on("JOINT   25\n JOINT   25\nPIN 2") == [:doubtful_meaning, :doubtful_joint]
 }
+
+test "a continuation whose numbers only touch needs nothing but to be announced" {
+  line = each("&          -1234.567-25.5", "&                12..5  ")
+  expect verdicts_on("LOAD     1".pad_end(63) + "&\n{line}") == []
+  expect verdicts_on("LOAD     1 &\n{line}") == [:repair, :announced]
+  expect verdicts_on("LOAD     1\n{line}") == [:broken_continuation]
+}
+
+test "a continuation with a fault of its own is still repaired or left for that" {
+  expect verdicts_on("LOAD     1 &\n&               500") == [:repair, :repair]
+  expect verdicts_on("LOAD     1 &\n&              -15005.") == [:repair, :ambiguous]
+}
