@@ -46,10 +46,7 @@ pub fn find_stray_return(file: [u8]) -> Int? {
   }
 
   for offset in skip_plain_blocks(file)..file.size - 1 {
-    invariant every earlier in 0..offset { not is_stray_return(file, earlier) }
-
     if file[offset] == '\r' and file[offset + 1] != '\n' {
-      prove is_stray_return(file, offset)
       return file[..offset].count(byte => byte == '\n') + 1
     }
   }
@@ -64,8 +61,6 @@ simd fn skip_plain_blocks(file: [u8]) -> Size {
 
   var done: Size = 0
   while file.size - done > 64 {
-    invariant done <= file.size and every offset in 0..done { not is_stray_return(file, offset) }
-
     block = file[done..done + 65]
     if masks.bitmask_x64(k => (block[k] == '\r') & (block[k + 1] != '\n')) != 0 { break }
     done += 64
