@@ -1,25 +1,38 @@
 # Notes
 
 ## Open questions
-None.
+1. An answer to a JOINT line can cast doubt on another line, whose numbers touch and which had
+   nothing wrong without the answers. Judged as though the answer had been typed, that line could be
+   repaired, or get meanings that don't fit it. Rules 12 and 13 forbid both, so it's reported and
+   left, and `questions` offers at most the values in its fields. A second round, on the copy, can
+   mend it. Should the first round be allowed to?
+2. The ticket doesn't say how the other lines see a line whose answer doesn't agree with the model.
+   They take it as unanswered, but none is repaired onto a joint that only it may define. Is that
+   what you want?
 
 ## Rules that must always hold
 1. A repair only moves blanks. It never changes, adds, drops or reorders a digit, a sign, a decimal
    point or anything else that I typed.
-2. A line with two plausible repairs is left for me, exactly as it was.
+2. A line with two plausible repairs is left for me, exactly as it was, unless I answer it.
 3. The values shown as read are exactly what a plain fixed-column reader gets.
-4. After a repair, the old program reads the values that I was shown as meant.
+4. After a repair, the old program reads the values that I was shown as meant, or as my answer.
 5. If I type a line's numbers at the right of their fields, one slip of up to five spaces is never
-   repaired into values that I didn't mean. A slip in any other line may be. No line is repaired
-   onto a joint that isn't in my model.
-6. No straddling number, tab among my data or broken continuation goes unreported.
+   repaired into values that I didn't mean, unless my answers are wrong. A slip in any other line may
+   be. No line is repaired onto a joint that isn't in my model.
+6. No straddling number, tab among my data or broken continuation goes unreported. Numbers that
+   touch don't straddle once I've confirmed them.
 7. Lines with nothing wrong, and my original file, are never changed. A continuation with nothing
    wrong in it is never changed, whatever is wrong with the line before.
 8. If every line is in its columns, and the joints and continuations are in order as read, the
-   repaired copy is read exactly as my file is. Numbers that touch may still be reported.
+   repaired copy is read exactly as my file is, unless I answer with other values. Numbers that touch
+   may still be reported.
 9. If an editor turns a correct line's spaces into tabs, at a width from 2 to 8, the line is repaired
-   to its original values or left for me.
+   to its original values or left for me, unless my answers are wrong.
 10. A file that's refused leaves any earlier copy as it was.
+11. If `repair` exits with 0, the old program reads every answered line of the copy exactly as I
+    answered.
+12. No answer changes anything but blanks, or a line with nothing wrong.
+13. Any meaning that `questions` prints fits its line.
 
 ## Other rules
 The old program reads blanks as zeros, and its layouts are built in. Moving blanks includes replacing
@@ -67,8 +80,8 @@ What's reported:
   divides them in the only plausible place. Two reals that touch always need a sign between them, or
   a point each.
 - Anything in a column that isn't read is a fault, even past column 64.
-- An aligned line with an unknown, repeated or redefined joint is reported, and never repaired. Only
-  its first such fault is named. Beam and plate numbers needn't be unique.
+- An aligned line with an unknown, repeated or redefined joint is reported, and is repaired only by
+  an answer. Only its first such fault is named. Beam and plate numbers needn't be unique.
 - Using a joint that a faulty JOINT line may define isn't a fault, but no line is repaired onto it.
 - A JOINT line with no plausible repair may define any joint that its digits begin with, unless an
   integer stands apart at the right of its joint field.
@@ -92,3 +105,23 @@ What's repaired:
 - Any other repaired line has each number at the right of its field, no trailing blanks, and its own
   ending.
 - The copy is written even if lines are left, and replaces any file of its name but the original.
+
+Answers, beyond what README.md says of them:
+- Every integer has to be given. Any value may be written as a real, of any length, so `joint=3.0`
+  and `fx=1.5-3` are accepted. Spaces and tabs may go around an answer's words, but not around `=`.
+- A comment's `*` is in column 1. A carriage return that doesn't end a line makes that line
+  malformed, even a comment, which could otherwise hide answers. `--answers` is given at most once.
+- A line's type goes by its name, whatever the old program takes it for. No answer fits a line with
+  an unknown name, or a continuation of nothing.
+- Where several repairs fit, the one with the fewest runs cut and gaps closed is taken, and then the
+  one with more characters in the first field where they differ.
+- A point with no digits can't be read in its field's last column. So an answer's repair has as few
+  of those as it can, before cuts and gaps are counted, and each stops one column short.
+- Every answered line that's reported has an `answer` row. A confirmed line with no other fault is
+  reported for its joints as an aligned line is. A confirmed continuation that's merely unannounced
+  is saved byte for byte.
+- An aligned line that's answered with other values is repaired even if other answers have put its
+  joints in order. It's then reported with the fault that it had without them.
+- An answer that doesn't agree with the model is left for that, even if its continuation is broken.
+- For an answer, a joint is defined elsewhere if an earlier answered line defines it, or an
+  unanswered line with nothing wrong does, above or below. Other unanswered lines give way.
