@@ -39,10 +39,11 @@ claim never uses files except [files.read, io.save]
 
 // Catches numbers that stray across the fixed columns of a structural model file.
 type Command =
-  | check(file: cli.File)                  // report each faulty line
+  | check(file: cli.File)  // report each faulty line
   | repair(file: cli.File, out: cli.File)  // report, and write a repaired copy to OUT
-  | show(file: cli.File)                   // show what the old program reads from every line
-  | layouts                                // list the columns of each line type
+  | questions(file: cli.File)  // print the lines that are left, as answers to choose from
+  | show(file: cli.File)  // show what the old program reads from every line
+  | layouts  // list the columns of each line type
 
 Command is cli.Cli
 
@@ -107,10 +108,21 @@ fn print_report(file: cli.File, rulings: [Ruling], repaired: Str) {
   })
 }
 
+fn ask(file: cli.File) {
+  model = read_model(file)
+  rulings = checker.check(model)
+  io.with_stdout(
+    print => for ruling in rulings {
+      if not ruling.is_mended() { print(report.describe_question(ruling.finding)) }
+    }
+  )
+}
+
 fn run(command: Command) -> Outcome {
   match command {
     :check(file) => return check(file)
     :repair(file, out) => return repair(file, out)
+    :questions(file) => ask(file)
     :show(file) => show(io.read(file.path()))
     :layouts => io.with_stdout(print => print(layouts.describe_all()))
   }

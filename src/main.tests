@@ -410,7 +410,7 @@ fn refusal(line_number: Int) -> CommandResult {
 
 test "a file with only carriage returns for line endings is refused" with scenarios {
   with_model("* frame\rJOINT    1\rLOAD     1      500\r", () => {
-    expect run_command(each("check in", "repair in out")) == refusal(1)
+    expect run_command(each("check in", "repair in out", "questions in")) == refusal(1)
     expect read_file("out") is none
     expect run_command("show in") == CommandResult {}
   })
@@ -500,5 +500,34 @@ test "a sound continuation that nothing announces has one meaning, and is left" 
     """
   with_model(model, () => {
     expect run_command("check in") == CommandResult { exit_code: 1, stdout }
+  })
+}
+
+test "questions lists each line that's left, with its meanings" with scenarios {
+  model = """
+    JOINT    3
+    LOAD     3       -250.0
+    LOAD     3      500
+    LOAD     3     12..5
+
+    """
+  stdout = """
+    * line 2: LOAD     3       -250.0
+    *2: LOAD joint=3 fx=-250 fy=0 fz=0
+    *2: LOAD joint=3 fx=0 fy=-250 fz=0
+    *2: LOAD joint=3 fx=-25 fy=0 fz=0
+
+    * line 4: LOAD     3     12..5
+
+
+    """
+  with_model(model, () => {
+    expect run_command("questions in") == CommandResult { stdout }
+  })
+}
+
+test "questions prints nothing if no line is left" with scenarios {
+  with_model(each("", "JOINT 1\n"), () => {
+    expect run_command("questions in") == CommandResult {}
   })
 }

@@ -58,6 +58,18 @@ fn count_unlisted(label: Str, total: Int) -> Text {
   if total > max_listed { row(label, "{(total - max_listed).with_commas()} more") } else { "" }
 }
 
+// Deleting the star before one of the meanings turns it into an answer.
+pub fn describe_question(finding: Finding) -> Text {
+  line = finding.card.line
+  var text = "* line {line.number}: {printable(line.text)}\n"
+  for candidate in finding.meant.first_items(max_listed) {
+    layout = finding.card.layout else panic("only a line with a layout has candidates")
+    text.add("*{line.number}: {describe_reading(reader.read_line(candidate.text, layout))}\n")
+  }
+
+  text + "\n"
+}
+
 // `repaired` says what became of the lines that have a repair, as in "repairable".
 pub fn summary(file_name: Str, rulings: [Ruling], repaired: Str) -> Text {
   if rulings.is_empty() { return "{file_name}: no faults\n" }

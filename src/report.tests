@@ -77,3 +77,11 @@ test "each reason for leaving a line with one plausible repair is given" {
   model = "JOINT    1\n{lines}"
   expect checker.check(model).last().map(describe_verdict) == "  left      {reason}\n"
 }
+
+test "a question shows the line and its first five meanings as the report does" {
+  [ruling] = checker.check("JOINT\t12345 1 2 3") else panic("there's one faulty line")
+  expect ruling.finding.meant.size > 5
+
+  meanings = describe_meanings(ruling.finding, :joint).lines()[..5].map(row => "*1: {row[12..]}\n")
+  expect describe_question(ruling.finding) == "* line 1: JOINT→12345 1 2 3\n{meanings.join("")}\n"
+}
