@@ -93,6 +93,28 @@ fn read_digits(text: [u8]) -> Int? {
   total
 }
 
+// Reads a number that isn't in a field, so it has no blanks and may be of any length. Returns none
+// if it's malformed, or too precise or too large for a Value, and so for any field.
+pub fn parse(text: [u8]) -> Value? {
+  (sign, unsigned) = split_sign(text)
+  mantissa_end = unsigned.find_in_or_end(exponent_starts)
+  (whole, after_point) = unsigned[..mantissa_end].cut('.')
+  digits = concat([whole, after_point else []])
+  exponent: [u8] = match unsigned.get(mantissa_end) {
+    none => "0"
+    some(first) if is_exponent_letter(first) => unsigned[mantissa_end + 1..]
+    some(_) => unsigned[mantissa_end..]
+  }
+
+  if not is_digits(digits) or not is_digits(split_sign(exponent).1) { return none }
+  significant = digits.trim_end_chars("0")
+  if significant.is_empty() { return Value(0) }
+  power = try (try exponent.to_int()).checked_add(whole.size - significant.size)
+  Value(sign * (try significant.to_int()), power)
+}
+
+fn is_digits(text: [u8]) -> Bool { not text.is_empty() and text.all(byte => byte.is_digit()) }
+
 expect read_integer("   12") == 12
 expect read_integer("  12 ") == 120
 expect read_integer("- 1 2") == -102
@@ -124,3 +146,27 @@ test "a malformed real isn't read" {
   expect read_real(each("1.2.3", ".", "-", "E5", "1E", "1E+", "1E2.0", "--1", "1,5", "1E -2"))
     is none
 }
+
+test "a number is parsed exactly, however it's written" {
+  zeros = "0".repeat(30)
+  text = each("2.1E8", "+210000000", "21e+7", ".21+9", "{zeros}21{zeros}E-23", "0.{zeros}21E39")
+  expect parse(text) == Value(21, 7)
+  expect parse("-0E1{zeros}") == Value(0)
+}
+
+test "a number that's malformed, or beyond any field, isn't parsed" {
+  expect parse(
+    each("", ".", "-", "E5", "0E", "0E+", "1E2.0", "--1", "1.2.3", "1 2", "1_0", "error")
+  ) is none
+  expect parse(each("1.00000000000000000001", "10E9223372036854775807", "1E-99999999999999999999"))
+    is none
+}
+
+test "whatever a field holds is parsed alike as it's typed and as it's shown" (picks: [u8; 10]) {
+  alphabet = "0001259999.E+-"
+  field = picks.map(pick => alphabet[Int(pick) % alphabet.size])[each(0..10)..]
+  expect parse(field) == read_real(field)
+  if read_real(field) is some(value) { expect parse("{value}") == value }
+}
+
+expect parse("{Value(9999999, 12)}") == Value(9999999, 12)
