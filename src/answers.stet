@@ -19,7 +19,7 @@ fn split_answer(text: [u8]) -> (Int, [u8])? {
 }
 
 // Reads values in the form that `show` prints, such as "LOAD joint=3 fy=-250".
-fn parse_reading(text: [u8]) -> Reading {
+pub fn parse_reading(text: [u8]) -> Reading {
   words = text.words().list()
   title_size = if words.get(1) is some(word) and word == "continuation".bytes { 2 } else { 1 }
   title = words.first_items(title_size).join(" ")
