@@ -1,16 +1,99 @@
 // Reads the student's answers, each of which gives the values that one line was meant to have.
+import ./candidates { Candidate }
+import ./cards { Card, Cards }
+import ./faults { Fault }
+import ./fitting
 import ./layouts { Field, Layout }
+import ./lines { Lines }
 import ./numbers { Value }
 import ./reader { Reading }
+import ./spacing
+import ./verdicts { Ruling }
+
+// An answer that fits its line. `meaning` is as typed if the answer confirms what's in the fields.
+pub data Answer { layout: Layout, meaning: Candidate }
+
+// Both maps go by the model's line numbers.
+pub type Answers {
+  by_line: Map<Int, Answer> = Map(),
+  prior_faults: Map<Int, List<Fault>> = Map(),  // What's wrong in each line without the answers.
+}
 
 // Why an answer is refused.
 pub type Problem =
+  | stray_return
   | no_line_number
   | no_type
   | not_a_field(word: List<u8>, Layout)
   | out_of_order(Field)
   | not_a_number(Field)
   | missing_integer(Field)
+  | repeated(line_number: Int)
+  | no_data(line_number: Int)
+  | wrong_type(line_number: Int, actual: Layout?)
+  | changes_sound_line(line_number: Int)
+  | out_of_reach(line_number: Int)
+
+// `line_number` is the answer's own, in the file of answers.
+pub data Refusal { line_number: Int, problem: Problem }
+
+// Fails for the first answer that's refused. `rulings` are those on the model without any answers.
+pub fn Answers.new(file: [u8], model: [u8], rulings: [Ruling]) -> Answers {
+  var given = Answers {}
+  for ruling in rulings {
+    finding = ruling.finding
+    if not finding.is_only_unannounced {
+      given.prior_faults[finding.card.line.number] = finding.faults
+    }
+  }
+
+  named = named_cards(file, model)
+  stray_return = lines.find_stray_return(file)
+  for line in Lines(file) {
+    if stray_return is some(number) and number <= line.number { break }
+    given.add(line.text, named) catch problem { fail Refusal { line_number: line.number, problem } }
+  }
+
+  if stray_return is some(line_number) { fail Refusal { line_number, problem: :stray_return } }
+  given
+}
+
+pub fn Answers.get(self, line_number: Int) -> read Answer? { @by_line.get(line_number) }
+
+// Whether the line has nothing wrong in it without the answers.
+pub fn Answers.was_sound(self, line_number: Int) -> Bool { not @prior_faults.has(line_number) }
+
+// The model's lines of data whose numbers the answers name.
+fn named_cards(file: [u8], model: [u8]) -> Map<Int, Card> {
+  wanted = Set.of(Lines(file).filter_map(line => split_answer(line.text)?.0))
+  var named = Map<Int, Card>()
+  for card in Cards(model) {
+    if wanted.has(card.line.number) { named[card.line.number] = card }
+  }
+
+  named
+}
+
+fn Answers.add(edit self, text: [u8], named: Map<Int, Card>) {
+  (line_number, values) = split_answer(text) else fail Problem.no_line_number
+  reading = parse_reading(values)
+  if @by_line.has(line_number) { fail Problem.repeated(line_number) }
+  card = named.get(line_number) else fail Problem.no_data(line_number)
+  @by_line[line_number] = Answer(card, reading, @was_sound(line_number))
+}
+
+fn Answer.new(card: Card, reading: Reading, was_sound: Bool) -> Answer {
+  (line, layout) = (card.line, reading.layout)
+  if card.layout != layout { fail Problem.wrong_type(line.number, card.layout) }
+  is_in_fields = reader.read_line(line.text, layout) == reading
+  if was_sound and not is_in_fields { fail Problem.changes_sound_line(line.number) }
+  columns = fitting.fit(card, reading) else fail Problem.out_of_reach(line.number)
+
+  // A line can be sound and not in its columns, if a 0 that stops short touches its joint.
+  is_as_typed = is_in_fields and (was_sound or card.is_in_columns())
+  text = spacing.respace(line.text, columns)
+  Answer { layout, meaning: Candidate { columns, text, is_as_typed } }
+}
 
 // Takes "13: LOAD joint=3" apart at its colon.
 fn split_answer(text: [u8]) -> (Int, [u8])? {

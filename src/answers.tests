@@ -1,4 +1,5 @@
 import random
+import ./checker
 import ./damaged_models { Forms, readings, right_aligned_model }
 import ./report
 
@@ -27,4 +28,50 @@ test "whatever show prints for a correct line is read back" (seed: u64, forms: F
   for reading in readings(right_aligned_model(edit rng, forms).join("\n")) {
     expect parse_reading(report.describe_reading(reading)) == reading
   }
+}
+
+const sample = """
+  JOINT    3
+  * A comment
+  LOAD     3       -250.0
+  &                500   5.
+  LOAD     35.0
+  WALL     3
+  """
+
+fn refusal(file: Str) -> Text? {
+  _ = Answers(file, sample, checker.check(sample)) catch e {
+    return report.describe_refusal("a", e)
+  }
+
+  none
+}
+
+test "answers come in any order, among comments and blank lines" {
+  expect refusal("* mine\r\n3: LOAD joint=3 fz=-250\r\n \t\n\n1: JOINT joint=3\r") is none
+}
+
+test "the first answer that's refused is named, with the reason" {
+  sound = "has nothing wrong in it, so only the values in its fields fit"
+  (answer, reason) = each(
+    ("* mine\r3: LOAD joint=3 fy=-250", "the line has a carriage return that doesn't end it"),
+    ("LOAD joint=3", "an answer begins with a line's number and a colon"),
+    ("6: WALL joint=3", "the colon isn't followed by the name of a line type"),
+    ("3: LOAD joint=3 \u{1b}=1", "?=1 isn't NAME=VALUE for a field of LOAD"),
+    ("3: LOAD joint=3 fy=-250 fx=0", "fx is repeated or out of order"),
+    ("3: LOAD joint=3 fy=error", "the value of fy isn't a number that a field can hold"),
+    ("3: LOAD fy=-250", "joint is missing, and only a real may be left out"),
+    ("1: JOINT joint=3", "line 1 already has an answer"),
+    ("0: JOINT joint=3", "line 0 isn't a line of data"),
+    ("2: JOINT joint=3", "line 2 isn't a line of data"),
+    ("7: JOINT joint=3", "line 7 isn't a line of data"),
+    ("3: JOINT joint=3 y=-250", "line 3 is a LOAD line"),
+    ("4: BEAM continuation iy=500 iz=5", "line 4 is a LOAD continuation line"),
+    ("6: PIN joint=3", "line 6 isn't of any line type"),
+    ("4: LOAD continuation mx=5005", "line 4 {sound}"),
+    ("5: LOAD joint=3 fy=5", "line 5 {sound}"),
+    ("3: LOAD joint=3 fx=-2500", "moving only blanks can't give line 3 these values"),
+  )
+
+  expect refusal("1: JOINT joint=3\n\n{answer}\nnonsense\n\r\r\n") == "a:3: {reason}"
 }

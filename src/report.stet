@@ -1,4 +1,5 @@
 // Words what the program has found.
+import ./answers { Problem, Refusal }
 import ./faults { Fault }
 import ./findings { Finding }
 import ./layouts { Field, Layout, mark_column, name_width }
@@ -131,6 +132,29 @@ fn describe_fault(fault: Fault, line: [u8]) -> Text {
     :repeated_joint(number) => "joint {number} is connected to itself"
     :redefined_joint(number, other_line) => "joint {number} is also defined on line {other_line}"
     :needless_joint(number) => "the model needs another joint from this line, not joint {number}"
+  }
+}
+
+pub fn describe_refusal(file_name: Str, refusal: Refusal) -> Text {
+  "{file_name}:{refusal.line_number}: {describe_problem(refusal.problem)}"
+}
+
+fn describe_problem(problem: Problem) -> Text {
+  match problem {
+    :stray_return => "the line has a carriage return that doesn't end it"
+    :no_line_number => "an answer begins with a line's number and a colon"
+    :no_type => "the colon isn't followed by the name of a line type"
+    :not_a_field(word, layout) => "{printable(word)} isn't NAME=VALUE for a field of {layout.title}"
+    :out_of_order(field) => "{field.name} is repeated or out of order"
+    :not_a_number(field) => "the value of {field.name} isn't a number that a field can hold"
+    :missing_integer(field) => "{field.name} is missing, and only a real may be left out"
+    :repeated(number) => "line {number} already has an answer"
+    :no_data(number) => "line {number} isn't a line of data"
+    :wrong_type(number, some(layout)) => "line {number} is a {layout.title} line"
+    :wrong_type(number, none) => "line {number} isn't of any line type"
+    :changes_sound_line(number) =>
+      "line {number} has nothing wrong in it, so only the values in its fields fit"
+    :out_of_reach(number) => "moving only blanks can't give line {number} these values"
   }
 }
 
