@@ -2,7 +2,9 @@
 import ./candidates { Candidate }
 import ./cards { Card, Cards }
 import ./faults { Fault }
+import ./findings { Standing }
 import ./fitting
+import ./joints { Integers, Joints }
 import ./layouts { Field, Layout }
 import ./lines { Lines }
 import ./numbers { Value }
@@ -11,7 +13,13 @@ import ./spacing
 import ./verdicts { Ruling }
 
 // An answer that fits its line. `meaning` is as typed if the answer confirms what's in the fields.
-pub data Answer { layout: Layout, meaning: Candidate }
+pub data Answer {
+  layout: Layout,
+  meaning: Candidate,
+  objection: Fault? = none,  // Why it doesn't agree with the model, once that has been found.
+}
+
+pub fn Answer.integers(self) -> Integers { Integers(@meaning.text, @layout) }
 
 // Both maps go by the model's line numbers.
 pub type Answers {
@@ -37,6 +45,8 @@ pub type Problem =
 // `line_number` is the answer's own, in the file of answers.
 pub data Refusal { line_number: Int, problem: Problem }
 
+pub fn Answers.empty() -> Answers { Answers {} }
+
 // Fails for the first answer that's refused. `rulings` are those on the model without any answers.
 pub fn Answers.new(file: [u8], model: [u8], rulings: [Ruling]) -> Answers {
   var given = Answers {}
@@ -60,8 +70,30 @@ pub fn Answers.new(file: [u8], model: [u8], rulings: [Ruling]) -> Answers {
 
 pub fn Answers.get(self, line_number: Int) -> read Answer? { @by_line.get(line_number) }
 
+pub fn Answers.standing(self, line_number: Int) -> Standing {
+  answer = @get(line_number) else return :unanswered
+  if answer.objection is none { :accepted } else { :disputed }
+}
+
 // Whether the line has nothing wrong in it without the answers.
 pub fn Answers.was_sound(self, line_number: Int) -> Bool { not @prior_faults.has(line_number) }
+
+pub fn Answers.prior_faults_of(self, line_number: Int) -> [Fault] {
+  @prior_faults.get(line_number) else []
+}
+
+// Notes why any answers to lines of these types don't agree with the model's joints. Returns
+// whether it found any that weren't disputed before.
+pub fn Answers.dispute(edit self, types: [Layout], known: Joints) -> Bool {
+  var is_any_new = false
+  for line_number, edit answer in @by_line {
+    if answer.objection is not none or not types.has(answer.layout) { continue }
+    answer.objection = known.objection(answer.integers(), line_number)
+    if answer.objection is not none { is_any_new = true }
+  }
+
+  is_any_new
+}
 
 // The model's lines of data whose numbers the answers name.
 fn named_cards(file: [u8], model: [u8]) -> Map<Int, Card> {

@@ -1,9 +1,11 @@
 // Checks a whole model.
+import ./answers { Answers }
 import ./candidates { Candidate }
 import ./cards { Card, Cards }
 import ./faults { Fault }
 import ./findings { Finding, are_about }
 import ./joints { Integers, Joints }
+import ./layouts { Layout }
 import ./verdicts { Ruling }
 
 // Returns a ruling on each faulty line, in order.
@@ -12,8 +14,43 @@ pub fn check(model: [u8]) -> List<Ruling> {
   claim every ruling in result { not ruling.finding.faults.is_empty() }
 
   var known = Joints()
-  var suspects = scan(model, edit known)
+  var suspects = scan(model, Answers.empty(), edit known)
+  weigh_all(edit suspects, edit known)
+  rule_on(suspects, known)
+}
 
+// The same, given a file of answers. It fails if one of them is refused.
+pub fn check_answered(model: [u8], answers_file: [u8]) -> List<Ruling> {
+  claim if succeeds { are_about(result.map(ruling => ruling.finding), model) }
+  claim if succeeds {
+    every ruling in result { not ruling.finding.faults.is_empty() }
+  }
+
+  // An answer that doesn't agree with the model mustn't settle other lines, so finding one means
+  // starting again. Those to JOINT lines are tried first, since the rest depend on them.
+  var given = Answers(answers_file, model, check(model))
+  loop {
+    var known = Joints()
+    var suspects = scan(model, given, edit known)
+    for edit suspect in suspects { suspect.standing = given.standing(suspect.card.line.number) }
+    define_answered_joints(suspects, given, edit known)
+    if given.dispute([:joint], known) { continue }
+
+    weigh_all(edit suspects, edit known)
+    if given.dispute(Layout.all, known) { continue }
+
+    for edit suspect in suspects {
+      number = suspect.card.line.number
+      if given.get(number) is some(answer) {
+        suspect.take_answer(answer, given.prior_faults_of(number))
+      }
+    }
+
+    return rule_on(suspects, known)
+  }
+}
+
+fn weigh_all(edit suspects: List<Finding>, edit known: Joints) {
   // The other lines are weighed against the joints, so the faulty JOINT lines are settled first.
   for suspect in suspects { known.add_contender(joints_before_settling(suspect)) }
   for suspect in suspects { known.note_sure_uses(sure_uses(suspect, known)) }
@@ -22,22 +59,25 @@ pub fn check(model: [u8]) -> List<Ruling> {
   }
 
   for edit suspect in suspects {
-    invariant are_about(suspects, model)
-
     if suspect.card.layout != :joint { weigh(edit suspect, known) }
   }
+}
+
+fn rule_on(take suspects: List<Finding>, known: Joints) -> List<Ruling> {
+  from suspects
 
   suspects.retain(suspect => suspect.is_faulty())
-  prove are_about(suspects, model)
   verdicts.decide_all(suspects, known)
 }
 
-// The only pass over the whole model. It returns the misaligned lines, and the aligned ones whose
-// joints aren't in order so far, though they may be defined further down.
-fn scan(model: [u8], edit known: Joints) -> List<Finding> {
+// Passes over the whole model. It returns the answered lines, the misaligned ones, and the aligned
+// ones whose joints aren't in order so far, though they may be defined further down.
+fn scan(model: [u8], given: Answers, edit known: Joints) -> List<Finding> {
+  from model
+
   claim are_about(result, model)
 
-  var suspects = List<Finding>()
+  var suspects = List<Finding>(), answered_joints = Set<Int>()
   for card in Cards(model) {
     invariant every suspect in suspects { suspect.line_number() <= _rest.lines.line_number }
 
@@ -46,11 +86,28 @@ fn scan(model: [u8], edit known: Joints) -> List<Finding> {
       continue
     }
 
-    if card.is_aligned() {
+    answer = given.get(card.line.number)
+    if answer is some(accepted) and accepted.objection is none {
+      integers = accepted.integers()
+      known.note_aligned_uses(integers)
+
+      // A sound line keeps its joint from the lines below, unless an answered line above claims it.
+      if integers.new_joint() is some(number) {
+        is_first = answered_joints.add(number)
+        if is_first and given.was_sound(card.line.number) { known.define(number, card.line.number) }
+      }
+
+      suspects.push(Finding { card, faults: faults.find(card) })
+    } else if card.is_aligned() {
       integers = Integers(card.line.text, layout)
       known.note_aligned_uses(integers)
-      if integers.new_joint() is some(number) { known.define(number, card.line.number) }
-      if known.objection(integers, card.line.number) is not none { suspects.push(Finding { card }) }
+      if answer is none and integers.new_joint() is some(number) {
+        known.define(number, card.line.number)
+      }
+
+      if answer is not none or known.objection(integers, card.line.number) is not none {
+        suspects.push(Finding { card })
+      }
     } else {
       suspect = Finding.of_misaligned(card)
       for candidate in suspect.meant { known.note_uses(Integers(candidate.text, layout)) }
@@ -60,6 +117,28 @@ fn scan(model: [u8], edit known: Joints) -> List<Finding> {
   }
 
   suspects
+}
+
+// Gives each answered JOINT line its joint, unless that's taken. The aligned lines have theirs
+// already, but a sound line whose numbers touch is still a suspect.
+fn define_answered_joints(suspects: [Finding], given: Answers, edit known: Joints) {
+  var sound_lines = Map<Int, Int>()
+  for suspect in suspects {
+    line = suspect.card.line
+    if suspect.card.layout == :joint
+        and not suspect.is_answered()
+        and given.was_sound(line.number) {
+      sound_lines[sound_joint(suspect.card)] = line.number
+    }
+  }
+
+  for suspect in suspects {
+    line = suspect.card.line
+    if suspect.standing is :accepted
+        and given.get(line.number)?.integers().new_joint() is some(number) {
+      known.define(number, sound_lines.get(number) else line.number)
+    }
+  }
 }
 
 // Checks a suspect's joints, or those of its candidates, against the model.
@@ -152,6 +231,7 @@ fn settle_joint(edit suspect: Finding, edit known: Joints) {
 // counts as defining the joint that's in its columns.
 fn is_sure_to_define(suspect: Finding, number: Int) -> Bool {
   not suspect.meant.is_empty()
+    and suspect.standing is not :disputed
     and (not suspect.has_lost_origin() or typed_joint(suspect.card) == number)
 }
 
@@ -167,7 +247,7 @@ fn joints_before_settling(suspect: Finding) -> List<Int> {
 // that uses the joint, and those lines from being repaired onto another.
 fn possible_joints(suspect: Finding) -> List<Int> {
   card = suspect.card
-  if card.layout != :joint { return [] }
+  if card.layout != :joint or suspect.standing is :accepted { return [] }
   if not suspect.meant.is_empty() { return new_joints(suspect.meant) }
   var numbers = origin_joints(suspect)
   for number in joints.leading_numbers(card) { _ = numbers.push_unique(number) }
@@ -193,6 +273,10 @@ fn new_joints(meanings: [Candidate]) -> List<Int> {
 fn typed_joint(card: Card) -> Int? {
   if card.layout != :joint or not card.is_in_columns() { return none }
   Integers(card.line.text, :joint).new_joint()
+}
+
+fn sound_joint(card: Card) -> Int {
+  Integers(card.line.text, :joint).new_joint() else panic("a sound line's integers are positive")
 }
 
 fn new_joint(candidate: Candidate) -> Int {

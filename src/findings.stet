@@ -1,4 +1,5 @@
 // What's known about a faulty line.
+import ./answers { Answer }
 import ./candidates { Candidate }
 import ./cards { Card }
 import ./faults { Fault }
@@ -6,6 +7,9 @@ import ./layouts { Field }
 import ./numbers
 import ./origins
 import ./reader
+
+// Whether a line has an answer, and whether that agrees with the model.
+pub type Standing = unanswered | accepted | disputed
 
 pub data Finding {
   card: Card,
@@ -16,15 +20,19 @@ pub data Finding {
 
   // The line is a continuation that would have no fault if the line before announced it.
   is_only_unannounced: Bool = false,
+  standing: Standing = :unanswered,
 }
+
+pub fn Finding.is_answered(self) -> Bool { @standing is not :unanswered }
 
 pub spec fn Finding.line_number(self) -> Int { @card.line.number }
 
 // Whether each finding is about a later line of the model than those before it, and no repair is
-// offered for a line that's aligned.
+// offered for a line that's aligned, unless it's answered.
 pub spec fn are_about(findings: [Finding], model: [u8]) -> Bool {
   (every finding in findings {
-    finding.card.line.is_in(model) and (finding.meant.is_empty() or not finding.card.is_aligned())
+    finding.card.line.is_in(model)
+      and (finding.meant.is_empty() or not finding.card.is_aligned() or finding.is_answered())
   })
     and every later in 0..findings.size {
       every earlier in 0..later {
@@ -86,13 +94,37 @@ fn Finding.consider(edit self, take candidate: Candidate, objection: fn(Candidat
 pub fn Finding.excuse_if_only_unannounced(edit self) {
   if not @faults.has(:unannounced) { return }
   announced = Finding { ..self, faults: faults.find(Card { ..@card, read_as: @card.layout }) }
-  if announced.is_faulty() { return }
-
-  typed = Candidate { columns: @card.ink(), text: @card.line.text, is_as_typed: true }
-  self = Finding { card: @card, faults: [:unannounced], meant: [typed], is_only_unannounced: true }
+  if not announced.is_faulty() { @keep_as_only_unannounced() }
 }
 
-pub fn Finding.is_faulty(self) -> Bool { not @faults.is_empty() and not @is_false_alarm() }
+fn Finding.keep_as_only_unannounced(edit self) {
+  @faults = [:unannounced]
+  @settle_on(Candidate { columns: @card.ink(), text: @card.line.text, is_as_typed: true })
+  @is_only_unannounced = true
+}
+
+fn Finding.settle_on(edit self, take meaning: Candidate) {
+  (@meant, @origins, @ruled_out) = ([meaning], [], [])
+}
+
+// Puts the answer in place of the line's meanings and reasons, once those have been weighed.
+// `prior_faults` are those that it has without any answers.
+pub fn Finding.take_answer(edit self, answer: Answer, prior_faults: [Fault]) {
+  @settle_on(answer.meaning)
+  if answer.objection is some(fault) { @ruled_out.push(fault) }
+  if answer.meaning.is_as_typed {
+    @faults.retain(fault => fault is not :straddle(_, _))
+    if @faults.is_empty() { @faults = @ruled_out }
+    if @faults[..] is [:unannounced] { @keep_as_only_unannounced() }
+  } else if @faults.is_empty() {
+    // The other answers have put an aligned line's joints in order, but it still has to change.
+    @faults.extend(prior_faults)
+  }
+}
+
+pub fn Finding.is_faulty(self) -> Bool {
+  not @faults.is_empty() and (@is_answered() or not @is_false_alarm())
+}
 
 // Numbers that only touch at a boundary aren't a fault, if they can't be divided anywhere else.
 fn Finding.is_false_alarm(self) -> Bool {

@@ -32,6 +32,7 @@ fn describe_verdict(ruling: Ruling) -> Text {
     :doubtful_joint => "a faulty JOINT line has to be put right first"
     :run_together => "two numbers would still look like one, so give each a decimal point"
     :doubtful_meaning => "you may have meant what's ruled out, and a repair would hide that"
+    :disputed => "your answer doesn't agree with the model"
   }
 
   row("left", reason)
@@ -41,10 +42,11 @@ fn describe_verdict(ruling: Ruling) -> Text {
 const max_listed = 5
 
 fn describe_meanings(finding: Finding, layout: Layout) -> Text {
+  first_label = if finding.is_answered() { "answer" } else { "meant" }
   var text = ""
   for index, candidate in finding.meant.first_items(max_listed) {
     values = describe_reading(reader.read_line(candidate.text, layout))
-    text.add(row(if index == 0 { "meant" } else { "or" }, values))
+    text.add(row(if index == 0 { first_label } else { "or" }, values))
   }
 
   text.add(count_unlisted("or", finding.meant.size))

@@ -19,6 +19,8 @@ pub type Verdict =
   | run_together
   // There's one plausible repair, but it might hide a mistake in the line's integers.
   | doubtful_meaning
+  // The line's answer doesn't agree with the model.
+  | disputed
 
 pub type Ruling { pub readonly finding: Finding, pub readonly verdict: Verdict }
   claim if @finding.meant.size >= 2 { @verdict is :ambiguous }
@@ -55,6 +57,7 @@ pub fn decide_all(take findings: List<Finding>, known: Joints) -> List<Ruling> {
 // repair of the line before puts its mark in place.
 fn decide(finding: Finding, only: Candidate, is_announced: Bool, known: Joints) -> Verdict {
   layout = finding.card.layout else panic("only a line with a layout has candidates")
+  if finding.standing is :disputed { return :disputed }
   stays_broken = finding.faults.any(fault => {
     fault is :dangling_mark | :swallowed or (fault is :unannounced and not is_announced)
   })
@@ -62,6 +65,7 @@ fn decide(finding: Finding, only: Candidate, is_announced: Bool, known: Joints) 
   if stays_broken { return :broken_continuation }
   if finding.is_only_unannounced { return :announced }
   if not known.are_certain(Integers(only.text, layout)) { return :doubtful_joint }
+  if finding.standing is :accepted { return :repair }
   if has_flaws(only.text, layout) { return :run_together }
   if finding.has_lost_origin() { :doubtful_meaning } else { :repair }
 }
@@ -93,12 +97,13 @@ pub fn repaired_copy(model: [u8], rulings: [Ruling]) -> List<u8> {
   spacing.apply(model, repairs(rulings))
 }
 
-// A line may only differ if it isn't aligned, and it has just one plausible repair, which is
+// A line may only differ if it's answered or isn't aligned, and it has just one meaning, which is
 // chosen. A line that's left for the student is the same, byte for byte.
 pub spec fn spares_other_lines(saved: [u8], model: [u8], rulings: [Ruling]) -> Bool {
   (every number: Int {
     is_line_kept(model, saved, number) or any ruling in rulings {
-      ruling.finding.line_number() == number and not ruling.finding.card.is_aligned()
+      ruling.finding.line_number() == number
+        and (ruling.finding.is_answered() or not ruling.finding.card.is_aligned())
     }
   })
     and every ruling in rulings {
