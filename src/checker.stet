@@ -21,6 +21,8 @@ pub fn check(model: [u8]) -> List<Ruling> {
 
 // The same, given a file of answers. It fails if one of them is refused.
 pub fn check_answered(model: [u8], answers_file: [u8]) -> List<Ruling> {
+  from model
+
   claim if succeeds { are_about(result.map(ruling => ruling.finding), model) }
   claim if succeeds {
     every ruling in result { not ruling.finding.faults.is_empty() }

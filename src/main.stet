@@ -1,6 +1,7 @@
 // The command line. This is the only module that reads or writes anything.
 import cli
 import io
+import system
 import ./checker
 import ./layouts
 import ./lines { Lines }
@@ -39,12 +40,17 @@ claim never uses files except [files.read, io.save]
 
 // Catches numbers that stray across the fixed columns of a structural model file.
 type Command =
-  | check(file: cli.File)  // report each faulty line
-  | repair(file: cli.File, out: cli.File)  // report, and write a repaired copy to OUT
-  | questions(file: cli.File)  // print the lines that are left, as answers to choose from
+  | check(file: cli.File, Options)  // report each faulty line
+  | repair(file: cli.File, out: cli.File, Options)  // report, and write a repaired copy to OUT
+  | questions(file: cli.File, Options)  // print the lines that are left, to answer
   | show(file: cli.File)  // show what the old program reads from every line
   | layouts  // list the columns of each line type
 
+data Options {
+  answers: cli.File?,  // a file of lines' values, in the form that show prints
+}
+
+Options is cli.Cli { answers as "--answers ANSWERS" }
 Command is cli.Cli
 
 table Outcome | exit_code: u8 {
@@ -79,23 +85,43 @@ fn read_model(file: cli.File) -> List<u8> {
   model
 }
 
-fn check(file: cli.File) -> Outcome {
+type RefusedAnswer { message: Text }
+
+RefusedAnswer is Shown {
+  fn text(self) -> LogLine { system.unquoted_line(@message) }
+}
+
+fn judge(model: [u8], answers_file: cli.File?) -> List<Ruling> {
+  from model
+
+  file = answers_file else return checker.check(model)
+  answered = io.read(file.path())
+  checker.check_answered(model, answered) catch refusal {
+    fail RefusedAnswer { message: report.describe_refusal(file.text(), refusal) }
+  }
+}
+
+fn check(file: cli.File, answers_file: cli.File?) -> Outcome {
   model = read_model(file)
-  rulings = checker.check(model)
+  rulings = judge(model, answers_file)
   print_report(file, rulings, "repairable")
   if rulings.is_empty() { :clean } else { :faulty }
 }
 
-type SameFile {}
+type SameFile = original | answers
 
 SameFile is Shown {
-  fn text(self) -> LogLine { "the repaired copy would replace the original" }
+  fn text(self) -> LogLine { "the repaired copy would replace the {@name}" }
 }
 
-fn repair(file: cli.File, out: cli.File) -> Outcome {
-  if io.is_same_file(file.path(), out.path()) { fail SameFile {} }
+fn repair(file: cli.File, out: cli.File, answers_file: cli.File?) -> Outcome {
+  if io.is_same_file(file.path(), out.path()) { fail SameFile.original }
+  if answers_file is some(given) and io.is_same_file(given.path(), out.path()) {
+    fail SameFile.answers
+  }
+
   model = read_model(file)
-  rulings = checker.check(model)
+  rulings = judge(model, answers_file)
   io.save(out.path(), verdicts.repaired_copy(model, rulings))
   print_report(file, rulings, "repaired in {out.text()}")
   if rulings.all(ruling => ruling.is_mended()) { :clean } else { :faulty }
@@ -108,21 +134,22 @@ fn print_report(file: cli.File, rulings: [Ruling], repaired: Str) {
   })
 }
 
-fn ask(file: cli.File) {
+fn ask(file: cli.File, answers_file: cli.File?) {
   model = read_model(file)
-  rulings = checker.check(model)
+  rulings = judge(model, answers_file)
   io.with_stdout(
     print => for ruling in rulings {
-      if not ruling.is_mended() { print(report.describe_question(ruling.finding)) }
+      if ruling.is_mended() or ruling.finding.is_answered() { continue }
+      print(report.describe_question(ruling.finding))
     }
   )
 }
 
 fn run(command: Command) -> Outcome {
   match command {
-    :check(file) => return check(file)
-    :repair(file, out) => return repair(file, out)
-    :questions(file) => ask(file)
+    :check(file, options) => return check(file, options.answers)
+    :repair(file, out, options) => return repair(file, out, options.answers)
+    :questions(file, options) => ask(file, options.answers)
     :show(file) => show(io.read(file.path()))
     :layouts => io.with_stdout(print => print(layouts.describe_all()))
   }
@@ -131,7 +158,7 @@ fn run(command: Command) -> Outcome {
 }
 
 fn main() -> u8 {
-  command = cli.read<Command>("colcheck") catch e { return cli.report(e) }
+  command = cli.read<Command>("colcheck", reject_repeats: true) catch e { return cli.report(e) }
   outcome = run(command) catch e { return io.report(Outcome.failed.exit_code, "colcheck: {e}") }
   outcome.exit_code
 }
