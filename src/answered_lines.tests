@@ -110,3 +110,25 @@ test "no line is repaired onto the joint of a line whose answer doesn't agree" {
   expect judged(model, "2: JOINT joint=1 x=2" + each("", "\n3: PIN joint=12"))
     == [(2, :disputed), (3, :doubtful_joint)]
 }
+
+test "an answer doesn't get another line repaired that had nothing wrong" {
+  model = "JOINT     12\nLOAD    1250.0"
+  expect judged(model, "") == [(1, :repair)]
+  expect judged(model, "1: JOINT joint=1 x=2") == [(1, :repair), (2, :doubtful_meaning)]
+}
+
+test "nor is a line repaired onto a joint that only such a line's repair would define" {
+  model = "JOINT   125.\nLOAD      12\nJOINT  125"
+  expect judged(model, "") == [(2, :repair)]
+  expect judged(model, "2: LOAD joint=1 fx=2") == [(1, :doubtful_meaning), (2, :doubtful_joint)]
+}
+
+test "a question on a line that had nothing wrong offers only the meaning that fits" {
+  model = "JOINT   12\nJOINT     17\nLOAD    1250.0"
+  expect judged(model, "") == [(2, :repair)]
+
+  doubted = checker.check_answered(model, "2: JOINT joint=1 x=7")[1]
+  expect doubted.verdict == :ambiguous
+  expect report.describe_question(doubted.finding)
+    == "* line 3: LOAD    1250.0\n*3: LOAD joint=12 fx=50 fy=0 fz=0\n\n"
+}

@@ -34,7 +34,11 @@ pub fn check_answered(model: [u8], answers_file: [u8]) -> List<Ruling> {
   loop {
     var known = Joints()
     var suspects = scan(model, given, edit known)
-    for edit suspect in suspects { suspect.standing = given.standing(suspect.card.line.number) }
+    for edit suspect in suspects {
+      suspect.standing = given.standing(suspect.card.line.number)
+      suspect.was_sound = given.was_sound(suspect.card.line.number)
+    }
+
     define_answered_joints(suspects, given, edit known)
     if given.dispute([:joint], known) { continue }
 
@@ -127,9 +131,7 @@ fn define_answered_joints(suspects: [Finding], given: Answers, edit known: Joint
   var sound_lines = Map<Int, Int>()
   for suspect in suspects {
     line = suspect.card.line
-    if suspect.card.layout == :joint
-        and not suspect.is_answered()
-        and given.was_sound(line.number) {
+    if suspect.card.layout == :joint and suspect.was_sound and not suspect.is_answered() {
       sound_lines[sound_joint(suspect.card)] = line.number
     }
   }
@@ -229,11 +231,12 @@ fn settle_joint(edit suspect: Finding, edit known: Joints) {
   }
 }
 
-// `number` is the line's one possible joint. If another meaning may have been typed, the line only
-// counts as defining the joint that's in its columns.
+// `number` is the line's one possible joint. If another meaning may have been typed, or the line
+// mustn't change, it only counts as defining the joint that's in its columns.
 fn is_sure_to_define(suspect: Finding, number: Int) -> Bool {
   not suspect.meant.is_empty()
     and suspect.standing is not :disputed
+    and (not suspect.was_sound or sound_joint(suspect.card) == number)
     and (not suspect.has_lost_origin() or typed_joint(suspect.card) == number)
 }
 

@@ -21,6 +21,10 @@ pub data Finding {
   // The line is a continuation that would have no fault if the line before announced it.
   is_only_unannounced: Bool = false,
   standing: Standing = :unanswered,
+
+  // There are answers, and the line has nothing wrong in it without them. They may cast doubt on
+  // its joints, but they never change it.
+  was_sound: Bool = false,
 }
 
 pub fn Finding.is_answered(self) -> Bool { @standing is not :unanswered }

@@ -67,7 +67,9 @@ pub fn describe_question(finding: Finding) -> Text {
   var text = "* line {line.number}: {printable(line.text)}\n"
   for candidate in finding.meant.first_items(max_listed) {
     layout = finding.card.layout else panic("only a line with a layout has candidates")
-    text.add("*{line.number}: {describe_reading(reader.read_line(candidate.text, layout))}\n")
+    reading = reader.read_line(candidate.text, layout)
+    fits = not finding.was_sound or reading == reader.read_line(line.text, layout)
+    if fits { text.add("*{line.number}: {describe_reading(reading)}\n") }
   }
 
   text + "\n"

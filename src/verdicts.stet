@@ -26,6 +26,7 @@ pub type Ruling { pub readonly finding: Finding, pub readonly verdict: Verdict }
   claim if @finding.meant.size >= 2 { @verdict is :ambiguous }
   claim if @verdict is :repair { @finding.meant.size == 1 }
   claim if @finding.is_only_unannounced { @verdict is not :repair }
+  claim if @finding.was_sound or @finding.standing is :disputed { @verdict is not :repair }
 
 // Whether the line has no fault in the repaired copy.
 pub fn Ruling.is_mended(self) -> Bool { @verdict is :repair | :announced }
@@ -65,6 +66,7 @@ fn decide(finding: Finding, only: Candidate, is_announced: Bool, known: Joints) 
   if stays_broken { return :broken_continuation }
   if finding.is_only_unannounced { return :announced }
   if not known.are_certain(Integers(only.text, layout)) { return :doubtful_joint }
+  if finding.was_sound { return :doubtful_meaning }
   if finding.standing is :accepted { return :repair }
   if has_flaws(only.text, layout) { return :run_together }
   if finding.has_lost_origin() { :doubtful_meaning } else { :repair }
