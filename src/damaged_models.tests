@@ -91,7 +91,7 @@ pub fn slip(edit rng: Rng, edit line: List<u8>, most: Int) {
 }
 
 // Returns a correct model, and a copy with a slip in some of its lines, or in all of them.
-fn with_slips(seed: u64, forms: Forms, most: Int) -> (List<u8>, List<u8>) {
+pub fn with_slips(seed: u64, forms: Forms, most: Int) -> (List<u8>, List<u8>) {
   var rng = random.new(seed)
   var model = right_aligned_model(edit rng, forms)
   correct = model.join("\n")
@@ -103,7 +103,7 @@ fn with_slips(seed: u64, forms: Forms, most: Int) -> (List<u8>, List<u8>) {
   (correct, model.join("\n"))
 }
 
-fn mangled_model(seed: u64, forms: Forms) -> List<u8> {
+pub fn mangled_model(seed: u64, forms: Forms) -> List<u8> {
   typos = "   \t\t&&015.-Ex"
   var rng = random.new(seed)
   var model = right_aligned_model(edit rng, forms).filter(_ => rng.chance(0.9))

@@ -1,0 +1,197 @@
+// Answers some lines of random models, rightly or wrongly, and checks what the whole checker does.
+import random { Rng }
+import ./answers
+import ./cards { Card, Cards }
+import ./checker
+import ./correct_models { correct_model }
+import ./damaged_models {
+  Forms, line_index, mangled_model, readings, right_aligned_model, with_slips,
+}
+import ./lines { blanks }
+import ./reader { Reading }
+import ./report
+import ./verdicts { Ruling }
+
+type Damage = undamaged | slipped | mangled
+
+fn drawn_model(seed: u64, forms: Forms, damage: Damage) -> List<u8> {
+  var rng = random.new(seed)
+  match damage {
+    :undamaged => correct_model(edit rng).into_bytes()
+    :slipped => with_slips(seed, forms, 5).1
+    :mangled => mangled_model(seed, forms)
+  }
+}
+
+// Deals the line's characters out to its fields at random. Returns none if no try is readable.
+fn any_meaning(edit rng: Rng, card: Card) -> Reading? {
+  layout = try card.layout
+  characters = card.body().filter(byte => not blanks.has(byte)).utf8_lossy()
+  for _ in 0..30 {
+    var line = layout.keyword.pad_end(layout.fields()[0].start), placed = 0
+    for field in layout.fields() {
+      size = if field.is_integer() { rng.between(1, 3) } else { rng.between(0, 10) }
+      piece = characters[placed..].first_bytes(size)
+      line.add(piece.pad_start(field.width()))
+      placed += piece.size
+    }
+
+    reading = reader.read_line(line, layout)
+    if placed == characters.size and not reading.values.has(none) { return reading }
+  }
+
+  none
+}
+
+fn faulty_indexes(model: [u8]) -> List<Int> {
+  checker.check(model).filter(ruling => not ruling.finding.is_only_unannounced).map(line_index)
+}
+
+// Answers that fit, by their lines' indexes. Some are plausible, and some aren't.
+fn drawn_answers(seed: u64, model: [u8]) -> Map<Int, Reading> {
+  var rng = random.new(~seed), drawn = Map<Int, Reading>()
+  (faulty, rulings) = (faulty_indexes(model), checker.check(model))
+  for index, card in Cards(model).list() {
+    layout = card.layout else continue
+    if rng.chance(0.6) { continue }
+    if not faulty.has(index) {
+      drawn[index] = reader.read_line(card.line.text, layout)
+    } else if rng.chance(0.3) {
+      drawn[index] = any_meaning(edit rng, card) else continue
+    } else {
+      ruling = rulings.first_where(ruling => line_index(ruling) == index) else panic("it's faulty")
+      drawn[index] = reader.read_line((rng.choice(ruling.finding.meant) else continue).text, layout)
+    }
+  }
+
+  drawn
+}
+
+fn written(drawn: Map<Int, Reading>) -> Text {
+  drawn.map((index, reading) => "{index + 1}: {report.describe_reading(reading)}\n").join("")
+}
+
+test "an answered line is left, or read as answered, and no line with nothing wrong changes" (
+  seed: u64,
+  forms: Forms,
+  damage: Damage,
+) {
+  model = drawn_model(seed, forms, damage)
+  drawn = drawn_answers(seed, model)
+  rulings = checker.check_answered(model, written(drawn))
+  saved = verdicts.repaired_copy(model, rulings)
+  (faulty, read_after) = (faulty_indexes(model), readings(saved))
+  left = rulings.filter(ruling => not ruling.is_mended()).map(line_index)
+  for index, card in Cards(saved).list() {
+    if left.has(index) or not faulty.has(index) { expect card.line.text == model.lines()[index] }
+    if drawn.get(index) is some(reading) and not left.has(index) {
+      expect read_after[index] == reading
+      expect card.is_in_columns() or not faulty.has(index)
+    }
+  }
+}
+
+test "every meaning in a question fits its line, whatever has been answered" (
+  seed: u64,
+  forms: Forms,
+  damage: Damage,
+) {
+  model = drawn_model(seed, forms, damage)
+  rulings = checker.check_answered(model, each("", written(drawn_answers(seed, model))))
+  asked = rulings.filter(ruling => not ruling.is_mended() and not ruling.finding.is_answered())
+  questions = asked.map(ruling => report.describe_question(ruling.finding))
+  for choice in 1..=5 {
+    var edited = ""
+    for question in questions {
+      for index, row in question.lines() {
+        edited.add("{if index == choice { row.trim_prefix("*") } else { row }}\n")
+      }
+    }
+
+    _ = checker.check_answered(model, edited)
+  }
+}
+
+fn described(rulings: [Ruling]) -> List<Text> {
+  rulings.map(ruling => report.describe_ruling("in", ruling))
+}
+
+test "an empty file of answers changes nothing" (seed: u64, forms: Forms, damage: Damage) {
+  model = drawn_model(seed, forms, damage)
+  expect described(checker.check_answered(model, "")) == described(checker.check(model))
+}
+
+fn expect_judged_as_retyped(model: [u8], index: Int, reading: Reading) {
+  rulings = checker.check_answered(model, written(Map.of_pairs([(index, reading)])))
+  answered = rulings.first_where(ruling => line_index(ruling) == index) else return
+  var rows = model.lines()
+  rows[index] = answered.finding.meant[0].text
+  retyped = rows.join("\n")
+
+  // A line whose numbers touch can't be typed so that it's beyond doubt.
+  if answered.verdict is :disputed or not Cards(retyped).list()[index].is_aligned() { return }
+
+  // Its continuation is still reported for a mark that was out of place.
+  apart = [index, (answered.finding.card.continued_on else 0) - 1]
+  actual = rulings.filter(ruling => not apart.has(line_index(ruling)))
+  expected = checker.check(retyped).filter(ruling => not apart.has(line_index(ruling)))
+  expect actual.map(line_index) == expected.map(line_index)
+  for at, ruling in expected {
+    if ruling.verdict is :repair and not faulty_indexes(model).has(line_index(ruling)) {
+      expect actual[at].verdict == :doubtful_meaning
+    } else {
+      expect described([actual[at]]) == described([ruling])
+    }
+  }
+}
+
+test "the other lines are judged as though an answered line had been typed correctly" (
+  seed: u64,
+  forms: Forms,
+  damage: Damage,
+) {
+  model = drawn_model(seed, forms, damage)
+  for index, reading in drawn_answers(seed, model) {
+    expect_judged_as_retyped(model, index, reading)
+  }
+}
+
+// Random answers almost never draw this.
+test "except that one with nothing wrong before isn't repaired" {
+  expect_judged_as_retyped(
+    "JOINT     12\nLOAD    1250.0",
+    0,
+    answers.parse_reading("JOINT joint=1 x=2"),
+  )
+}
+
+test "what show prints for a correct model confirms all of it" (seed: u64) {
+  model = drawn_model(seed, :common, :undamaged)
+  expect checker.check_answered(model, shown(model)).is_empty()
+}
+
+fn shown(model: [u8]) -> Text {
+  var text = ""
+  for index, reading in readings(model) {
+    text.add("{index + 1}: {report.describe_reading(reading)}\n")
+  }
+
+  text
+}
+
+test "however a model's blanks are scrambled, its own values restore it" (seed: u64, forms: Forms) {
+  var rng = random.new(seed)
+  model = right_aligned_model(edit rng, forms).join("\n")
+  var scrambled = ""
+  for line in model.lines() {
+    for byte in line.filter(byte => byte != ' ') {
+      scrambled.add("{["", "", "", " ", "\t", "       "][rng.below(6)]}{Char(byte)}")
+    }
+
+    scrambled.add("\t\n")
+  }
+
+  rulings = checker.check_answered(scrambled, shown(model))
+  expect rulings.all(ruling => ruling.verdict is :repair)
+  expect readings(verdicts.repaired_copy(scrambled, rulings)) == readings(model)
+}
