@@ -49,6 +49,13 @@ pub fn Answers.empty() -> Answers { Answers {} }
 
 // Fails for the first answer that's refused. `rulings` are those on the model without any answers.
 pub fn Answers.new(file: [u8], model: [u8], rulings: [Ruling]) -> Answers {
+  claim if succeeds { lines.has_plain_endings(file) }
+  claim if succeeds {
+    every number: Int {
+      result.was_sound(number) or verdicts.has_own_fault(rulings, number)
+    }
+  }
+
   var given = Answers {}
   for ruling in rulings {
     finding = ruling.finding
@@ -85,6 +92,8 @@ pub fn Answers.prior_faults_of(self, line_number: Int) -> [Fault] {
 // Notes why any answers to lines of these types don't agree with the model's joints. Returns
 // whether it found any that weren't disputed before.
 pub fn Answers.dispute(edit self, types: [Layout], known: Joints) -> Bool {
+  claim @are_same_as(old self)
+
   var is_any_new = false
   for line_number, edit answer in @by_line {
     if answer.objection is not none or not types.has(answer.layout) { continue }
@@ -93,6 +102,12 @@ pub fn Answers.dispute(edit self, types: [Layout], known: Joints) -> Bool {
   }
 
   is_any_new
+}
+
+// Whether the same lines are answered, and the same lines were sound.
+pub spec fn Answers.are_same_as(self, other: Answers) -> Bool {
+  identical(@prior_faults, other.prior_faults)
+    and every number: Int { @by_line.has(number) == other.by_line.has(number) }
 }
 
 // The model's lines of data whose numbers the answers name.

@@ -6,7 +6,7 @@ import ./faults { Fault }
 import ./findings { Finding, are_about }
 import ./joints { Integers, Joints }
 import ./layouts { Layout }
-import ./verdicts { Ruling }
+import ./verdicts { Ruling, repairs_only_faults }
 
 // Returns a ruling on each faulty line, in order.
 pub fn check(model: [u8]) -> List<Ruling> {
@@ -28,10 +28,25 @@ pub fn check_answered(model: [u8], answers_file: [u8]) -> List<Ruling> {
     every ruling in result { not ruling.finding.faults.is_empty() }
   }
 
-  // An answer that doesn't agree with the model mustn't settle other lines, so finding one means
-  // starting again. Those to JOINT lines are tried first, since the rest depend on them.
-  var given = Answers(answers_file, model, check(model))
+  claim if succeeds {
+    any check(checked) returned prior { checked == model and repairs_only_faults(result, prior) }
+  }
+
+  check_with(model, Answers(answers_file, model, check(model)))
+}
+
+// An answer that doesn't agree with the model mustn't settle other lines, so finding one means
+// starting again. Those to JOINT lines are tried first, since the rest depend on them.
+fn check_with(model: [u8], take given: Answers) -> List<Ruling> {
+  from model
+
+  claim are_about(result.map(ruling => ruling.finding), model)
+  claim every ruling in result { not ruling.finding.faults.is_empty() }
+  claim every ruling in result { is_marked(ruling.finding, old given) }
+
   loop {
+    invariant given.are_same_as(old given)
+
     var known = Joints()
     var suspects = scan(model, given, edit known)
     for edit suspect in suspects {
@@ -46,6 +61,9 @@ pub fn check_answered(model: [u8], answers_file: [u8]) -> List<Ruling> {
     if given.dispute(Layout.all, known) { continue }
 
     for edit suspect in suspects {
+      invariant are_about(suspects, model)
+      invariant every other in suspects { is_marked(other, given) }
+
       number = suspect.card.line.number
       if given.get(number) is some(answer) {
         suspect.take_answer(answer, given.prior_faults_of(number))
@@ -56,7 +74,24 @@ pub fn check_answered(model: [u8], answers_file: [u8]) -> List<Ruling> {
   }
 }
 
+// Whether the finding records what the answers say of its line.
+spec fn is_marked(finding: Finding, given: Answers) -> Bool {
+  finding.is_answered() == (given.get(finding.line_number()) is not none)
+    and finding.was_sound == given.was_sound(finding.line_number())
+}
+
+// What weighing leaves as it was.
+spec fn is_only_weighed(now: Finding, was: Finding) -> Bool {
+  identical(now.card, was.card)
+    and now.standing == was.standing
+    and now.was_sound == was.was_sound
+    and (not now.card.is_aligned() or identical(now.meant, was.meant))
+}
+
 fn weigh_all(edit suspects: List<Finding>, edit known: Joints) {
+  claim suspects.size == old suspects.size
+  claim every index in 0..suspects.size { is_only_weighed(suspects[index], (old suspects)[index]) }
+
   // The other lines are weighed against the joints, so the faulty JOINT lines are settled first.
   for suspect in suspects { known.add_contender(joints_before_settling(suspect)) }
   for suspect in suspects { known.note_sure_uses(sure_uses(suspect, known)) }
@@ -72,6 +107,15 @@ fn weigh_all(edit suspects: List<Finding>, edit known: Joints) {
 fn rule_on(take suspects: List<Finding>, known: Joints) -> List<Ruling> {
   from suspects
 
+  claim every model: [u8] {
+    if are_about(old suspects, model) { are_about(result.map(ruling => ruling.finding), model) }
+  }
+
+  claim every ruling in result {
+    not ruling.finding.faults.is_empty()
+      and any suspect in old suspects { identical(suspect, ruling.finding) }
+  }
+
   suspects.retain(suspect => suspect.is_faulty())
   verdicts.decide_all(suspects, known)
 }
@@ -82,6 +126,7 @@ fn scan(model: [u8], given: Answers, edit known: Joints) -> List<Finding> {
   from model
 
   claim are_about(result, model)
+  claim every suspect in result { not suspect.is_answered() }
 
   var suspects = List<Finding>(), answered_joints = Set<Int>()
   for card in Cards(model) {
@@ -147,8 +192,7 @@ fn define_answered_joints(suspects: [Finding], given: Answers, edit known: Joint
 
 // Checks a suspect's joints, or those of its candidates, against the model.
 fn weigh(edit suspect: Finding, known: Joints) {
-  claim identical(suspect.card, old suspect.card)
-  claim if suspect.card.is_aligned() { identical(suspect.meant, old suspect.meant) }
+  claim is_only_weighed(suspect, old suspect)
 
   layout = suspect.card.layout else return
   line = suspect.card.line
@@ -217,8 +261,7 @@ fn needless_joint(candidate: Candidate, needed: [Int], restored: [Int], known: J
 
 // Weighs a JOINT line, and records which joints it may still define.
 fn settle_joint(edit suspect: Finding, edit known: Joints) {
-  claim identical(suspect.card, old suspect.card)
-  claim if suspect.card.is_aligned() { identical(suspect.meant, old suspect.meant) }
+  claim is_only_weighed(suspect, old suspect)
 
   before = joints_before_settling(suspect)
   weigh(edit suspect, known)

@@ -7,19 +7,36 @@ import ./layouts
 import ./lines { Lines }
 import ./reader { Reader }
 import ./report
-import ./spacing { ink }
+import ./spacing { ink, is_line_kept }
 import ./verdicts { Ruling }
 
-// All that's ever saved is a file that was read, with nothing changed but its blanks.
+// All that's ever saved is the model that was read and checked, with nothing changed but its
+// blanks.
 claim before io.save(_, saved, _) {
-  any io.read(_, _) returned model { ink(saved) == ink(model) }
+  any io.read(_, _) returned model {
+    ink(saved) == ink(model) and any checker.check(checked) returned _ { checked == model }
+  }
 }
 
 // Sound lines, and lines that are left for the student, are saved exactly as they were.
 claim before io.save(_, saved, _) {
   any io.read(_, _) returned model {
-    any checker.check(checked) returned rulings {
+    (any checker.check(checked) returned rulings {
       checked == model and verdicts.spares_other_lines(saved, model, rulings)
+    })
+      or any checker.check_answered(checked, _) returned rulings {
+        checked == model and verdicts.spares_other_lines(saved, model, rulings)
+      }
+  }
+}
+
+// Whatever the answers are, a line that has nothing wrong without them is saved exactly as it was.
+claim before io.save(_, saved, _) {
+  any io.read(_, _) returned model {
+    any checker.check(checked) returned rulings {
+      checked == model and every number: Int {
+        is_line_kept(model, saved, number) or verdicts.has_own_fault(rulings, number)
+      }
     }
   }
 }

@@ -115,6 +115,20 @@ pub spec fn spares_other_lines(saved: [u8], model: [u8], rulings: [Ruling]) -> B
     }
 }
 
+// Whether the line has something wrong in it, and isn't just an unannounced continuation.
+pub spec fn has_own_fault(rulings: [Ruling], number: Int) -> Bool {
+  any ruling in rulings {
+    ruling.finding.line_number() == number and not ruling.finding.is_only_unannounced
+  }
+}
+
+// Whether each line that `rulings` repair has a fault of its own in `prior`.
+pub spec fn repairs_only_faults(rulings: [Ruling], prior: [Ruling]) -> Bool {
+  every ruling in rulings {
+    if ruling.verdict is :repair { has_own_fault(prior, ruling.finding.line_number()) }
+  }
+}
+
 spec fn is_only_repair(repair: Repair, finding: Finding) -> Bool {
   finding.meant.size == 1
     and repair.columns == finding.meant[0].columns
