@@ -25,3 +25,12 @@ model 1 > slipped
 "$PROGRAM" repair slipped repaired > report
 grep -qx 'slipped: 70,000 faulty lines, 70,000 repaired in repaired, 0 left for you' report
 cmp sound repaired
+
+[ -z "$("$PROGRAM" questions slipped)" ]
+
+# Every line is answered, from the last to the first.
+"$PROGRAM" show sound | sort -rn > answers
+"$PROGRAM" repair --answers answers slipped answered > report
+grep -qx 'slipped: 70,000 faulty lines, 70,000 repaired in answered, 0 left for you' report
+[ "$(grep -c '^  answer ' report)" -eq 70000 ]
+cmp sound answered
