@@ -75,7 +75,10 @@ pub fn Answers.new(file: [u8], model: [u8], rulings: [Ruling]) -> Answers {
   given
 }
 
-pub fn Answers.get(self, line_number: Int) -> read Answer? { @by_line.get(line_number) }
+pub fn Answers.get(self, line_number: Int) -> read Answer? {
+  // Even a lookup in an empty map, for each line, would slow down a check with no answers.
+  if @by_line.is_empty() { none } else { @by_line.get(line_number) }
+}
 
 pub fn Answers.standing(self, line_number: Int) -> Standing {
   answer = @get(line_number) else return :unanswered

@@ -121,8 +121,9 @@ fn rule_on(take suspects: List<Finding>, known: Joints) -> List<Ruling> {
 }
 
 // Passes over the whole model. It returns the answered lines, the misaligned ones, and the aligned
-// ones whose joints aren't in order so far, though they may be defined further down.
-fn scan(model: [u8], given: Answers, edit known: Joints) -> List<Finding> {
+// ones whose joints aren't in order so far, though they may be defined further down. It's inlined
+// so that a check with no answers pays nothing for them.
+inline fn scan(model: [u8], given: Answers, edit known: Joints) -> List<Finding> {
   from model
 
   claim are_about(result, model)
