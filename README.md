@@ -13,6 +13,7 @@ against the rest of the model.
 
     tmp/colcheck check examples/frame.dat                  # report each faulty line
     tmp/colcheck repair examples/frame.dat tmp/frame.dat   # the same, and write a repaired copy
+    tmp/colcheck questions examples/frame.dat              # the lines that are left, to answer
     tmp/colcheck show examples/frame.dat                   # what's read from every line
     tmp/colcheck layouts                                   # the columns of each line type
 
@@ -40,6 +41,57 @@ or a file that's refused or can't be read or saved, gives 2. The first report en
 
     examples/frame.dat: 5 faulty lines, 4 repairable, 1 left for you
 
+## Answering the lines that are left
+
+`questions` prints each line that's left, with up to five meanings. It exits with 0, even if there's
+nothing to ask.
+
+    tmp/colcheck questions examples/frame.dat > tmp/answers.txt
+
+Edit that file, and delete the star before the meaning that you want:
+
+    * line 13: LOAD     3       -250.0
+    *13: LOAD joint=3 fx=-250 fy=0 fz=0
+    13: LOAD joint=3 fx=0 fy=-250 fz=0
+    *13: LOAD joint=3 fx=-25 fy=0 fz=0
+
+Then make the repaired copy:
+
+    tmp/colcheck repair examples/frame.dat tmp/frame.dat --answers tmp/answers.txt
+
+The report now ends like this:
+
+    examples/frame.dat:13: -250.0 straddles fx (columns 11-20) and fy (columns 21-30)
+      fields         [-j-][---fx---][---fy---][---fz---]                       &
+      typed     LOAD     3       -250.0
+      read      LOAD joint=3 fx=-25 fy=0 fz=0
+      answer    LOAD joint=3 fx=0 fy=-250 fz=0
+      repair    LOAD     3              -250.0
+
+    examples/frame.dat: 5 faulty lines, 5 repaired in tmp/frame.dat, 0 left for you
+
+`check` and `questions` take `--answers` too. `questions` then leaves out the answered lines. Send
+its output to a new file, or your shell will empty the answers before they're read.
+
+- **Writing your own.** An answer is in the form that `show` prints, with its fields in order, as in
+  `13: LOAD joint=3 fy=-2.5E2`. A real that's left out is 0, and values are compared exactly, as
+  numbers. Answers come in any order, one at most for a line. Blank lines and `*` comments are
+  ignored, and lines end with LF or CRLF.
+- **Fitting.** An answer has to name its line's type, and moving only blanks has to be able to put
+  the line in its columns with those values, plausibly or not. A line with nothing wrong in it
+  without the answers fits only the values in its fields.
+- **Refusals.** If an answer is malformed, is a line's second, names no line of data or doesn't fit,
+  the first such one is named, nothing else is printed or saved, and the exit code is 2. `repair`
+  won't save over the answers.
+- **Confirming.** If a line is in its columns and its fields hold the answer's values, its touching
+  numbers are no fault.
+- **Repairing.** Any other answered line gets each number at the right of its field, even if two then
+  touch, so pass the same answers when you check the copy. It's still left for a broken continuation,
+  a joint that only a faulty JOINT line may define, or an answer that doesn't agree with the model:
+  one with an integer below 1, or a joint that's unknown, repeated or defined elsewhere.
+- **The other lines** are judged as though each answered line that agrees with the model had been
+  typed correctly, except that one with nothing wrong without the answers is never repaired.
+
 ## The old program's input
 
 A line's name starts in column 1, and only 64 columns are read. A line that begins with `*` is a
@@ -65,7 +117,8 @@ Vector compares turn each line into 64-bit masks of digits, signs, points and bl
 (src/columns.stet). Only a line that fails is searched for repairs (src/candidates.stet), and has its
 slip, indent or tabs undone exactly, in case the search missed that meaning (src/origins.stet).
 NOTES.md says which repairs count as plausible. A sound model of a million lines (36 MB) is checked
-in about 0.06 s, and one with 70,000 slipped loads in 0.6 s.
+in about 0.06 s, and one with 70,000 slipped loads in 0.6 s. With an answer for every line
+(src/fitting.stet), that takes about 4 s and 600 MB.
 
 A line is *in its columns* if its name is in place, it has no tab, it has nothing but an `&` outside
 its name and fields, and each field, taken alone, is blank or holds one valid number with no gap,
@@ -75,9 +128,10 @@ any others, so the line is left for you.
 
 ## Limits
 
-- Lines have to end with LF or CRLF. `check` and `repair` refuse a file with a carriage return, even
-  in a comment, that's neither just before a line feed nor the file's last byte. They name the first
-  such line, counting by line feeds, and print no report and save nothing. `show` takes any file.
+- Lines have to end with LF or CRLF. `check`, `repair` and `questions` refuse a file with a carriage
+  return, even in a comment, that's neither just before a line feed nor the file's last byte. They
+  name the first such line, counting by line feeds, and print no report and save nothing. `show`
+  takes any file.
 - Numbers that touch may be reported though they're right. A file can't always say whether `512.5`
   across a boundary is one number or two.
 - A slip in a line whose numbers aren't at the right of their fields may be repaired wrongly. So may
@@ -97,11 +151,13 @@ any others, so the line is left for you.
 
 Proved, for every run that doesn't panic:
 - A repair only moves blanks. Apart from spaces and tabs, the file that's saved has the same bytes
-  in the same order as the file that was read, and the program writes no file in any other way.
-- A line is saved byte for byte, under the same line number, unless a fault and exactly one plausible
-  repair were found for it. So a line for which two were found is left as it was, and so is any line
-  that passes the quick test of its columns. Finding the faults and the repairs is only tested, and
-  so are printing them, and that a repair is made at all and in the columns shown.
+  in the same order as the model that was read, and the program writes no file in any other way.
+- A line is saved byte for byte, under the same line number, unless a fault was found in it, and it
+  has an answer or exactly one plausible repair. So an unanswered line for which two were found is
+  left as it was, and so is one that passes the quick test of its columns. Finding the faults and the
+  repairs is only tested, and so are printing them, and that a repair is made at all and in the
+  columns shown.
+- Whatever the answers say, a line in which no fault is found without them is saved byte for byte.
 - A continuation that's found to have no fault but being unannounced is saved byte for byte too.
   Finding that is only tested.
 - A file with a carriage return that doesn't end a line is never checked, and nothing is saved once
@@ -113,8 +169,9 @@ Proved, for every run that doesn't panic:
   second point tells them apart. Leaving a line's name and `&` out of the masks is only tested. So is
   reporting a line that fails, which isn't done if its numbers only touch and have no other meaning.
 
-Checked on every run: the copy isn't the original file. It's proved that nothing is saved unless that
-check has passed.
+Checked on every run: the copy isn't the original file or the answers. It's proved that nothing is
+saved unless that check has passed. Each line that's fitted to an answer is also read back, and the
+program stops unless it has the answer's values.
 
 Only tested:
 - The values shown as read come from a plain reader in exact decimals (src/reader.stet). They're
@@ -143,4 +200,9 @@ Only tested:
 - After random damage of any kind, a repaired line is sound, is read as the report says, and uses
   only joints that the model has. Every tab and broken continuation is reported, and so is a run
   across two real fields that has no sign at the boundary and no second point.
+- Answers are parsed exactly, and each kind of refusal is reported. Fitting agrees with a slow model
+  that tries every division of a short line's characters.
+- In random models with random answers, an answered line is left, or is read from the copy as it was
+  answered, and every meaning in a question fits its line. With one answer at a time, the other lines
+  get the reports that they would if its line were retyped, apart from its own continuation.
 - Each kind of fault is reported, and the copy is whole or missing if the power or the disk fails.
