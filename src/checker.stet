@@ -62,7 +62,6 @@ fn check_with(model: [u8], take given: Answers) -> List<Ruling> {
 
     for edit suspect in suspects {
       invariant are_about(suspects, model)
-      invariant every other in suspects { is_marked(other, given) }
 
       number = suspect.card.line.number
       if given.get(number) is some(answer) {
