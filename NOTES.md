@@ -1,14 +1,9 @@
 # Notes
 
 ## Open questions
-1. An answer to a JOINT line can cast doubt on another line, whose numbers touch and which had
-   nothing wrong without the answers. Judged as though the answer had been typed, that line could be
-   repaired, or get meanings that don't fit it. Rules 12 and 13 forbid both, so it's reported and
-   left, and `questions` offers at most the values in its fields. A second round, on the copy, can
-   mend it. Should the first round be allowed to?
-2. The ticket doesn't say how the other lines see a line whose answer doesn't agree with the model.
-   They take it as unanswered, but none is repaired onto a joint that only it may define. Is that
-   what you want?
+1. With `--tabs`, a line that looks right is "repaired as usual", so its numbers go to the right of
+   their fields. If two would then look like one, as `5.` before `1000000000` would, it's left, with
+   its one meaning. Should such a line get just its tabs replaced by spaces?
 
 ## Rules that must always hold
 1. A repair only moves blanks. It never changes, adds, drops or reorders a digit, a sign, a decimal
@@ -27,12 +22,15 @@
    repaired copy is read exactly as my file is, unless I answer with other values. Numbers that touch
    may still be reported.
 9. If an editor turns a correct line's spaces into tabs, at a width from 2 to 8, the line is repaired
-   to its original values or left for me, unless my answers are wrong.
+   to its original values or left for me, unless my answers or the width that I give are wrong.
 10. A file that's refused leaves any earlier copy as it was.
 11. If `repair` exits with 0, the old program reads every answered line of the copy exactly as I
     answered.
 12. No answer changes anything but blanks, or a line with nothing wrong.
 13. Any meaning that `questions` prints fits its line.
+14. If my model had no faults, and each number at the right of its field, before my editor put tabs
+    in it, then `repair` with that editor's width leaves nothing for me, and the copy is read as the
+    model was.
 
 ## Other rules
 The old program reads blanks as zeros, and its layouts are built in. Moving blanks includes replacing
@@ -125,3 +123,19 @@ Answers, beyond what README.md says of them:
 - An answer that doesn't agree with the model is left for that, even if its continuation is broken.
 - For an answer, a joint is defined elsewhere if an earlier answered line defines it, or an
   unanswered line with nothing wrong does, above or below. Other unanswered lines give way.
+- An answer to a JOINT line can cast doubt on a line whose numbers touch, and which had nothing wrong
+  without the answers. That line is reported, and waits for a second round, on the copy. `questions`
+  offers at most the values in its fields.
+- The other lines take a line whose answer doesn't agree with the model as unanswered, but none is
+  repaired onto a joint that only it may define.
+
+With `--tabs`, in place of what's said above of trying and undoing tabs:
+- A line has the meanings that it would have if its tabs were the spaces on my screen, and counts for
+  the model's joints as it would then. So a JOINT line that looks right keeps its joint from a later
+  line with no tab, and from an answer to any other line.
+- A line that looks right is still left for a broken continuation, or for a joint that only a faulty
+  JOINT line may define. In its repair, a point with no digits stops one column short.
+- A line that looks aligned, and has an integer below 1 or an unknown, repeated or redefined joint,
+  has that as its `ruled out` row. It has no meaning, and is repaired only by an answer.
+- A tab is still something wrong with its line. So answers may give that line other values, or get it
+  repaired onto another joint, even if it looks right.
