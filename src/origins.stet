@@ -6,10 +6,8 @@ import ./columns
 import ./layouts { Layout, line_width }
 import ./lines { Line, blanks }
 import ./reader { Reading }
+import ./screens { Screen, max_tab_width, min_tab_width }
 import ./spacing
-
-// An editor that turned spaces into tabs may have used any width up to this.
-const max_tab_width = 8
 
 // A slip adds or drops up to this many spaces in one place.
 const max_slip = 5
@@ -65,29 +63,13 @@ fn unslipped(card: Card, layout: Layout) -> List<Candidate> {
 // Returns the line as it looks at each tab width that puts it in its columns.
 fn untabbed(card: Card) -> List<Candidate> {
   var origins = List<Candidate>()
-  for tab_width in 2..=max_tab_width {
-    text = expand_tabs(card.line.text, tab_width)
-    body_start = expand_tabs(card.line.text[..card.body_start], tab_width).size
-    body_end = expand_tabs(card.line.text[..card.body_end], tab_width).size
-    line = Line { ..card.line, text, rest_of_file: text }
-    expanded = Card { ..card, line, body_start, body_end }
+  for tab_width in min_tab_width..=max_tab_width {
+    screen = Screen(card, tab_width)
+    expanded = screen.show(card)
     if expanded.is_in_columns() { origins.push(restore(card, expanded.ink())) }
   }
 
   origins
-}
-
-fn expand_tabs(line: [u8], tab_width: Int) -> List<u8> {
-  var text = List<u8>()
-  for byte in line {
-    if byte == '\t' {
-      text.grow_to((text.size + 1).round_up(tab_width), ' ')
-    } else {
-      text.push(byte)
-    }
-  }
-
-  text
 }
 
 // Moves the card's name and body to the columns in `ink`.
