@@ -6,15 +6,16 @@ import ./faults { Fault }
 import ./findings { Finding, are_about }
 import ./joints { Integers, Joints }
 import ./layouts { Layout }
+import ./screens { TabWidth }
 import ./verdicts { Ruling, repairs_only_faults }
 
-// Returns a ruling on each faulty line, in order.
-pub fn check(model: [u8]) -> List<Ruling> {
+// Returns a ruling on each faulty line, in order. Without `tab_width`, several widths are tried.
+pub fn check(model: [u8], tab_width: TabWidth? = none) -> List<Ruling> {
   claim are_about(result.map(ruling => ruling.finding), model)
   claim every ruling in result { not ruling.finding.faults.is_empty() }
 
   var known = Joints()
-  var suspects = scan(model, Answers.empty(), edit known)
+  var suspects = scan(model, tab_width, Answers.empty(), edit known)
   weigh_all(edit suspects, edit known)
   rule_on(suspects, known)
 }
@@ -29,7 +30,7 @@ pub fn check_answered(model: [u8], answers_file: [u8]) -> List<Ruling> {
   }
 
   claim if succeeds {
-    any check(checked) returned prior { checked == model and repairs_only_faults(result, prior) }
+    any check(checked, _) returned prior { checked == model and repairs_only_faults(result, prior) }
   }
 
   check_with(model, Answers(answers_file, model, check(model)))
@@ -48,7 +49,7 @@ fn check_with(model: [u8], take given: Answers) -> List<Ruling> {
     invariant given.are_same_as(old given)
 
     var known = Joints()
-    var suspects = scan(model, given, edit known)
+    var suspects = scan(model, none, given, edit known)
     for edit suspect in suspects {
       suspect.standing = given.standing(suspect.card.line.number)
       suspect.was_sound = given.was_sound(suspect.card.line.number)
@@ -122,7 +123,12 @@ fn rule_on(take suspects: List<Finding>, known: Joints) -> List<Ruling> {
 // Passes over the whole model. It returns the answered lines, the misaligned ones, and the aligned
 // ones whose joints aren't in order so far, though they may be defined further down. It's inlined
 // so that a check with no answers pays nothing for them.
-inline fn scan(model: [u8], given: Answers, edit known: Joints) -> List<Finding> {
+inline fn scan(
+  model: [u8],
+  tab_width: TabWidth?,
+  given: Answers,
+  edit known: Joints,
+) -> List<Finding> {
   from model
 
   claim are_about(result, model)
@@ -133,7 +139,7 @@ inline fn scan(model: [u8], given: Answers, edit known: Joints) -> List<Finding>
     invariant every suspect in suspects { suspect.line_number() <= _rest.lines.line_number }
 
     layout = card.layout else {
-      suspects.push(Finding.of_misaligned(card))
+      suspects.push(Finding.of_misaligned(card, tab_width))
       continue
     }
 
@@ -150,24 +156,33 @@ inline fn scan(model: [u8], given: Answers, edit known: Joints) -> List<Finding>
 
       suspects.push(Finding { card, faults: faults.find(card) })
     } else if card.is_aligned() {
-      integers = Integers(card.line.text, layout)
-      known.note_aligned_uses(integers)
-      if answer is none and integers.new_joint() is some(number) {
-        known.define(number, card.line.number)
+      is_settled = note_aligned(card, layout, answer is not none, edit known)
+      if not is_settled { suspects.push(Finding { card }) }
+    } else {
+      var suspect = Finding.of_misaligned(card, tab_width)
+      seen = suspect.seen()
+      if seen.is_aligned() {
+        is_settled = note_aligned(seen, layout, answer is not none, edit known)
+        if is_settled { suspect.settle_as_seen() }
+      } else {
+        for candidate in suspect.meant { known.note_uses(Integers(candidate.text, layout)) }
+        if seen.is_in_columns() { known.note_uses_as_read(Integers(seen.line.text, layout)) }
       }
 
-      if answer is not none or known.objection(integers, card.line.number) is not none {
-        suspects.push(Finding { card })
-      }
-    } else {
-      suspect = Finding.of_misaligned(card)
-      for candidate in suspect.meant { known.note_uses(Integers(candidate.text, layout)) }
-      if card.is_in_columns() { known.note_uses_as_read(Integers(card.line.text, layout)) }
       suspects.push(suspect)
     }
   }
 
   suspects
+}
+
+// Records the joints of an aligned line. Returns whether it's unanswered, and they're in order.
+inline fn note_aligned(card: Card, layout: Layout, is_answered: Bool, edit known: Joints) -> Bool {
+  integers = Integers(card.line.text, layout)
+  known.note_aligned_uses(integers)
+  if is_answered { return false }
+  if integers.new_joint() is some(number) { known.define(number, card.line.number) }
+  known.objection(integers, card.line.number) is none
 }
 
 // Gives each answered JOINT line its joint, unless that's taken. The aligned lines have theirs
@@ -204,6 +219,15 @@ fn weigh(edit suspect: Finding, known: Joints) {
     return
   }
 
+  if suspect.seen().is_aligned() {
+    match known.objection(Integers(suspect.seen().line.text, layout), line.number) {
+      some(fault) => suspect.ruled_out.push(fault)
+      none => suspect.settle_as_seen()
+    }
+
+    return
+  }
+
   suspect.rule_out(candidate => known.objection(Integers(candidate.text, layout), line.number))
   (needed, restored) = (needed_joints(suspect, known), restored_joints(suspect))
   suspect.rule_out(candidate => needless_joint(candidate, needed, restored, known))
@@ -213,6 +237,7 @@ fn weigh(edit suspect: Finding, known: Joints) {
   })
 
   suspect.excuse_if_only_unannounced()
+  suspect.settle_if_only_tabbed()
 }
 
 // The joints that a misaligned line refers to in every meaning that the model allows.
@@ -231,7 +256,7 @@ fn sure_uses(suspect: Finding, known: Joints) -> List<Int> {
 // confirm a joint that both lines have in their columns.
 fn needed_joints(suspect: Finding, known: Joints) -> List<Int> {
   numbers = possible_joints(suspect).filter(number => known.depends_on_contender(number))
-  typed = typed_joint(suspect.card)
+  typed = typed_joint(suspect.seen())
   is_needed = numbers.any(number => {
     known.is_surely_used(number) or (number == typed and known.is_used_as_read(number))
   })
@@ -280,7 +305,7 @@ fn is_sure_to_define(suspect: Finding, number: Int) -> Bool {
   not suspect.meant.is_empty()
     and suspect.standing is not :disputed
     and (not suspect.was_sound or sound_joint(suspect.card) == number)
-    and (not suspect.has_lost_origin() or typed_joint(suspect.card) == number)
+    and (not suspect.has_lost_origin() or typed_joint(suspect.seen()) == number)
 }
 
 // A line contends for the joints of its origins, even before they're candidates.
@@ -294,7 +319,7 @@ fn joints_before_settling(suspect: Finding) -> List<Int> {
 // and its first digits are the best guesses. They keep one typo from being reported on every line
 // that uses the joint, and those lines from being repaired onto another.
 fn possible_joints(suspect: Finding) -> List<Int> {
-  card = suspect.card
+  card = suspect.seen()
   if card.layout != :joint or suspect.standing is :accepted { return [] }
   if not suspect.meant.is_empty() { return new_joints(suspect.meant) }
   var numbers = origin_joints(suspect)

@@ -3,16 +3,20 @@ import ./answers { Answer }
 import ./candidates { Candidate }
 import ./cards { Card }
 import ./faults { Fault }
+import ./fitting
 import ./layouts { Field }
 import ./numbers
 import ./origins
 import ./reader
+import ./screens { Screen, TabWidth }
+import ./spacing
 
 // Whether a line has an answer, and whether that agrees with the model.
 pub type Standing = unanswered | accepted | disputed
 
 pub data Finding {
   card: Card,
+  screen: Box<Screen>? = none,  // How the line looks, if it has a tab and their width was given.
   faults: List<Fault> = [],
   meant: List<Candidate> = [],    // The plausible repairs.
   origins: List<Candidate> = [],  // These join `meant` later, if it has any others.
@@ -28,6 +32,11 @@ pub data Finding {
 }
 
 pub fn Finding.is_answered(self) -> Bool { @standing is not :unanswered }
+
+// The line as the student sees it. Its meanings go by this, and its faults by `card`.
+pub fn Finding.seen(self) -> Card {
+  if @screen is some(screen) { screen.show(@card) } else { @card }
+}
 
 pub spec fn Finding.line_number(self) -> Int { @card.line.number }
 
@@ -46,17 +55,19 @@ pub spec fn are_about(findings: [Finding], model: [u8]) -> Bool {
 }
 
 // Every candidate counts as plausible until it has been weighed against the model.
-pub fn Finding.of_misaligned(card: Card) -> Finding {
+pub fn Finding.of_misaligned(card: Card, tab_width: TabWidth?) -> Finding {
   claim identical(result.card, card)
 
-  found = faults.find(card)
-  layout = card.layout else return Finding { card, faults: found }
-  Finding {
-    card,
-    faults: found,
-    meant: candidates.find(card, layout),
-    origins: origins.find(card, layout),
+  var finding = Finding { card, faults: faults.find(card) }
+  layout = card.layout else return finding
+  if tab_width is some(width) and card.line.text.has('\t') {
+    finding.screen = Box.of(Screen(card, width))
+    if finding.seen().is_aligned() { return finding }
   }
+
+  finding.meant = candidates.find(finding.seen(), layout)
+  finding.origins = origins.find(finding.seen(), layout)
+  finding
 }
 
 pub fn Finding.rule_out(edit self, objection: fn(Candidate) -> Fault?) {
@@ -105,6 +116,21 @@ fn Finding.keep_as_only_unannounced(edit self) {
   @faults = [:unannounced]
   @settle_on(Candidate { columns: @card.ink(), text: @card.line.text, is_as_typed: true })
   @is_only_unannounced = true
+}
+
+// Leaves a line that would have no fault if its tabs were spaces with just the values that are seen
+// in its fields.
+pub fn Finding.settle_as_seen(edit self) {
+  columns = fitting.align_right(@seen())
+  text = spacing.respace(@card.line.text, columns)
+  @settle_on(Candidate { columns, text, is_as_typed: false })
+}
+
+// The same, if the numbers only touch on the screen. The line's meanings have to be weighed first.
+pub fn Finding.settle_if_only_tabbed(edit self) {
+  if @screen is none { return }
+  spaced = Finding { card: @seen(), faults: faults.find(@seen()), meant: @meant }
+  if not spaced.is_faulty() { @settle_as_seen() }
 }
 
 fn Finding.settle_on(edit self, take meaning: Candidate) {

@@ -25,6 +25,23 @@ pub fn fit(card: Card, wanted: Reading) -> u64? {
   columns
 }
 
+// Returns the columns that put each of a sound line's numbers at the right of its own field.
+pub fn align_right(card: Card) -> u64 {
+  layout = card.layout else panic("a sound line has a layout")
+  line = reader.pad(card.line.text)
+  var columns = columns_before(layout.keyword.size) | card.mark_mask()
+  for field in layout.fields() {
+    columns |= at_right(field, line[field.start..field.end].trim())
+  }
+
+  columns
+}
+
+fn at_right(field: Field, number: [u8]) -> u64 {
+  end = if is_bare_point(number) { field.end - 1 } else { field.end }
+  columns_between(end - number.size, end)
+}
+
 // A line's numbers without their blanks, and for each character, whether blanks came before it.
 type Body { characters: List<u8>, follows_gap: List<Bool> }
 
@@ -87,13 +104,9 @@ fn Body.extended(self, start: Placement, field: Field, size: Int) -> Placement {
   if not @follows_gap[start.placed] { next.changes += 1 }
   next.changes += @follows_gap[start.placed + 1..next.placed].count(is_gap => is_gap)
 
-  var end: Int = field.end
-  if is_bare_point(@characters[start.placed..next.placed]) {
-    next.bare_points += 1
-    end -= 1
-  }
-
-  next.columns |= columns_between(end - size, end)
+  number = @characters[start.placed..next.placed]
+  if is_bare_point(number) { next.bare_points += 1 }
+  next.columns |= at_right(field, number)
   next
 }
 

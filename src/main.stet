@@ -14,14 +14,14 @@ import ./verdicts { Ruling }
 // blanks.
 claim before io.save(_, saved, _) {
   any io.read(_, _) returned model {
-    ink(saved) == ink(model) and any checker.check(checked) returned _ { checked == model }
+    ink(saved) == ink(model) and any checker.check(checked, _) returned _ { checked == model }
   }
 }
 
 // Sound lines, and lines that are left for the student, are saved exactly as they were.
 claim before io.save(_, saved, _) {
   any io.read(_, _) returned model {
-    (any checker.check(checked) returned rulings {
+    (any checker.check(checked, _) returned rulings {
       checked == model and verdicts.spares_other_lines(saved, model, rulings)
     })
       or any checker.check_answered(checked, _) returned rulings {
@@ -33,7 +33,7 @@ claim before io.save(_, saved, _) {
 // Whatever the answers are, a line that has nothing wrong without them is saved exactly as it was.
 claim before io.save(_, saved, _) {
   any io.read(_, _) returned model {
-    any checker.check(checked) returned rulings {
+    any checker.check(checked, _) returned rulings {
       checked == model and every number: Int {
         is_line_kept(model, saved, number) or verdicts.has_own_fault(rulings, number)
       }
@@ -47,7 +47,7 @@ claim before io.save(target, _, _) {
 }
 
 // A file with a stray carriage return is never judged, and nothing is saved once one has been read.
-claim before checker.check(model) { lines.has_plain_endings(model) }
+claim before checker.check(model, _) { lines.has_plain_endings(model) }
 
 claim before io.save(_, _, _) {
   every io.read(_, _) returned model { lines.has_plain_endings(model) }

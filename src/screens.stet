@@ -18,10 +18,12 @@ pub fn Screen.new(card: Card, tab_width: TabWidth) -> Screen {
   }
 }
 
-// Returns the card that this was made from, as if it had been typed with those spaces.
+// Returns the card that this was made from, as if it had been typed with those spaces. A
+// continuation counts as announced, since tabs in the line before may be all that hides its mark.
 pub fn Screen.show(self, card: Card) -> Card {
   line = Line { ..card.line, text: @text, rest_of_file: @text }
-  Card { ..card, line, body_start: @body_start, body_end: @body_end }
+  read_as = card.read_as else card.layout
+  Card { ..card, line, read_as, body_start: @body_start, body_end: @body_end }
 }
 
 fn expand_tabs(line: [u8], tab_width: TabWidth) -> List<u8> {

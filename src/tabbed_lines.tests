@@ -1,0 +1,83 @@
+// Checks what the whole checker makes of small models whose tabs have a given width.
+import ./checker
+import ./report
+import ./screens { TabWidth }
+import ./verdicts { Ruling }
+
+fn saved(model: Str, tab_width: TabWidth) -> Text {
+  verdicts.repaired_copy(model, checker.check(model, tab_width)).utf8_lossy()
+}
+
+// The rows that give the lines' meanings, what's ruled out, and why any line is left.
+fn outline(rulings: [Ruling]) -> List<Text> {
+  text = rulings.map(ruling => report.describe_ruling("in", ruling)).join("")
+  rows = text.lines().map(row => row.words().list().join(" "))
+  rows.filter(row => row.cut(' ').0 is "meant" | "or" | "ruled" | "left")
+}
+
+fn at_width_4(model: Str) -> List<Text> { outline(checker.check(model, 4)) }
+
+const no_repair = "left no plausible repair moves only blanks"
+
+test "no other width is tried" {
+  line = "JOINT\t 7\t\t 6.0\t   3.5"
+  expect saved(line, 4) == "JOINT    7       6.0       3.5"
+  expect saved(line, 8) == "JOINT    7                 6.0       3.5"
+}
+
+test "a tab doesn't mean the next field" {
+  expect saved("JOINT    7\t\t6.0", 8) == "JOINT    7                 6.0"
+  expect saved("JOINT    7\t\t6.0", 2) == "JOINT    7       6.0"
+}
+
+test "a line that looks aligned has one meaning, even if it could be a list" {
+  expect at_width_4("JOINT\t12  12345678") == ["meant JOINT joint=12 x=12345678 y=0 z=0"]
+}
+
+test "numbers that may touch have one meaning, and nothing is ruled out" {
+  expect at_width_4("LOAD\t1250.0\nJOINT   12") == ["meant LOAD joint=12 fx=50 fy=0 fz=0"]
+  expect saved("LOAD\t1250.0\nJOINT   12", 4) == "LOAD    12      50.0\nJOINT   12"
+}
+
+test "each number stays in its own field, and a bare point stays readable" {
+  expect saved("JOINT\t 7\t\t\t0.0\t\t\t.\t", 4) == "JOINT    7                 0.0        ."
+}
+
+test "a line that looks right is left if its repair would run two numbers together" {
+  expect at_width_4("JOINT\t 7\t5.\t\t1000000000") == [
+    "meant JOINT joint=7 x=5 y=1000000000 z=0",
+    "left two numbers would still look like one, so give each a decimal point",
+  ]
+}
+
+test "or if its joint is in doubt, or its continuation is broken" {
+  expect at_width_4("PIN\t\t 7\nJOINT    7      1O.0")
+    == ["meant PIN joint=7", "left a faulty JOINT line has to be put right first", no_repair]
+  expect at_width_4("JOINT    7\nLOAD     7\n&\t\t\t\t 500") == [
+    "meant LOAD continuation mx=500 my=0 mz=0",
+    "left the continuation has to be put right first",
+  ]
+}
+
+test "a line that looks aligned isn't divided anew to mend its joint" {
+  expect at_width_4("JOINT    2\nLOAD\t21") == ["ruled out joint 21 isn't in the model", no_repair]
+  expect at_width_4("JOINT   12\nJOINT\t12")
+    == ["ruled out joint 12 is also defined on line 1", no_repair]
+}
+
+test "a JOINT line that looks right keeps its joint from a later line" {
+  rulings = checker.check("JOINT\t12\nJOINT   12", 4)
+  expect outline(rulings) == ["meant JOINT joint=12 x=0 y=0 z=0", no_repair]
+  expect rulings[1].finding.faults == [:redefined_joint(12, 1)]
+}
+
+test "a line that looks wrong is judged by how it looks" {
+  expect saved("JOINT    2\nLOAD\t 2\t\t500", 4) == "JOINT    2\nLOAD     2       500"
+  expect saved("JOINT    2\nLOAD\t2150.0", 4) == "JOINT    2\nLOAD     2     150.0"
+  expect at_width_4("JOINT    2\nLOAD\t 2\t\t -250.0") == [
+    "meant LOAD joint=2 fx=-250 fy=0 fz=0",
+    "or LOAD joint=2 fx=0 fy=-250 fz=0",
+    "or LOAD joint=2 fx=-25 fy=0 fz=0",
+    "left more than one repair is plausible",
+  ]
+}
