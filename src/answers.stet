@@ -21,10 +21,13 @@ pub data Answer {
 
 pub fn Answer.integers(self) -> Integers { Integers(@meaning.text, @layout) }
 
-// Both maps go by the model's line numbers.
+// The maps go by the model's line numbers.
 pub type Answers {
   by_line: Map<Int, Answer> = Map(),
   prior_faults: Map<Int, List<Fault>> = Map(),  // What's wrong in each line without the answers.
+
+  // The joint of each JOINT line that has nothing wrong but its tabs without the answers.
+  seen_joints: Map<Int, Int> = Map(),
 }
 
 // Why an answer is refused.
@@ -62,6 +65,8 @@ pub fn Answers.new(file: [u8], model: [u8], rulings: [Ruling]) -> Answers {
     if not finding.is_only_unannounced {
       given.prior_faults[finding.card.line.number] = finding.faults
     }
+
+    if finding.seen_joint() is some(joint) { given.seen_joints[finding.card.line.number] = joint }
   }
 
   named = named_cards(file, model)
@@ -87,6 +92,8 @@ pub fn Answers.standing(self, line_number: Int) -> Standing {
 
 // Whether the line has nothing wrong in it without the answers.
 pub fn Answers.was_sound(self, line_number: Int) -> Bool { not @prior_faults.has(line_number) }
+
+pub fn Answers.seen_joint(self, line_number: Int) -> Int? { @seen_joints.get(line_number) }
 
 pub fn Answers.prior_faults_of(self, line_number: Int) -> [Fault] {
   @prior_faults.get(line_number) else []

@@ -21,7 +21,11 @@ pub fn check(model: [u8], tab_width: TabWidth? = none) -> List<Ruling> {
 }
 
 // The same, given a file of answers. It fails if one of them is refused.
-pub fn check_answered(model: [u8], answers_file: [u8]) -> List<Ruling> {
+pub fn check_answered(
+  model: [u8],
+  answers_file: [u8],
+  tab_width: TabWidth? = none,
+) -> List<Ruling> {
   from model
 
   claim if succeeds { are_about(result.map(ruling => ruling.finding), model) }
@@ -30,15 +34,17 @@ pub fn check_answered(model: [u8], answers_file: [u8]) -> List<Ruling> {
   }
 
   claim if succeeds {
-    any check(checked, _) returned prior { checked == model and repairs_only_faults(result, prior) }
+    any check(checked, width) returned prior {
+      checked == model and width == tab_width and repairs_only_faults(result, prior)
+    }
   }
 
-  check_with(model, Answers(answers_file, model, check(model)))
+  check_with(model, tab_width, Answers(answers_file, model, check(model, tab_width)))
 }
 
 // An answer that doesn't agree with the model mustn't settle other lines, so finding one means
 // starting again. Those to JOINT lines are tried first, since the rest depend on them.
-fn check_with(model: [u8], take given: Answers) -> List<Ruling> {
+fn check_with(model: [u8], tab_width: TabWidth?, take given: Answers) -> List<Ruling> {
   from model
 
   claim are_about(result.map(ruling => ruling.finding), model)
@@ -49,7 +55,7 @@ fn check_with(model: [u8], take given: Answers) -> List<Ruling> {
     invariant given.are_same_as(old given)
 
     var known = Joints()
-    var suspects = scan(model, none, given, edit known)
+    var suspects = scan(model, tab_width, given, edit known)
     for edit suspect in suspects {
       suspect.standing = given.standing(suspect.card.line.number)
       suspect.was_sound = given.was_sound(suspect.card.line.number)
@@ -149,9 +155,11 @@ inline fn scan(
       known.note_aligned_uses(integers)
 
       // A sound line keeps its joint from the lines below, unless an answered line above claims it.
+      // So does one that only has tabs, if it's answered with the joint that it shows.
       if integers.new_joint() is some(number) {
         is_first = answered_joints.add(number)
-        if is_first and given.was_sound(card.line.number) { known.define(number, card.line.number) }
+        is_kept = given.was_sound(card.line.number) or given.seen_joint(card.line.number) == number
+        if is_first and is_kept { known.define(number, card.line.number) }
       }
 
       suspects.push(Finding { card, faults: faults.find(card) })
@@ -191,9 +199,9 @@ fn define_answered_joints(suspects: [Finding], given: Answers, edit known: Joint
   var sound_lines = Map<Int, Int>()
   for suspect in suspects {
     line = suspect.card.line
-    if suspect.card.layout == :joint and suspect.was_sound and not suspect.is_answered() {
-      sound_lines[sound_joint(suspect.card)] = line.number
-    }
+    if suspect.card.layout != :joint or suspect.is_answered() { continue }
+    if suspect.was_sound { sound_lines[sound_joint(suspect.card)] = line.number }
+    if given.seen_joint(line.number) is some(number) { sound_lines[number] = line.number }
   }
 
   for suspect in suspects {

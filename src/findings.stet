@@ -4,6 +4,7 @@ import ./candidates { Candidate }
 import ./cards { Card }
 import ./faults { Fault }
 import ./fitting
+import ./joints { Integers }
 import ./layouts { Field }
 import ./numbers
 import ./origins
@@ -24,6 +25,7 @@ pub data Finding {
 
   // The line is a continuation that would have no fault if the line before announced it.
   is_only_unannounced: Bool = false,
+  is_only_tabbed: Bool = false,  // It would have no fault if it were typed as it looks.
   standing: Standing = :unanswered,
 
   // There are answers, and the line has nothing wrong in it without them. They may cast doubt on
@@ -36,6 +38,12 @@ pub fn Finding.is_answered(self) -> Bool { @standing is not :unanswered }
 // The line as the student sees it. Its meanings go by this, and its faults by `card`.
 pub fn Finding.seen(self) -> Card {
   if @screen is some(screen) { screen.show(@card) } else { @card }
+}
+
+// The joint that the line defines, if it has nothing wrong but its tabs.
+pub fn Finding.seen_joint(self) -> Int? {
+  if not @is_only_tabbed { return none }
+  Integers(@seen().line.text, try @card.layout).new_joint()
 }
 
 pub spec fn Finding.line_number(self) -> Int { @card.line.number }
@@ -124,6 +132,7 @@ pub fn Finding.settle_as_seen(edit self) {
   columns = fitting.align_right(@seen())
   text = spacing.respace(@card.line.text, columns)
   @settle_on(Candidate { columns, text, is_as_typed: false })
+  @is_only_tabbed = true
 }
 
 // The same, if the numbers only touch on the screen. The line's meanings have to be weighed first.

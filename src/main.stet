@@ -24,7 +24,7 @@ claim before io.save(_, saved, _) {
     (any checker.check(checked, _) returned rulings {
       checked == model and verdicts.spares_other_lines(saved, model, rulings)
     })
-      or any checker.check_answered(checked, _) returned rulings {
+      or any checker.check_answered(checked, _, _) returned rulings {
         checked == model and verdicts.spares_other_lines(saved, model, rulings)
       }
   }

@@ -2,7 +2,7 @@
 import ./checker
 import ./report
 import ./screens { TabWidth }
-import ./verdicts { Ruling }
+import ./verdicts { Ruling, Verdict }
 
 fn saved(model: Str, tab_width: TabWidth) -> Text {
   verdicts.repaired_copy(model, checker.check(model, tab_width)).utf8_lossy()
@@ -80,4 +80,46 @@ test "a line that looks wrong is judged by how it looks" {
     "or LOAD joint=2 fx=-25 fy=0 fz=0",
     "left more than one repair is plausible",
   ]
+}
+
+// Each reported line's number and verdict, at a width of 4.
+fn judged(model: Str, answered: Str) -> List<(Int, Verdict)> {
+  checker.check_answered(model, answered, 4)
+    .map(ruling => (ruling.finding.card.line.number, ruling.verdict))
+}
+
+test "an answer may give other values to a line that looks right" {
+  model = "JOINT\t12"
+  rulings = checker.check_answered(model, "1: JOINT joint=1 x=2", 4)
+  expect verdicts.repaired_copy(model, rulings) == "JOINT    1         2".bytes
+}
+
+test "a JOINT line that looks right keeps its joint from another line's answer" {
+  line = each("JOINT\t 7", "JOINT\t 7-3.5")
+  far_off = "JOINT               7"
+  expect judged("{far_off}\n{line}", "1: JOINT joint=7") == [(1, :disputed), (2, :repair)]
+  expect judged("{line}\nJOINT 7", "2: JOINT joint=7") == [(1, :repair), (2, :disputed)]
+}
+
+test "but it gives way if it would be faulty with spaces too" {
+  model = "JOINT 7\n" + each("JOINT    7-3.5", "JOINT\t 7-3.5")
+  expect judged(model, each("", "1: JOINT joint=7")) == [(1, :repair), (2, :no_repair)]
+}
+
+test "it keeps its joint if it's answered too, but takes no other from a sound line" {
+  expect judged("JOINT\t12\nJOINT   12", "1: JOINT joint=12") == [(1, :repair), (2, :no_repair)]
+  expect judged("JOINT\t12\nJOINT    1", "1: JOINT joint=1 x=2") == [(1, :disputed)]
+}
+
+test "if its answer doesn't agree with the model, no line is repaired onto its joint" {
+  expect judged("JOINT    1\nJOINT\t12\nPIN\t\t12\nPIN     12", "2: JOINT joint=1 x=2")
+    == [(2, :disputed), (3, :doubtful_joint)]
+}
+
+test "a line that looks right is judged anew if an answer takes its joint away" {
+  model = "JOINT     12\nLOAD\t1250.0"
+  expect saved(model, 4) == "JOINT   12\nLOAD    12      50.0"
+  expect outline(checker.check_answered(model, "1: JOINT joint=1 x=2", 4))[..2]
+    == ["meant LOAD joint=1 fx=250 fy=0 fz=0", "ruled out joint 12 isn't in the model"]
+  expect judged(model, "1: JOINT joint=1 x=2") == [(1, :repair), (2, :repair)]
 }
