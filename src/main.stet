@@ -7,6 +7,7 @@ import ./layouts
 import ./lines { Lines }
 import ./reader { Reader }
 import ./report
+import ./screens { TabWidth }
 import ./spacing { ink, is_line_kept }
 import ./verdicts { Ruling }
 
@@ -65,9 +66,10 @@ type Command =
 
 data Options {
   answers: cli.File?,  // a file of lines' values, in the form that show prints
+  tabs: TabWidth?,     // how wide a tab is in your editor
 }
 
-Options is cli.Cli { answers as "--answers ANSWERS" }
+Options is cli.Cli { answers as "--answers ANSWERS", tabs as "--tabs N" }
 Command is cli.Cli
 
 table Outcome | exit_code: u8 {
@@ -108,19 +110,19 @@ RefusedAnswer is Shown {
   fn text(self) -> LogLine { system.unquoted_line(@message) }
 }
 
-fn judge(model: [u8], answers_file: cli.File?) -> List<Ruling> {
+fn judge(model: [u8], answers_file: cli.File?, tab_width: TabWidth?) -> List<Ruling> {
   from model
 
-  file = answers_file else return checker.check(model)
+  file = answers_file else return checker.check(model, tab_width)
   answered = io.read(file.path())
-  checker.check_answered(model, answered) catch refusal {
+  checker.check_answered(model, answered, tab_width) catch refusal {
     fail RefusedAnswer { message: report.describe_refusal(file.text(), refusal) }
   }
 }
 
-fn check(file: cli.File, answers_file: cli.File?) -> Outcome {
+fn check(file: cli.File, answers_file: cli.File?, tab_width: TabWidth?) -> Outcome {
   model = read_model(file)
-  rulings = judge(model, answers_file)
+  rulings = judge(model, answers_file, tab_width)
   print_report(file, rulings, "repairable")
   if rulings.is_empty() { :clean } else { :faulty }
 }
@@ -131,14 +133,14 @@ SameFile is Shown {
   fn text(self) -> LogLine { "the repaired copy would replace the {@name}" }
 }
 
-fn repair(file: cli.File, out: cli.File, answers_file: cli.File?) -> Outcome {
+fn repair(file: cli.File, out: cli.File, answers_file: cli.File?, tab_width: TabWidth?) -> Outcome {
   if io.is_same_file(file.path(), out.path()) { fail SameFile.original }
   if answers_file is some(given) and io.is_same_file(given.path(), out.path()) {
     fail SameFile.answers
   }
 
   model = read_model(file)
-  rulings = judge(model, answers_file)
+  rulings = judge(model, answers_file, tab_width)
   io.save(out.path(), verdicts.repaired_copy(model, rulings))
   print_report(file, rulings, "repaired in {out.text()}")
   if rulings.all(ruling => ruling.is_mended()) { :clean } else { :faulty }
@@ -151,9 +153,9 @@ fn print_report(file: cli.File, rulings: [Ruling], repaired: Str) {
   })
 }
 
-fn ask(file: cli.File, answers_file: cli.File?) {
+fn ask(file: cli.File, answers_file: cli.File?, tab_width: TabWidth?) {
   model = read_model(file)
-  rulings = judge(model, answers_file)
+  rulings = judge(model, answers_file, tab_width)
   io.with_stdout(
     print => for ruling in rulings {
       if ruling.is_mended() or ruling.finding.is_answered() { continue }
@@ -164,9 +166,9 @@ fn ask(file: cli.File, answers_file: cli.File?) {
 
 fn run(command: Command) -> Outcome {
   match command {
-    :check(file, options) => return check(file, options.answers)
-    :repair(file, out, options) => return repair(file, out, options.answers)
-    :questions(file, options) => ask(file, options.answers)
+    :check(file, options) => return check(file, options.answers, options.tabs)
+    :repair(file, out, options) => return repair(file, out, options.answers, options.tabs)
+    :questions(file, options) => ask(file, options.answers, options.tabs)
     :show(file) => show(io.read(file.path()))
     :layouts => io.with_stdout(print => print(layouts.describe_all()))
   }

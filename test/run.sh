@@ -31,6 +31,10 @@ expect_text out 'fx=5000 '
 expect_exit 0 "$PROGRAM" repair in repaired
 cmp expected repaired
 
+printf 'JOINT\t 7\t\t 6.0\t   3.5\n' > tabbed
+expect_exit 0 "$PROGRAM" repair --tabs 4 tabbed untabbed
+expect_text untabbed 'JOINT    7       6.0       3.5'
+
 ln -s in link
 expect_exit 2 "$PROGRAM" repair in link
 expect_text err 'would replace the original'
