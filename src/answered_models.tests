@@ -10,6 +10,8 @@ import ./damaged_models {
 import ./lines { blanks }
 import ./reader { Reading }
 import ./report
+import ./screens { TabWidth }
+import ./tabbed_models { edited_at }
 import ./verdicts { Ruling }
 
 type Damage = undamaged | slipped | mangled
@@ -21,6 +23,13 @@ fn drawn_model(seed: u64, forms: Forms, damage: Damage) -> List<u8> {
     :slipped => with_slips(seed, forms, 5).1
     :mangled => mangled_model(seed, forms)
   }
+}
+
+// Given a width, an editor turns spaces into tabs.
+fn tabbed(seed: u64, take model: List<u8>, tab_width: TabWidth?) -> List<u8> {
+  width = tab_width else return model
+  var rng = random.new(seed)
+  edited_at(edit rng, model, width)
 }
 
 // Deals the line's characters out to its fields at random. Returns none if no try is readable.
@@ -43,14 +52,16 @@ fn any_meaning(edit rng: Rng, card: Card) -> Reading? {
   none
 }
 
-fn faulty_indexes(model: [u8]) -> List<Int> {
-  checker.check(model).filter(ruling => not ruling.finding.is_only_unannounced).map(line_index)
+fn faulty_indexes(model: [u8], tab_width: TabWidth? = none) -> List<Int> {
+  checker.check(model, tab_width)
+    .filter(ruling => not ruling.finding.is_only_unannounced)
+    .map(line_index)
 }
 
 // Answers that fit, by their lines' indexes. Some are plausible, and some aren't.
-fn drawn_answers(seed: u64, model: [u8]) -> Map<Int, Reading> {
+fn drawn_answers(seed: u64, model: [u8], tab_width: TabWidth? = none) -> Map<Int, Reading> {
   var rng = random.new(~seed), drawn = Map<Int, Reading>()
-  (faulty, rulings) = (faulty_indexes(model), checker.check(model))
+  (faulty, rulings) = (faulty_indexes(model, tab_width), checker.check(model, tab_width))
   for index, card in Cards(model).list() {
     layout = card.layout else continue
     if rng.chance(0.6) { continue }
@@ -75,12 +86,14 @@ test "an answered line is left, or read as answered, and no line with nothing wr
   seed: u64,
   forms: Forms,
   damage: Damage,
+  any_width: TabWidth,
 ) {
-  model = drawn_model(seed, forms, damage)
-  drawn = drawn_answers(seed, model)
-  rulings = checker.check_answered(model, written(drawn))
+  tab_width: TabWidth? = each(none, any_width)
+  model = tabbed(seed, drawn_model(seed, forms, damage), tab_width)
+  drawn = drawn_answers(seed, model, tab_width)
+  rulings = checker.check_answered(model, written(drawn), tab_width)
   saved = verdicts.repaired_copy(model, rulings)
-  (faulty, read_after) = (faulty_indexes(model), readings(saved))
+  (faulty, read_after) = (faulty_indexes(model, tab_width), readings(saved))
   left = rulings.filter(ruling => not ruling.is_mended()).map(line_index)
   for index, card in Cards(saved).list() {
     if left.has(index) or not faulty.has(index) { expect card.line.text == model.lines()[index] }
@@ -95,9 +108,12 @@ test "every meaning in a question fits its line, whatever has been answered" (
   seed: u64,
   forms: Forms,
   damage: Damage,
+  any_width: TabWidth,
 ) {
-  model = drawn_model(seed, forms, damage)
-  rulings = checker.check_answered(model, each("", written(drawn_answers(seed, model))))
+  tab_width: TabWidth? = each(none, any_width)
+  model = tabbed(seed, drawn_model(seed, forms, damage), tab_width)
+  answered = each("", written(drawn_answers(seed, model, tab_width)))
+  rulings = checker.check_answered(model, answered, tab_width)
   asked = rulings.filter(ruling => not ruling.is_mended() and not ruling.finding.is_answered())
   questions = asked.map(ruling => report.describe_question(ruling.finding))
   for choice in 1..=5 {
@@ -108,7 +124,7 @@ test "every meaning in a question fits its line, whatever has been answered" (
       }
     }
 
-    _ = checker.check_answered(model, edited)
+    _ = checker.check_answered(model, edited, tab_width)
   }
 }
 
@@ -119,6 +135,16 @@ fn described(rulings: [Ruling]) -> List<Text> {
 test "an empty file of answers changes nothing" (seed: u64, forms: Forms, damage: Damage) {
   model = drawn_model(seed, forms, damage)
   expect described(checker.check_answered(model, "")) == described(checker.check(model))
+}
+
+test "nor does a tab width, if the model has no tabs" (
+  seed: u64,
+  forms: Forms,
+  damage: Damage,
+  tab_width: TabWidth,
+) {
+  model = drawn_model(seed, forms, damage).replace("\t", " ")
+  expect described(checker.check(model, tab_width)) == described(checker.check(model))
 }
 
 fn expect_judged_as_retyped(model: [u8], index: Int, reading: Reading) {

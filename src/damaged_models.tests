@@ -8,6 +8,7 @@ import ./lines { Lines }
 import ./numbers { Value }
 import ./reader { Reader, Reading }
 import ./report
+import ./screens { TabWidth }
 import ./verdicts { Ruling }
 
 // Many of these begin with another, so that a wrong division often names a real joint.
@@ -125,7 +126,9 @@ pub fn readings(model: [u8]) -> List<Reading?> {
   })
 }
 
-pub fn repaired(model: [u8]) -> List<u8> { verdicts.repaired_copy(model, checker.check(model)) }
+pub fn repaired(model: [u8], tab_width: TabWidth? = none) -> List<u8> {
+  verdicts.repaired_copy(model, checker.check(model, tab_width))
+}
 
 pub fn line_index(ruling: Ruling) -> Int { ruling.finding.card.line.number - 1 }
 
@@ -242,10 +245,12 @@ test "a decimal that slips wholly into the next field leaves a sound line" {
 test "after any damage, repaired lines are sound and read as shown, and no others change" (
   seed: u64,
   forms: Forms,
+  any_width: TabWidth,
 ) {
+  tab_width: TabWidth? = each(none, any_width)
   model = mangled_model(seed, forms)
-  result = repaired(model)
-  (rulings, read_after) = (checker.check(model), readings(result))
+  result = repaired(model, tab_width)
+  (rulings, read_after) = (checker.check(model, tab_width), readings(result))
   (before, after) = (model.lines(), result.lines())
   expect before.size == after.size
   for index, line in after {
@@ -259,7 +264,7 @@ test "after any damage, repaired lines are sound and read as shown, and no other
   }
 
   left = rulings.filter(ruling => not ruling.is_mended()).map(line_index)
-  expect checker.check(result).all(ruling => left.has(line_index(ruling)))
+  expect checker.check(result, tab_width).all(ruling => left.has(line_index(ruling)))
 }
 
 test "the quick test passes just the lines in which no fault is found" (seed: u64, forms: Forms) {
@@ -288,9 +293,11 @@ test "after any damage, the printed report says what's read from each repaired l
 test "after any damage, no line is repaired onto a joint that's missing or in doubt" (
   seed: u64,
   forms: Forms,
+  any_width: TabWidth,
 ) {
+  tab_width: TabWidth? = each(none, any_width)
   model = mangled_model(seed, forms)
-  (rulings, result) = (checker.check(model), readings(repaired(model)))
+  (rulings, result) = (checker.check(model, tab_width), readings(repaired(model, tab_width)))
   var defined = List<Value?>()
   for index, reading in result {
     match rulings.first_where(ruling => line_index(ruling) == index) {

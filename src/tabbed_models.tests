@@ -2,7 +2,12 @@
 import random { Rng }
 import ./checker
 import ./correct_models { correct_model }
-import ./damaged_models { Forms, expect_original_values, line_index, right_aligned_model }
+import ./damaged_models {
+  Forms, expect_original_values, line_index, readings, right_aligned_model, with_slips,
+}
+import ./reader { Reading }
+import ./screens { TabWidth }
+import ./verdicts { Ruling }
 
 // A tab replaces each run of at least `least_spaces` that ends at a tab stop.
 fn with_tabs(line: [u8], tab_width: Int, least_spaces: Int) -> List<u8> {
@@ -21,7 +26,12 @@ expect with_tabs("LOAD     1 2.5  ", 4, 2) == "LOAD\t 1 2.5\t".bytes
 
 // An editor with any tab width from 2 to 8 changes some of the lines, or all of them.
 pub fn edited(edit rng: Rng, model: [u8]) -> List<u8> {
-  (tab_width, least_spaces) = (rng.between(2, 8), rng.between(1, 2))
+  tab_width = rng.between(2, 8)
+  edited_at(edit rng, model, tab_width)
+}
+
+pub fn edited_at(edit rng: Rng, model: [u8], tab_width: Int) -> List<u8> {
+  least_spaces = rng.between(1, 2)
   share = if rng.chance(0.5) { 0.3 } else { 1.0 }
   var lines = List<List<u8>>()
   for line in model.lines() {
@@ -78,5 +88,74 @@ test "so is a line of either style that's indented by any spaces and tabs" (
     }
 
     expect_original_values(model, lines.join("\n"))
+  }
+}
+
+test "with the editor's width, a sound, right-aligned model is wholly restored" (
+  seed: u64,
+  forms: Forms,
+) {
+  var rng = random.new(seed)
+  for tab_width in 2..=8 {
+    model = right_aligned_model(edit rng, forms).join("\n")
+    if not checker.check(model).is_empty() { continue }
+    tabbed = edited_at(edit rng, model, tab_width)
+    rulings = checker.check(tabbed, tab_width)
+    saved = verdicts.repaired_copy(tabbed, rulings)
+    expect rulings.all(ruling => ruling.is_mended())
+    expect readings(saved) == readings(model)
+    for index, line in model.lines() { expect saved.lines()[index].trim_end() == line.trim_end() }
+  }
+}
+
+fn meanings(ruling: Ruling) -> List<Reading> {
+  layout = ruling.finding.card.layout else return []
+  ruling.finding.meant.map(candidate => reader.read_line(candidate.text, layout))
+}
+
+// The model as it was before the editor changed it says what each line should mean.
+fn expect_meant_as_spaced(model: [u8], tabbed: [u8], tab_width: TabWidth) {
+  (spaced, guessed) = (checker.check(model), checker.check(tabbed))
+  rulings = checker.check(tabbed, tab_width)
+  for index, typed in tabbed.utf8_lossy().lines() {
+    if not typed.has('\t') { continue }
+    ruling = rulings.first_where(ruling => line_index(ruling) == index) else panic("it has a tab")
+    expect guessed.first_where(other => line_index(other) == index)?.finding.faults
+      == ruling.finding.faults
+
+    if spaced.first_where(other => line_index(other) == index) is some(faulty) {
+      expect (typed, meanings(ruling)) == (typed, meanings(faulty))
+    } else {
+      reading = readings(model)[index] else panic("a sound line is read")
+      expect (typed, meanings(ruling)) == (typed, [reading])
+      expect ruling.finding.ruled_out.is_empty()
+    }
+  }
+}
+
+test "with that width, a line has the faults of its tabs and the meanings of its spaces" (
+  seed: u64,
+  forms: Forms,
+  tab_width: TabWidth,
+) {
+  var rng = random.new(seed)
+  for model in [correct_model(edit rng).into_bytes(), with_slips(seed, forms, 5).1] {
+    expect_meant_as_spaced(model, edited_at(edit rng, model, tab_width), tab_width)
+  }
+}
+
+test "with that width, a correct line of any style is repaired only to its original values" (
+  seed: u64,
+  tab_width: TabWidth,
+) {
+  var rng = random.new(seed)
+  model = correct_model(edit rng)
+  tabbed = edited_at(edit rng, model, tab_width)
+  rulings = checker.check(tabbed, tab_width)
+  (intended, result) = (readings(model), readings(verdicts.repaired_copy(tabbed, rulings)))
+  for ruling in rulings {
+    if ruling.is_mended() {
+      expect result[line_index(ruling)] == intended[line_index(ruling)]
+    }
   }
 }
