@@ -34,3 +34,9 @@ cmp sound repaired
 grep -qx 'slipped: 70,000 faulty lines, 70,000 repaired in answered, 0 left for you' report
 [ "$(grep -c '^  answer ' report)" -eq 70000 ]
 cmp sound answered
+
+# An editor puts tabs in every line.
+unexpand -t 4 sound > tabbed
+"$PROGRAM" repair --tabs 4 tabbed untabbed | tail -n 1 > report
+grep -qx 'tabbed: 999,995 faulty lines, 999,995 repaired in untabbed, 0 left for you' report
+cmp sound untabbed
