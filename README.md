@@ -41,6 +41,27 @@ or a file that's refused or can't be read or saved, gives 2. The first report en
 
     examples/frame.dat: 5 faulty lines, 4 repairable, 1 left for you
 
+## Saying how wide your tabs are
+
+If your editor turns spaces into tabs, colcheck has to guess their width, and leaves a line for you
+if the guesses disagree. `check`, `repair` and `questions` take `--tabs N`, with or without
+`--answers`. N is a whole number from 2 to 8. At width 4, a tab moves on to column 5, 9, 13 and so on.
+
+    tmp/colcheck repair m.dat out.dat --tabs 4
+
+What you meant then goes by where the characters stand on your screen. No other width is tried, and
+a tab isn't taken to mean the next field. A line that would have nothing wrong if its tabs were those
+spaces is still reported, and has one meaning, the values that you see in its fields:
+
+    m.dat:1: column 6 has a tab, which is one column wide and isn't a blank
+      fields         [-j-][---x----][---y----][---z----]
+      typed     JOINT→ 7→→ 6.0→   3.5
+      read      JOINT joint=error x=error y=5000000000 z=0
+      meant     JOINT joint=7 x=6 y=3.5 z=0
+      repair    JOINT    7       6.0       3.5
+
+**A wrong width can give a wrong repair.** With `--tabs 8`, that line is repaired to x=0 y=6 z=3.5.
+
 ## Answering the lines that are left
 
 `questions` prints each line that's left, with up to five meanings. It exits with 0, even if there's
@@ -118,7 +139,9 @@ Vector compares turn each line into 64-bit masks of digits, signs, points and bl
 slip, indent or tabs undone exactly, in case the search missed that meaning (src/origins.stet).
 NOTES.md says which repairs count as plausible. A sound model of a million lines (36 MB) is checked
 in about 0.06 s, and one with 70,000 slipped loads in 0.6 s. With an answer for every line
-(src/fitting.stet), that takes about 4 s and 600 MB.
+(src/fitting.stet), that takes about 4 s and 600 MB. With `--tabs`, a line's faults come from the line
+as it's typed, and its meanings from the line as it looks (src/screens.stet). A million lines with
+tabs then take about 2 s and 700 MB.
 
 A line is *in its columns* if its name is in place, it has no tab, it has nothing but an `&` outside
 its name and fields, and each field, taken alone, is blank or holds one valid number with no gap,
@@ -185,6 +208,11 @@ Only tested:
 - In random correct models of any style, a line whose spaces an editor turned into tabs, at a width
   from 2 to 8, is reported, and is either repaired to its original values or left. A line that's
   indented by any amount is repaired to no other values either.
+- With `--tabs` and the editor's width, a random model that had no faults, and each number at the
+  right of its field, is wholly repaired, and the copy is read as the model was. In random correct
+  models of any style, and in slipped ones, a line with tabs has the faults that it has without the
+  option, and the meanings that it had with spaces. If it had nothing wrong, that's just the values
+  in its fields, with nothing ruled out. The option changes nothing for a model with no tabs.
 - In random models with each number at the right of its field, and joints that are unknown, repeated,
   left out or defined twice, such a slip or such tabs are still repaired only to the values typed.
 - In random correct models, a line that's retyped as a list, with one to three spaces between its
