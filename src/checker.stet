@@ -168,20 +168,24 @@ inline fn scan(
       if not is_settled { suspects.push(Finding { card }) }
     } else {
       var suspect = Finding.of_misaligned(card, tab_width)
-      seen = suspect.seen()
-      if seen.is_aligned() {
-        is_settled = note_aligned(seen, layout, answer is not none, edit known)
-        if is_settled { suspect.settle_as_seen() }
-      } else {
-        for candidate in suspect.meant { known.note_uses(Integers(candidate.text, layout)) }
-        if seen.is_in_columns() { known.note_uses_as_read(Integers(seen.line.text, layout)) }
-      }
-
+      note_misaligned(edit suspect, layout, answer is not none, edit known)
       suspects.push(suspect)
     }
   }
 
   suspects
+}
+
+// Records the joints that a line may use. One that looks aligned counts as though it were.
+fn note_misaligned(edit suspect: Finding, layout: Layout, is_answered: Bool, edit known: Joints) {
+  seen = suspect.seen()
+  if seen.is_aligned() {
+    is_settled = note_aligned(seen, layout, is_answered, edit known)
+    if is_settled { suspect.settle_as_seen() }
+  } else {
+    for candidate in suspect.meant { known.note_uses(Integers(candidate.text, layout)) }
+    if seen.is_in_columns() { known.note_uses_as_read(Integers(seen.line.text, layout)) }
+  }
 }
 
 // Records the joints of an aligned line. Returns whether it's unanswered, and they're in order.
