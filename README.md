@@ -173,24 +173,26 @@ any others, so the line is left for you.
 ## What's proved, and what's tested
 
 Proved, for every run that doesn't panic:
-- A repair only moves blanks. Apart from spaces and tabs, the file that's saved has the same bytes
-  in the same order as the model that was read, and the program writes no file in any other way.
-- A line is saved byte for byte, under the same line number, unless a fault was found in it, and it
-  has an answer or exactly one plausible repair. So an unanswered line for which two were found is
-  left as it was, and so is one that passes the quick test of its columns. Finding the faults and the
-  repairs is only tested, and so are printing them, and that a repair is made at all and in the
-  columns shown.
-- Whatever the answers say, a line in which no fault is found without them is saved byte for byte.
-- A continuation that's found to have no fault but being unannounced is saved byte for byte too.
-  Finding that is only tested.
+- A repair only moves blanks. Apart from spaces and tabs, the copy has the same bytes in the same
+  order as your model, and the program writes no file in any other way.
+- A line is changed only if a fault was found in it, and either you answered it or just one plausible
+  repair was found. Every other line is saved byte for byte, under the same line number.
+- Your answers never change a line in which no fault is found without them. A tab counts as a fault,
+  even if the line looks right with `--tabs`.
+- A continuation is never changed if its only fault is found to be that the line before doesn't
+  announce it.
 - A file with a carriage return that doesn't end a line is never checked, and nothing is saved once
   it has been read. The search for one finds the first such line, and finds none in any other file.
-  The message and the exit code are only tested.
 - The masks put the character in each of a line's 64 columns in the right class.
-- If the masks pass the comparison, no number has a gap, and only a decimal with no exponent stops
-  short. A number touches the one before only if it fills its field, and an integer, a sign or a
-  second point tells them apart. Leaving a line's name and `&` out of the masks is only tested. So is
-  reporting a line that fails, which isn't done if its numbers only touch and have no other meaning.
+- If a line passes the comparison with its field boundaries, no field has a gap in its number, and
+  only a number with a point and no exponent stops short. Two numbers touch only if the second fills
+  its field, and the first is an integer, the second begins with a sign, or each has a point.
+
+Moving blanks can still change a value, and **it isn't proved that a repair has the values you
+meant.** Finding the faults and the plausible repairs is only tested, with or without `--tabs`. That
+includes leaving a line's name and `&` out of the comparison, and reporting a line that fails it,
+unless its numbers merely touch and have no other meaning. Reading your answers, the report, the
+exit codes, and that a repair is made at all and as it's shown, are only tested too.
 
 Checked on every run: the copy isn't the original file or the answers. It's proved that nothing is
 saved unless that check has passed. Each line that's fitted to an answer is also read back, and the
