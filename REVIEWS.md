@@ -80,3 +80,83 @@ README.md or NOTES.md allows each of these, but each could hurt a student. The L
    (exit code 1).
 8. **A line that looks right is left.** This is the open question in NOTES.md. With `--tabs 4`,
    `JOINT→ 1  5.      1000000000` is left (exit code 1), though it has no fault with spaces.
+
+## 2027-01-08, of 341d029
+
+A second review of the same code, where the first didn't look. Tried on the built program:
+- About 68,000 small correct models with slips, tabs and indents, taken through rounds of
+  `questions`, true answers and `repair`. They had continuations, CRLF, padded lines and integers
+  with leading zeros. No line was rewritten with wrong values. All that didn't end as they began had
+  a slip that leaves a sound line, which README.md lists as a limit.
+- About 67,000 small models with missing and repeated joints, given answers that conflict or confirm,
+  and 24,000 sound lines whose first real is at the left of its field, then tabbed or indented.
+- By hand: chained and commented-out continuations, extra numbers, notes past column 64, UTF-16,
+  extreme answers, odd file names and outputs, examples/frame.dat cut at every byte or given twice,
+  and whole meshes of up to 199,081 lines. Nothing panicked.
+
+Inputs are shown and run as in the first review.
+
+### Bugs, worst first
+
+**1. A correct line with tabs or an indent has its load moved to another axis, with exit code 0.**
+
+    JOINT    1
+    LOAD→    10→→-500.0
+
+Line 2 is what `unexpand -t 5` makes of `LOAD     10         -500.0`, which has its reals at the left
+of their fields. `check` finds no fault in that, and it's read as joint=1 fx=0 fy=-500. So by rule 9
+of NOTES.md it should be repaired to those values or left. It's repaired to fy=0 fz=-500. With
+`--tabs 5` the repair is right. An exponent of zero does the same. Each of these has no fault before
+its tabs or indent:
+- `LOAD→→ 11.500E+00→→→→→→-500.0`, at width 2, has fz=-500 and is repaired to fy=-500.
+- `LOAD     11.500E+00     -500.0` has fy=-500. Indented by five spaces, it's repaired to fz=-500.
+  README.md says that an indented line "is repaired to no other values".
+
+**2. A joint that's defined twice passes as sound, or is made so by a repair, with exit code 0.**
+
+    JOINT    10
+    JOINT   10       6.0
+    JOINT    1-2.5
+
+`show` reads joint 1 from line 1, at x=0, and again from line 3, at x=-2.5. One of them should be
+reported, since NOTES.md rules out a joint that's defined elsewhere. The program says "no faults".
+Lines 1 and 2 alone have no fault, and two other third lines go wrong after them:
+- `JOINT   1        3.0` should be left, as joint 1 is taken. It's repaired to joint 1 with exit code
+  0, and `check` then reports line 1 of the copy.
+- `PIN     1` should be repaired. Even with the answer `3: PIN joint=1`, it's left with "a faulty
+  JOINT line has to be put right first", though no JOINT line is reported (exit code 1).
+
+**3. Two answers hide a line that defines a joint again.** Run this with the answers
+`1: JOINT joint=1 x=6` and `2: JOINT joint=1`:
+
+    JOINT   1        6.0
+    JOINT    1       0.0
+    JOINT    1       3.0
+
+Line 3 is faulty and unanswered, and NOTES.md says that such lines give way to an answer. So line 1
+should be repaired, and lines 2 and 3 left. Instead both answered lines are left with "joint 1 is
+also defined on line 3", and line 3 isn't reported. The exit code is 1.
+
+### For the owner to decide
+
+README.md or NOTES.md allows each of these, but each could hurt a student. The joints that the lines
+use are defined unless the whole model is given, and the exit code is 0 unless it's given.
+
+1. **One number too many is joined to its neighbor.** `LOAD 1 0.0 -500.0 0.0 25`, with a moment that
+   belongs on a continuation, is repaired to fz=0.025. `BEAM 1 1 2 0.0054 2.1E8 3` gets a modulus of
+   2.1E83, and `PIN 1 2` pins joint 12. A continuation that repeats its joint,
+   `&        1   12500.0`, is rightly read as mx=12500, and is repaired to mx=112500.
+2. **A joint that's written as a real pushes the values along.** `LOAD    1.0   -500.0` is repaired
+   to fx=0 fy=-500, though the load lies wholly in fx. `BEAM     1    1   2.0   0.0054` gets area=0
+   modulus=0.0054.
+3. **The same answers can be refused on the copy,** though README.md says to pass them. Answer the
+   two lines `JOINT  12` and `LOAD     1       5.0` with `1: JOINT joint=1 x=2` and
+   `2: LOAD joint=15 fx=0`. Line 2 is rightly left (exit code 1). Checking the copy then gives exit
+   code 2 with the answers, and "no faults" without them, with the load on joint 1.
+4. **A line that `questions` asks about can refuse its true answer.** After
+   `LOAD     1       -250.0 &`, the line `&                              100.` is my=100 with five
+   spaces too many. It's asked about, but my=100 is refused, as it "has nothing wrong in it" (exit
+   code 2).
+5. **An ordinary mesh meets the limit on runs of digits.** With 316 by 316 joints, their plates, reals
+   written as `1.2500E+01` and one space before every line, `check` takes 64 s. With short decimals at
+   the left of their fields it takes about as long, and 1.4 GB. The exit code is 1.
