@@ -920,3 +920,60 @@ test "a width that isn't from 2 to 8, or a second one, is a wrong command line" 
     expect read_file("out") is none
   })
 }
+
+// `repair` prints `stdout`, exits with 1, and changes only the lines that have a `repair` row.
+fn expect_some_left(model: Str, stdout: Str) {
+  with_model(model, () => {
+    expect run_command("repair in out") == CommandResult { exit_code: 1, stdout }
+    expect read_file("out") == with_repair_rows(model, stdout)
+  })
+}
+
+test "a real that's too wide doesn't move a load or a beam to another joint" with scenarios {
+  model = """
+    JOINT    1
+    JOINT    2       3.0
+    JOINT   10       6.0
+    JOINT   11       9.0
+    BEAM     1    2    1 0.005381234     2.1E8
+    LOAD     1 1414.213562
+
+    """
+  stdout = """
+    in:5: 0.005381234 straddles area (columns 21-30) and modulus (columns 31-40)
+    in:5: 2.1E8 uses column 41, which isn't read
+      fields         [-b-][-f-][to-][--area--][modulus-]                       &
+      typed     BEAM     1    2    1 0.005381234     2.1E8
+      read      BEAM beam=1 from=2 to=1 area=0.0053812 modulus=34000002.1
+      left      no plausible repair moves only blanks
+
+    in:6: 1414.213562 straddles fx (columns 11-20) and fy (columns 21-30)
+      fields         [-j-][---fx---][---fy---][---fz---]                       &
+      typed     LOAD     1 1414.213562
+      read      LOAD joint=1 fx=1414.2135 fy=6200000000 fz=0
+      left      no plausible repair moves only blanks
+
+    in: 2 faulty lines, 0 repaired in out, 2 left for you
+
+    """
+  expect_some_left(model, stdout)
+}
+
+test "nor does it renumber a joint" with scenarios {
+  model = """
+    JOINT    5 0.866025404
+    PIN      5
+
+    """
+  stdout = """
+    in:1: 0.866025404 straddles x (columns 11-20) and y (columns 21-30)
+      fields         [-j-][---x----][---y----][---z----]
+      typed     JOINT    5 0.866025404
+      read      JOINT joint=5 x=0.8660254 y=400000000 z=0
+      left      no plausible repair moves only blanks
+
+    in: 1 faulty line, 0 repaired in out, 1 left for you
+
+    """
+  expect_some_left(model, stdout)
+}
