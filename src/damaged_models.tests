@@ -22,7 +22,7 @@ const reals: List<Text> = [
 // Numbers in the common forms make a sound model. In any form, two that touch may look like one.
 pub type Forms = common | any_form
 
-fn random_digits(edit rng: Rng, count: Int) -> Text {
+pub fn random_digits(edit rng: Rng, count: Int) -> Text {
   var digits = ""
   for _ in 0..count { digits.push("00125"[rng.below(5)]) }
   digits
@@ -318,6 +318,32 @@ test "after any damage, no line is repaired onto a joint that's missing or in do
     reading = try result[line_index(ruling)]
     for index, field in reading.layout.fields() {
       if field.kind is :joint { expect defined.has(reading.values[index]) }
+    }
+  }
+}
+
+// The index of the field that each of a line's characters is in, leaving out its spaces.
+fn fields_of_characters(line: [u8], layout: Layout) -> List<Int?> {
+  columns = List.filled_by(line.size, column => column).filter(column => line[column] != ' ')
+  columns.map(column => layout.fields().find_where(field => field.start <= column < field.end))
+}
+
+test "after any damage, no repair joins the front of a decimal to the integer before it" (
+  seed: u64,
+  forms: Forms,
+) {
+  model = each(mangled_model(seed, forms), with_slips(seed, forms, 3).1)
+  for ruling in checker.check(model) {
+    if ruling.verdict is not :repair { continue }
+    (typed, layout) = (ruling.finding.card.line.text.utf8_lossy(), try ruling.finding.card.layout)
+    homes = fields_of_characters(ruling.finding.meant[0].text, layout)
+    var passed = 0
+    for word in typed.words() {
+      if word.has('.') and numbers.parse(word) is not none and homes[passed] == homes[passed - 1] {
+        expect (typed, layout.fields()[try homes[passed]].kind) == (typed, :real)
+      }
+
+      passed += word.size
     }
   }
 }
