@@ -31,6 +31,8 @@
 14. If my model had no faults, and each number at the right of its field, before my editor put tabs
     in it, then `repair` with that editor's width leaves nothing for me, and the copy is read as the
     model was.
+15. Unless I answer the line, no repair takes digits across a blank from the front of a real into a
+    joint's number.
 
 ## Other rules
 The old program reads blanks as zeros, and its layouts are built in. Moving blanks includes replacing
@@ -51,6 +53,9 @@ Which repairs are plausible:
 - A run of characters may be divided at a sign, between two points, or after an integer if the run
   crosses a boundary. A real that's merely too wide is never divided. The second number can't begin
   with a zero and another digit, unless it's an integer that fills its own columns.
+- Digits aren't cut off the front of a real and joined across blanks to an integer, so that gets no
+  `ruled out` row either. Undoing a slip may still give that meaning, as below. A sign begins a new
+  number here, so `LOAD    1 2-500` may mean joint 12.
 - A line with two points side by side has no plausible repair, unless it's in its columns.
 - A line may only use joints that a JOINT line defines, above or below it, and each only once.
 - A faulty JOINT line can't mean a joint that's defined elsewhere. If it could mean one that no

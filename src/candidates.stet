@@ -7,6 +7,7 @@ import ./lines { blanks }
 import ./reader { Reading }
 import ./slips { Piece, max_drift }
 import ./spacing
+import ./numbers
 
 // A line as it may have been meant, and the columns of its characters.
 pub data Candidate {
@@ -98,8 +99,15 @@ fn is_list(positions: [Position], fields: [Field]) -> Bool {
 }
 
 // The characters before `placed` have gone to `columns`, in the fields before `next_field`. The
-// latest number began at the character `latest`.
-data Progress { columns: u64, placed: Int = 0, latest: Int = 0, next_field: Int = 0 }
+// latest number began at the character `latest`, and the latest that follows a blank at
+// `latest_apart`.
+data Progress {
+  columns: u64,
+  placed: Int = 0,
+  latest: Int = 0,
+  latest_apart: Int = 0,
+  next_field: Int = 0,
+}
 
 // Tries each piece that could be the next number in each field that's left.
 fn Search.extend(self, progress: Progress, edit found: List<u64>) {
@@ -111,6 +119,7 @@ fn Search.extend(self, progress: Progress, edit found: List<u64>) {
     return
   }
 
+  is_touching = @touches_previous(progress.placed)
   for index in progress.next_field..@fields.size {
     field = @fields[index]
     for size in 1..=min(field.width(), @characters.size - progress.placed) {
@@ -119,6 +128,7 @@ fn Search.extend(self, progress: Progress, edit found: List<u64>) {
         columns: progress.columns | columns_between(field.end - size, field.end),
         placed: progress.placed + size,
         latest: progress.placed,
+        latest_apart: if is_touching { progress.latest_apart } else { progress.placed },
         next_field: index + 1,
       }
 
@@ -155,8 +165,18 @@ fn Search.can_cut_before(self, progress: Progress, end: Int, index: Int) -> Bool
   (latest, piece) = (@piece(progress.latest, progress.placed), @piece(progress.placed, end))
   if @fields[index].is_integer() and piece.fills(@fields[index]) { return true }
   if not slips.may_touch(latest, piece, @fields[index]) { return false }
+  if @gives_digits_across_gap(progress, index) { return false }
   run = @run_around(progress.placed, progress.latest, end)
   slips.can_split(run, piece, @fields[index - 1], @fields)
+}
+
+// Whether the next number, in field `index`, is what's left of a real whose first digits have been
+// joined across blanks to an integer. A sign shows that the real has lost none.
+fn Search.gives_digits_across_gap(self, progress: Progress, index: Int) -> Bool {
+  @fields[index - 1].is_integer()
+    and not @fields[index].is_integer()
+    and not numbers.is_sign(@characters[progress.placed])
+    and @piece(progress.latest_apart, progress.placed).has_gap()
 }
 
 // A number that ends in a real field's last column, and is the only one to begin in that field, is

@@ -77,3 +77,20 @@ test "points that are side by side are only divided in a line that's in its colu
   expect repairs_of("LOAD     1    12.5.5")
     == ["LOAD     1       12.       5.5", "LOAD     1      12.5        .5"]
 }
+
+test "a real's first digits aren't joined across blanks to an integer" {
+  line = each(
+    "LOAD     1 1414.213562",
+    "LOAD     1 1.414213562",
+    "LOAD     1 14142135623",
+    "LOAD     1 1414.213562-500.0",
+  )
+
+  expect repairs_of(line) == []
+  expect not repairs_of("BEAM     1   1 212345.5").has("BEAM     1   1212345        .5")
+}
+
+test "a joint may still have a gap if a sign or another integer follows" {
+  expect repairs_of("LOAD    1 2-1234.5678").has("LOAD    12-1234.5678")
+  expect repairs_of("BEAM     1   1 212345").has("BEAM     1   1212345")
+}

@@ -114,13 +114,13 @@ test "a JOINT line in its columns may define its joint even if it has no repair"
 }
 
 test "a line that one slip explains isn't repaired in another way" {
-  (original, slipped) = each(
-    ("JOINT   55         25.001021+0     2.1E5", "JOINT   55      25.001021+0     2.1E5"),
-    ("JOINT    5 5220201.15002502.12        2.", "JOINT    5 5220201.150  02502.12        2."),
-  )
-
-  expect meant(slipped).has(original)
+  slipped = "JOINT   55      25.001021+0     2.1E5"
+  expect meant(slipped).has("JOINT   55         25.001021+0     2.1E5")
   expect check(slipped).map(ruling => ruling.verdict) == [:ambiguous]
+
+  // The only other way would be to make joint 55.
+  expect check("JOINT    5 5220201.150  02502.12        2.").map(ruling => ruling.verdict)
+    == [:no_repair]
 }
 
 test "undoing a slip is never the only meaning, so a real that's too wide isn't divided" {
@@ -178,4 +178,9 @@ test "an indented line's loads aren't repaired into the next fields" {
 
 test "an indented JOINT line isn't renumbered to supply a joint that's missing" {
   expect meant(" JOINT  125.\nPIN      1") == ["JOINT    1       25.", "JOINT  125."]
+}
+
+test "undoing a slip may still join a real's first digit to a joint, beside another meaning" {
+  expect meant(with_joints([1, 12], "LOAD    1 2123456.7-3"))
+    == ["LOAD     1 2123456.7        -3", "LOAD    12123456.7-3"]
 }

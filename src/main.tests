@@ -283,7 +283,6 @@ test "a real that's too wide doesn't pass as two" with scenarios {
       fields         [-j-][---fx---][---fy---][---fz---]                       &
       typed     LOAD     3 1234567891.5
       read      LOAD joint=3 fx=123456789 fy=1.5 fz=0
-      ruled out joint 312 isn't in the model
       left      no plausible repair moves only blanks
 
     in: 1 faulty line, 0 repairable, 1 left for you
