@@ -976,3 +976,54 @@ test "nor does it renumber a joint" with scenarios {
     """
   expect_some_left(model, stdout)
 }
+
+test "a gap is closed only if deleting it would put the line in its columns" with scenarios {
+  model = """
+    JOINT    1
+    JOINT    2       3.0
+    JOINT   12       6.0
+    PIN 1 2
+    PIN     1 2
+    LOAD 1 0.0 -500.0 0.0 25
+    LOAD     1       5.0                                           &
+    &        1   12500.0
+
+    """
+  stdout = """
+    in:4: 2 stops short in joint (columns 6-10), and blanks are read as zeros
+    in:4: 1 uses column 5, which isn't read
+      fields         [-j-]
+      typed     PIN 1 2
+      read      nothing, as the line is skipped
+      meant     PIN joint=12
+      left      the gap may lie between two numbers
+
+    in:5: 1 stops short in joint (columns 6-10), and blanks are read as zeros
+    in:5: 2 uses column 11, which isn't read
+      fields         [-j-]
+      typed     PIN     1 2
+      read      PIN joint=10
+      meant     PIN joint=12
+      repair    PIN     12
+
+    in:6: 1 0.0 can't be read as joint (columns 6-10)
+    in:6: -500.0 0. can't be read as fx (columns 11-20)
+    in:6: 0.0 straddles fx (columns 11-20) and fy (columns 21-30)
+      fields         [-j-][---fx---][---fy---][---fz---]                       &
+      typed     LOAD 1 0.0 -500.0 0.0 25
+      read      LOAD joint=error fx=error fy=25000000 fz=0
+      meant     LOAD joint=1 fx=0 fy=-500 fz=0.025
+      left      the gap may lie between two numbers
+
+    in:8: 1 uses column 10, which isn't read
+      fields              [---mx---][---my---][---mz---]
+      typed     &        1   12500.0
+      read      LOAD continuation mx=12500 my=0 mz=0
+      meant     LOAD continuation mx=112500 my=0 mz=0
+      left      the gap may lie between two numbers
+
+    in: 4 faulty lines, 1 repaired in out, 3 left for you
+
+    """
+  expect_some_left(model, stdout)
+}

@@ -60,3 +60,7 @@ test "a continuation with a fault of its own is still repaired or left for that"
   expect verdicts_on("LOAD     1 &\n&               500") == [:repair, :repair]
   expect verdicts_on("LOAD     1 &\n&              -15005.") == [:repair, :ambiguous]
 }
+
+test "two integers aren't joined to make room for a real that's too wide" {
+  expect not verdicts_on("JOINT    5\nJOINT   15\nBEAM     5   25   15  55.01005050").has(:repair)
+}
