@@ -1,5 +1,6 @@
 // Retypes one line at a time of random, correct models, with a mistake that isn't in its blanks.
 import random { Rng }
+import ./cards { Cards }
 import ./checker
 import ./damaged_models { Forms, line_index, random_digits, readings, right_aligned_model }
 import ./layouts { Layout }
@@ -33,5 +34,56 @@ test "integers that stand apart in their columns are kept, however wide the next
     typed = "{line[..field.start]}{" ".repeat(rng.between(1, 3))}{real}{line[field.end..]}"
     result = repair_of(model, index, typed) else continue
     expect (typed, copy result.values[..count]) == (typed, copy original.values[..count])
+  }
+}
+
+// The numbers in a line's fields, with 0.0 for each that's blank.
+fn numbers_in(line: [u8], layout: Layout) -> List<Text> {
+  layout.fields().map(field => {
+    number = reader.pad(line)[field.start..field.end].trim().utf8_lossy()
+    if number.is_empty() { "0.0" } else { number }
+  })
+}
+
+// Types the numbers apart from each other, as a list or about where the fields are.
+fn typed_apart(edit rng: Rng, layout: Layout, numbers: [Text]) -> Text {
+  is_list = rng.chance(0.5)
+  var line = "{layout.keyword}"
+  for index, number in numbers {
+    line.add(" ".repeat(rng.between(1, 3)))
+    if not is_list and layout.fields().get(index) is some(field) {
+      line = line.pad_end(field.end - number.size)
+    }
+
+    line.add(number)
+  }
+
+  line
+}
+
+// Whether deleting some one run of spaces puts the line in its columns.
+fn has_one_gap_too_many(previous: [u8], line: Str) -> Bool {
+  for at in 1..line.size {
+    if line[at] != ' ' or line[at - 1] == ' ' { continue }
+    closed = concat([previous, "\n", line[..at], line[at..].trim_start()])
+    if Cards(closed).last() is some(card) and card.is_in_columns() { return true }
+  }
+
+  false
+}
+
+test "a line with a number too many is left, unless deleting one gap puts it in its columns" (
+  seed: u64,
+  forms: Forms,
+) {
+  var rng = random.new(seed)
+  model = right_aligned_model(edit rng, forms)
+  for index, reading in readings(model.join("\n")) {
+    layout = (try reading).layout
+    var numbers = numbers_in(model[index], layout)
+    numbers.insert(rng.between(0, numbers.size), ["1", "2", "5", "25", "0", ".5"][rng.below(6)])
+    typed = typed_apart(edit rng, layout, numbers)
+    if repair_of(model, index, typed) is none { continue }
+    expect (typed, has_one_gap_too_many(model.get(index - 1) else [], typed)) == (typed, true)
   }
 }
