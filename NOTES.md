@@ -101,6 +101,9 @@ What's repaired:
   one slip from the right of its fields, gives readable values that were ruled out. So if joint 21
   is missing, `LOAD    2 1` isn't repaired onto joint 2. Nor is any line repaired onto a joint that
   only such a JOINT line's repair would define.
+- A line that would otherwise be repaired is left, with its meaning shown and offered, if its repair
+  closes a gap, unless deleting that gap's spaces, and nothing else, would put it in its columns. So
+  a line with two gaps is left. This doesn't apply to an answered line.
 - A continuation that would have no fault if the line before announced it is reported only as
   unannounced, even if its numbers touch. Its one meaning is the values in its fields, and it's
   saved byte for byte. If the line before is repaired so as to announce it, it counts as repaired,
@@ -138,6 +141,7 @@ With `--tabs`, in place of what's said above of trying and undoing tabs:
 - A line has the meanings that it would have if its tabs were the spaces on my screen, and counts for
   the model's joints as it would then. So a JOINT line that looks right keeps its joint from a later
   line with no tab, and from an answer to any other line.
+- Whether deleting a gap would put a line in its columns goes by how the line looks.
 - A line that looks right is still left for a broken continuation, or for a joint that only a faulty
   JOINT line may define. In its repair, a point with no digits stops one column short.
 - A line that looks aligned, and has an integer below 1 or an unknown, repeated or redefined joint,

@@ -167,6 +167,8 @@ any others, so the line is left for you.
 - The repairs assume that only blanks went wrong, so read the report before using the copy. `12..5`
   is left, unless a boundary between its points puts the line in its columns, but `12.5.5` may be
   repaired into two numbers.
+- Two numbers may still be joined where deleting the gap between them puts the line in its columns.
+  `PIN 1 2` is left, but `PIN     1 2` is repaired to joint 12.
 - A long, unbroken run of digits can be divided in thousands of ways. A thousand such PLATE lines
   can take from several seconds to a minute, and from 400 MB to 3 GB.
 

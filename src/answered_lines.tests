@@ -132,3 +132,7 @@ test "a question on a line that had nothing wrong offers only the meaning that f
   expect report.describe_question(doubted.finding)
     == "* line 3: LOAD    1250.0\n*3: LOAD joint=12 fx=50 fy=0 fz=0\n\n"
 }
+
+test "an answer closes any gap" {
+  expect saved("JOINT   12\nPIN 1 2", "2: PIN joint=12") == "JOINT   12\nPIN     12"
+}

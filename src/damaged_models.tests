@@ -183,6 +183,14 @@ test "nor is a slip that pushes a number past column 64, wherever it is" (seed: 
   expect_original_values(joints + "{line}\n".repeat(line.size), joints + slipped)
 }
 
+test "a repair that just undoes a slip is never refused for its gap" (seed: u64, forms: Forms) {
+  (correct, slipped) = with_slips(seed, forms, 3)
+  refused = checker.check(slipped).filter(ruling => ruling.verdict is :doubtful_gap)
+  expect refused.all(ruling => {
+    ruling.finding.meant[0].text != correct.lines()[line_index(ruling)].trim_end()
+  })
+}
+
 test "a JOINT line keeps its values even if the model lacks some other joints" (seed: u64) {
   for offset in 0..u64(5) {
     var rng = random.new(seed *% 5 +% offset)

@@ -83,7 +83,7 @@ test "a line with a number too many is left, unless deleting one gap puts it in 
     var numbers = numbers_in(model[index], layout)
     numbers.insert(rng.between(0, numbers.size), ["1", "2", "5", "25", "0", ".5"][rng.below(6)])
     typed = typed_apart(edit rng, layout, numbers)
-    if repair_of(model, index, typed) is none { continue }
-    expect (typed, has_one_gap_too_many(model.get(index - 1) else [], typed)) == (typed, true)
+    if has_one_gap_too_many(model.get(index - 1) else [], typed) { continue }
+    expect (typed, repair_of(model, index, typed)) == (typed, none)
   }
 }

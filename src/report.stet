@@ -32,6 +32,7 @@ fn describe_verdict(ruling: Ruling) -> Text {
     :doubtful_joint => "a faulty JOINT line has to be put right first"
     :run_together => "two numbers would still look like one, so give each a decimal point"
     :doubtful_meaning => "you may have meant what's ruled out, and a repair would hide that"
+    :doubtful_gap => "the gap may lie between two numbers"
     :disputed => "your answer doesn't agree with the model"
   }
 

@@ -82,6 +82,12 @@ test "a line that looks wrong is judged by how it looks" {
   ]
 }
 
+test "a gap is closed if deleting it on the screen would put the line in its columns" {
+  expect saved("JOINT   12\nPIN\t\t1 2", 4) == "JOINT   12\nPIN     12"
+  expect at_width_4("JOINT   12\nPIN\t1 2")
+    == ["meant PIN joint=12", "left the gap may lie between two numbers"]
+}
+
 // Each reported line's number and verdict, at a width of 4.
 fn judged(model: Str, answered: Str) -> List<(Int, Verdict)> {
   checker.check_answered(model, answered, 4)

@@ -6,6 +6,7 @@ import ./findings { Finding }
 import ./joints { Integers, Joints }
 import ./layouts { Layout, mark_column }
 import ./spacing { Repair, ink, is_line_kept }
+import ./seams
 
 pub type Verdict =
   | repair
@@ -19,6 +20,8 @@ pub type Verdict =
   | run_together
   // There's one plausible repair, but it might hide a mistake in the line's integers.
   | doubtful_meaning
+  // There's one plausible repair, but the gap that it closes may lie between two numbers.
+  | doubtful_gap
   // The line's answer doesn't agree with the model.
   | disputed
 
@@ -69,7 +72,9 @@ fn decide(finding: Finding, only: Candidate, is_announced: Bool, known: Joints) 
   if finding.was_sound { return :doubtful_meaning }
   if finding.standing is :accepted { return :repair }
   if has_flaws(only.text, layout) { return :run_together }
-  if finding.has_lost_origin() { :doubtful_meaning } else { :repair }
+  if finding.has_lost_origin() { return :doubtful_meaning }
+  if finding.is_only_tabbed { return :repair }
+  if seams.may_join_two_numbers(finding.seen(), layout, only) { :doubtful_gap } else { :repair }
 }
 
 fn has_flaws(repaired: [u8], layout: Layout) -> Bool {

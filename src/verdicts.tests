@@ -64,3 +64,34 @@ test "a continuation with a fault of its own is still repaired or left for that"
 test "two integers aren't joined to make room for a real that's too wide" {
   expect not verdicts_on("JOINT    5\nJOINT   15\nBEAM     5   25   15  55.01005050").has(:repair)
 }
+
+test "a gap is closed if it's all that keeps the line out of its columns" {
+  lines = each("LOAD     1    - 500.0", "LOAD     1 -   500.0", "JOINT   12\nPIN     1 2")
+  expect verdicts_on(lines) == [:repair]
+  expect verdicts_on("LOAD     1    - 500.0".pad_end(64) + "&\n&") == [:repair, :announced]
+}
+
+test "it's left if the line has a second gap, a slip, an indent or a tab as well" {
+  line = each(
+    "LOAD     1    - 500.0    - 250.0",
+    "LOAD     1     - 500",
+    " LOAD    1    - 500.0",
+    "LOAD     1    - 500.0\t",
+  )
+
+  expect verdicts_on(line) == [:doubtful_gap]
+}
+
+test "it's the gap that the repair closes that counts, though another gives the same values" {
+  // The repair would make 5. and 012345.678.
+  expect verdicts_on("LOAD     1        50       5.  0 12345.678") == [:doubtful_gap]
+}
+
+test "a line that's left for a gap doesn't announce its continuation" {
+  expect verdicts_on("LOAD 1 0.0 -500.0 0.0 25 &\n&") == [:doubtful_gap, :broken_continuation]
+}
+
+test "a line with a gap keeps any other reason for being left" {
+  expect verdicts_on("LOAD 1 0.0 -500.0 0.0 25 &") == [:broken_continuation]
+  expect verdicts_on("JOINT   12      1O.0\nPIN 1 2") == [:no_repair, :doubtful_joint]
+}

@@ -1,0 +1,38 @@
+// Looks at where a repair would join what was typed apart. That may hide a mistake that isn't in
+// the blanks at all.
+import ./candidates { Candidate }
+import ./cards { Card }
+import ./classes { columns_before }
+import ./layouts { Field, Layout }
+import ./lines { Line, blanks }
+
+// Whether the repair closes a gap that isn't all that keeps the line out of its columns.
+pub fn may_join_two_numbers(card: Card, layout: Layout, repair: Candidate) -> Bool {
+  layout.fields().any(field => {
+    (start, end) = typed_span(card, repair, field) else return false
+    card.line.text[start..end].find(' ') is some(gap) and not is_mended_without(card, start + gap)
+  })
+}
+
+// Whether deleting the spaces that begin at `gap` puts the line in its columns.
+fn is_mended_without(card: Card, gap: Int) -> Bool {
+  gap_end = card.line.text.skip(gap, " ")
+  text = concat([card.line.text[..gap], card.line.text[gap_end..]])
+  line = Line { ..card.line, text, rest_of_file: text }
+  Card { ..card, line, body_end: card.body_end - (gap_end - gap) }.is_in_columns()
+}
+
+// Where the number that the repair puts in `field` starts and ends in the typed line.
+fn typed_span(card: Card, repair: Candidate, field: Field) -> (Int, Int)? {
+  first = (repair.columns & columns_before(field.start)).count_ones()
+  last = (repair.columns & columns_before(field.end)).count_ones() - 1
+  if last < first { return none }
+  (offset_of_character(card.line.text, first), offset_of_character(card.line.text, last) + 1)
+}
+
+// `index` counts only the characters that aren't blanks.
+fn offset_of_character(line: [u8], index: Int) -> Int {
+  var offset = line.skip(0, blanks)
+  for _ in 0..index { offset = line.skip(offset + 1, blanks) }
+  offset
+}
