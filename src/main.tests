@@ -1027,3 +1027,60 @@ test "a gap is closed only if deleting it would put the line in its columns" wit
     """
   expect_some_left(model, stdout)
 }
+
+test "a joint that's written as a real doesn't push the values along" with scenarios {
+  model = """
+    JOINT    1
+    JOINT    2       3.0
+    BEAM     1    1   2.0   0.0054
+    LOAD    1.0   -500.0
+    LOAD 1.0E+00 5.0
+
+    """
+  stdout = """
+    in:3: 2. can't be read as to (columns 16-20)
+    in:3: 2.0 straddles to (columns 16-20) and area (columns 21-30)
+      fields         [-b-][-f-][to-][--area--][modulus-]                       &
+      typed     BEAM     1    1   2.0   0.0054
+      read      BEAM beam=1 from=1 to=error area=0.0054 modulus=0
+      left      an integer can't have a decimal point
+
+    in:4: 1. can't be read as joint (columns 6-10)
+    in:4: 1.0 straddles joint (columns 6-10) and fx (columns 11-20)
+      fields         [-j-][---fx---][---fy---][---fz---]                       &
+      typed     LOAD    1.0   -500.0
+      read      LOAD joint=error fx=error fy=0 fz=0
+      left      an integer can't have a decimal point
+
+    in:5: 1.0E+ can't be read as joint (columns 6-10)
+    in:5: 1.0E+00 straddles joint (columns 6-10) and fx (columns 11-20)
+      fields         [-j-][---fx---][---fy---][---fz---]                       &
+      typed     LOAD 1.0E+00 5.0
+      read      LOAD joint=error fx=5 fy=0 fz=0
+      left      an integer can't have a decimal point
+
+    in: 3 faulty lines, 0 repaired in out, 3 left for you
+
+    """
+  expect_some_left(model, stdout)
+}
+
+test "questions offers a meaning that closes a gap, but none that cuts a zero from an integer"
+    with scenarios {
+  model = """
+    JOINT    1
+    JOINT    2       3.0
+    BEAM 1 1 2 0.0054 2.1E8 3
+    LOAD    1.0   -500.0
+
+    """
+  stdout = """
+    * line 3: BEAM 1 1 2 0.0054 2.1E8 3
+    *3: BEAM beam=1 from=1 to=2 area=0.0054 modulus=2.1E83
+    * line 4: LOAD    1.0   -500.0
+
+    """
+  with_model(model, () => {
+    expect run_command("questions in") == CommandResult { stdout }
+  })
+}
