@@ -87,3 +87,21 @@ test "a line with a number too many is left, unless deleting one gap puts it in 
     expect (typed, repair_of(model, index, typed)) == (typed, none)
   }
 }
+
+test "a joint that's written as a real changes no value, unless the line is in its columns" (
+  seed: u64,
+  forms: Forms,
+) {
+  var rng = random.new(seed)
+  model = right_aligned_model(edit rng, forms)
+  for index, reading in readings(model.join("\n")) {
+    layout = (try reading).layout
+    if layout.is_continuation() { continue }
+    var numbers = numbers_in(model[index], layout)
+    while numbers.last() == "0.0" { _ = numbers.pop() }
+    numbers[count_integers(layout) - 1].add([".0", ".000", ".0E+00", ".0e0", ".0+0"][rng.below(5)])
+    typed = typed_apart(edit rng, layout, numbers)
+    if Cards(typed).all(card => card.is_in_columns()) { continue }
+    expect (typed, repair_of(model, index, typed) else reading) == (typed, reading)
+  }
+}
