@@ -4,6 +4,9 @@
 1. With `--tabs`, a line that looks right is "repaired as usual", so its numbers go to the right of
    their fields. If two would then look like one, as `5.` before `1000000000` would, it's left, with
    its one meaning. Should such a line get just its tabs replaced by spaces?
+2. `questions` prints an empty line after each question, as its three cases in examples.jsonl show.
+   The case for `BEAM 1 1 2 0.0054 2.1E8 3` has none, though nothing else asks for a new form. That's
+   taken for a slip in the case, so the output differs from it by two empty lines. Is that right?
 
 ## Rules that must always hold
 1. A repair only moves blanks. It never changes, adds, drops or reorders a digit, a sign, a decimal
@@ -101,9 +104,11 @@ What's repaired:
   one slip from the right of its fields, gives readable values that were ruled out. So if joint 21
   is missing, `LOAD    2 1` isn't repaired onto joint 2. Nor is any line repaired onto a joint that
   only such a JOINT line's repair would define.
-- A line that would otherwise be repaired is left, with its meaning shown and offered, if its repair
-  closes a gap, unless deleting that gap's spaces, and nothing else, would put it in its columns. So
-  a line with two gaps is left. This doesn't apply to an answered line.
+- An unanswered line that would otherwise be repaired is left for the first of these that applies:
+  - It isn't in its columns, and its repair cuts from an integer a zero that begins with its point,
+    such as `.0` or `.0E+00`. No meaning is shown or offered, but its `ruled out` rows are shown.
+  - Its repair closes a gap, and deleting that gap's spaces, and nothing else, wouldn't put it in its
+    columns. Its meaning is shown and offered. If it has two gaps, each is tried alone.
 - A continuation that would have no fault if the line before announced it is reported only as
   unannounced, even if its numbers touch. Its one meaning is the values in its fields, and it's
   saved byte for byte. If the line before is repaired so as to announce it, it counts as repaired,
@@ -141,7 +146,8 @@ With `--tabs`, in place of what's said above of trying and undoing tabs:
 - A line has the meanings that it would have if its tabs were the spaces on my screen, and counts for
   the model's joints as it would then. So a JOINT line that looks right keeps its joint from a later
   line with no tab, and from an answer to any other line.
-- Whether deleting a gap would put a line in its columns goes by how the line looks.
+- A gap, or a zero that's cut from an integer, is judged by how the line looks, and never leaves one
+  that looks right.
 - A line that looks right is still left for a broken continuation, or for a joint that only a faulty
   JOINT line may define. In its repair, a point with no digits stops one column short.
 - A line that looks aligned, and has an integer below 1 or an unknown, repeated or redefined joint,

@@ -169,6 +169,9 @@ any others, so the line is left for you.
   repaired into two numbers.
 - Two numbers may still be joined where deleting the gap between them puts the line in its columns.
   `PIN 1 2` is left, but `PIN     1 2` is repaired to joint 12.
+- A joint that's written as a real, as in `LOAD    1.0   -500.0`, is left if the repair would make a
+  value of its `.0`. It passes if the point is just after the joint's field. It may also be taken for
+  the first real, if an integer before it has slipped and can be divided in two.
 - A long, unbroken run of digits can be divided in thousands of ways. A thousand such PLATE lines
   can take from several seconds to a minute, and from 400 MB to 3 GB.
 

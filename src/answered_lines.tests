@@ -129,10 +129,14 @@ test "a question on a line that had nothing wrong offers only the meaning that f
 
   doubted = checker.check_answered(model, "2: JOINT joint=1 x=7")[1]
   expect doubted.verdict == :ambiguous
-  expect report.describe_question(doubted.finding)
+  expect report.describe_question(doubted)
     == "* line 3: LOAD    1250.0\n*3: LOAD joint=12 fx=50 fy=0 fz=0\n\n"
 }
 
 test "an answer closes any gap" {
   expect saved("JOINT   12\nPIN 1 2", "2: PIN joint=12") == "JOINT   12\nPIN     12"
+}
+
+test "an answer cuts a zero from an integer" {
+  expect saved("JOINT 1.0 5.0", "1: JOINT joint=1 y=5") == "JOINT    1        .0       5.0"
 }

@@ -115,7 +115,7 @@ test "every meaning in a question fits its line, whatever has been answered" (
   answered = each("", written(drawn_answers(seed, model, tab_width)))
   rulings = checker.check_answered(model, answered, tab_width)
   asked = rulings.filter(ruling => not ruling.is_mended() and not ruling.finding.is_answered())
-  questions = asked.map(ruling => report.describe_question(ruling.finding))
+  questions = asked.map(ruling => report.describe_question(ruling))
   for choice in 1..=5 {
     var edited = ""
     for question in questions {

@@ -159,7 +159,7 @@ fn ask(file: cli.File, answers_file: cli.File?, tab_width: TabWidth?) {
   io.with_stdout(
     print => for ruling in rulings {
       if ruling.is_mended() or ruling.finding.is_answered() { continue }
-      print(report.describe_question(ruling.finding))
+      print(report.describe_question(ruling))
     }
   )
 }

@@ -1077,7 +1077,9 @@ test "questions offers a meaning that closes a gap, but none that cuts a zero fr
   stdout = """
     * line 3: BEAM 1 1 2 0.0054 2.1E8 3
     *3: BEAM beam=1 from=1 to=2 area=0.0054 modulus=2.1E83
+
     * line 4: LOAD    1.0   -500.0
+
 
     """
   with_model(model, () => {

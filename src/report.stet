@@ -1,7 +1,6 @@
 // Words what the program has found.
 import ./answers { Problem, Refusal }
 import ./faults { Fault }
-import ./findings { Finding }
 import ./layouts { Field, Layout, mark_column, name_width }
 import ./reader { Reading }
 import ./verdicts { Ruling }
@@ -19,7 +18,7 @@ pub fn describe_ruling(file_name: Str, ruling: Ruling) -> Text {
   text.add(row("typed", printable(line.text)))
   reading = card.read_as.map(layout => reader.read_line(line.text, layout))
   text.add(row("read", describe_reading(reading)))
-  if card.layout is some(layout) { text.add(describe_meanings(finding, layout)) }
+  if card.layout is some(layout) { text.add(describe_meanings(ruling, layout)) }
   text + describe_verdict(ruling) + "\n"
 }
 
@@ -32,6 +31,7 @@ fn describe_verdict(ruling: Ruling) -> Text {
     :doubtful_joint => "a faulty JOINT line has to be put right first"
     :run_together => "two numbers would still look like one, so give each a decimal point"
     :doubtful_meaning => "you may have meant what's ruled out, and a repair would hide that"
+    :pointed_integer => "an integer can't have a decimal point"
     :doubtful_gap => "the gap may lie between two numbers"
     :disputed => "your answer doesn't agree with the model"
   }
@@ -42,15 +42,16 @@ fn describe_verdict(ruling: Ruling) -> Text {
 // A long run of digits can be divided in thousands of ways, which nobody would read.
 const max_listed = 5
 
-fn describe_meanings(finding: Finding, layout: Layout) -> Text {
+fn describe_meanings(ruling: Ruling, layout: Layout) -> Text {
+  finding = ruling.finding
   first_label = if finding.is_answered() { "answer" } else { "meant" }
   var text = ""
-  for index, candidate in finding.meant.first_items(max_listed) {
+  for index, candidate in ruling.meanings().first_items(max_listed) {
     values = describe_reading(reader.read_line(candidate.text, layout))
     text.add(row(if index == 0 { first_label } else { "or" }, values))
   }
 
-  text.add(count_unlisted("or", finding.meant.size))
+  text.add(count_unlisted("or", ruling.meanings().size))
   for reason in finding.ruled_out.first_items(max_listed) {
     text.add(row("ruled out", describe_fault(reason, finding.card.line.text)))
   }
@@ -63,10 +64,11 @@ fn count_unlisted(label: Str, total: Int) -> Text {
 }
 
 // Deleting the star before one of the meanings turns it into an answer.
-pub fn describe_question(finding: Finding) -> Text {
+pub fn describe_question(ruling: Ruling) -> Text {
+  finding = ruling.finding
   line = finding.card.line
   var text = "* line {line.number}: {printable(line.text)}\n"
-  for candidate in finding.meant.first_items(max_listed) {
+  for candidate in ruling.meanings().first_items(max_listed) {
     layout = finding.card.layout else panic("only a line with a layout has candidates")
     reading = reader.read_line(candidate.text, layout)
     fits = not finding.was_sound or reading == reader.read_line(line.text, layout)

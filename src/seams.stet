@@ -1,10 +1,23 @@
-// Looks at where a repair would join what was typed apart. That may hide a mistake that isn't in
-// the blanks at all.
+// Looks at where a repair would cut what was typed together, or join what was typed apart. Either
+// may hide a mistake that isn't in the blanks at all.
 import ./candidates { Candidate }
 import ./cards { Card }
 import ./classes { columns_before }
 import ./layouts { Field, Layout }
 import ./lines { Line, blanks }
+import ./numbers { Value }
+import ./reader
+
+// Whether the repair makes a real of the zero at the end of an integer that's written like 1.0.
+pub fn cuts_zero_from_integer(card: Card, layout: Layout, repair: Candidate) -> Bool {
+  if layout.is_continuation() { return false }
+  field = layout.fields().first_where(field => not field.is_integer()) else return false
+  real = reader.pad(repair.text)[field.start..field.end].trim()
+  real.starts_with(".")
+    and numbers.read_real(real) == Value(0)
+    and typed_span(card, repair, field) is some((start, _))
+    and not blanks.has(card.line.text[start - 1])
+}
 
 // Whether the repair closes a gap that isn't all that keeps the line out of its columns.
 pub fn may_join_two_numbers(card: Card, layout: Layout, repair: Candidate) -> Bool {

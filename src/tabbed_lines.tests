@@ -88,6 +88,12 @@ test "a gap is closed if deleting it on the screen would put the line in its col
     == ["meant PIN joint=12", "left the gap may lie between two numbers"]
 }
 
+test "a zero is cut from an integer if the line looks right, and not if it has slipped" {
+  expect saved("JOINT\t 7.0", 4) == "JOINT    7        .0"
+  expect saved("JOINT\t 7.0E+00", 4) == "JOINT    7    .0E+00"
+  expect at_width_4("JOINT\t7.0") == ["left an integer can't have a decimal point"]
+}
+
 // Each reported line's number and verdict, at a width of 4.
 fn judged(model: Str, answered: Str) -> List<(Int, Verdict)> {
   checker.check_answered(model, answered, 4)

@@ -20,6 +20,8 @@ pub type Verdict =
   | run_together
   // There's one plausible repair, but it might hide a mistake in the line's integers.
   | doubtful_meaning
+  // The one repair would take the .0 of an integer for the next value, so it isn't even shown.
+  | pointed_integer
   // There's one plausible repair, but the gap that it closes may lie between two numbers.
   | doubtful_gap
   // The line's answer doesn't agree with the model.
@@ -33,6 +35,11 @@ pub type Ruling { pub readonly finding: Finding, pub readonly verdict: Verdict }
 
 // Whether the line has no fault in the repaired copy.
 pub fn Ruling.is_mended(self) -> Bool { @verdict is :repair | :announced }
+
+// The meanings that the student is shown and offered.
+pub fn Ruling.meanings(self) -> [Candidate] {
+  if @verdict is :pointed_integer { [] } else { @finding.meant }
+}
 
 // `findings` have to be in the order of their lines.
 pub fn decide_all(take findings: List<Finding>, known: Joints) -> List<Ruling> {
@@ -74,7 +81,13 @@ fn decide(finding: Finding, only: Candidate, is_announced: Bool, known: Joints) 
   if has_flaws(only.text, layout) { return :run_together }
   if finding.has_lost_origin() { return :doubtful_meaning }
   if finding.is_only_tabbed { return :repair }
-  if seams.may_join_two_numbers(finding.seen(), layout, only) { :doubtful_gap } else { :repair }
+
+  seen = finding.seen()
+  if seams.cuts_zero_from_integer(seen, layout, only) and not seen.is_in_columns() {
+    return :pointed_integer
+  }
+
+  if seams.may_join_two_numbers(seen, layout, only) { :doubtful_gap } else { :repair }
 }
 
 fn has_flaws(repaired: [u8], layout: Layout) -> Bool {

@@ -95,3 +95,30 @@ test "a line with a gap keeps any other reason for being left" {
   expect verdicts_on("LOAD 1 0.0 -500.0 0.0 25 &") == [:broken_continuation]
   expect verdicts_on("JOINT   12      1O.0\nPIN 1 2") == [:no_repair, :doubtful_joint]
 }
+
+test "a zero that begins with its point isn't cut from an integer, whatever gap is closed" {
+  line = each(
+    "LOAD    1.00 5.0",
+    "LOAD\t1.0\t5.0",
+    "LOAD     1.0E+05    5.0 0",
+    "JOINT   2.0",
+    "LOAD    1.0 0.0 -500.0 25",
+  )
+
+  expect verdicts_on(line) == [:pointed_integer]
+}
+
+test "any other real may be, and so may a zero in a line that's in its columns" {
+  expect verdicts_on(each("LOAD    1.5", "LOAD    10.0", "LOAD 1 .0 5.0", "LOAD    1-.0"))
+    == [:repair]
+  expect verdicts_on("LOAD     1.0".pad_end(50) + "&\n&.0 5.0") == [:repair, :repair]
+}
+
+test "a line with such a zero keeps any other reason for being left" {
+  expect verdicts_on("LOAD    1.0 5.0 &") == [:broken_continuation]
+  expect verdicts_on("JOINT   10\nLOAD    10.0 5.0") == [:ambiguous]
+}
+
+test "a joint that's written as a real may still pass for one, if another can be divided" {
+  expect verdicts_on("JOINT 1250\nJOINT    5\nBEAM    12   12505  5.000") == [:repair]
+}
