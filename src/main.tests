@@ -1086,3 +1086,36 @@ test "questions offers a meaning that closes a gap, but none that cuts a zero fr
     expect run_command("questions in") == CommandResult { stdout }
   })
 }
+
+test "tabs or an indent don't move a sound line's load to another axis" with scenarios {
+  model = """
+    JOINT    1
+    LOAD\t    10\t\t-500.0
+         LOAD     11.500E+00     -500.0
+
+    """
+  stdout = """
+    in:2: column 5 has a tab, which is one column wide and isn't a blank
+      fields         [-j-][---fx---][---fy---][---fz---]                       &
+      typed     LOAD→    10→→-500.0
+      read      nothing, as the line is skipped
+      meant     LOAD joint=1 fx=0 fy=0 fz=-500
+      or        LOAD joint=1 fx=0 fy=-500 fz=0
+      ruled out joint 10 isn't in the model
+      left      more than one repair is plausible
+
+    in:3: columns 1-5 don't hold the name as it should be
+    in:3: 11.500E+00 straddles fx (columns 11-20) and fy (columns 21-30)
+    in:3: -500.0 straddles fy (columns 21-30) and fz (columns 31-40)
+      fields         [-j-][---fx---][---fy---][---fz---]                       &
+      typed          LOAD     11.500E+00     -500.0
+      read      nothing, as the line is skipped
+      meant     LOAD joint=1 fx=1.5 fy=0 fz=-500
+      or        LOAD joint=1 fx=1.5 fy=-500 fz=0
+      left      more than one repair is plausible
+
+    in: 2 faulty lines, 0 repaired in out, 2 left for you
+
+    """
+  expect_some_left(model, stdout)
+}
