@@ -29,12 +29,15 @@ fn random_real(edit rng: Rng, field: Field) -> Text {
   }
 }
 
-fn random_line(edit rng: Rng, layout: Layout, integers: [Int]) -> Text {
+// A real that touches the number before it is often one of `short`, at the left of its field.
+pub fn random_line(edit rng: Rng, layout: Layout, integers: [Int], short: [Text] = []) -> Text {
   var line = layout.keyword.pad_end(layout.fields()[0].start)
   for index, field in layout.fields() {
     line.add(
       if field.is_integer() {
         "{integers[index]}".pad_start(field.width())
+      } else if not short.is_empty() and rng.chance(0.6) and not line.ends_with(" ") {
+        short[rng.below(short.size)].pad_end(field.width())
       } else {
         random_real(edit rng, field)
       }

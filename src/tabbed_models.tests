@@ -41,6 +41,19 @@ pub fn edited_at(edit rng: Rng, model: [u8], tab_width: Int) -> List<u8> {
   lines.join("\n")
 }
 
+// Puts any spaces and tabs before some of the lines.
+pub fn indented(edit rng: Rng, model: [u8]) -> List<u8> {
+  var lines = model.lines().map(line => copy line)
+  for edit line in lines {
+    if rng.chance(0.5) { continue }
+    for _ in 0..rng.between(1, 12) {
+      line.insert(0, if rng.chance(0.1) { '\t' } else { ' ' })
+    }
+  }
+
+  lines.join("\n")
+}
+
 fn expect_tabs_undone(edit rng: Rng, model: [u8]) {
   tabbed = edited(edit rng, model)
   expect_original_values(model, tabbed)
@@ -79,15 +92,7 @@ test "so is a line of either style that's indented by any spaces and tabs" (
     right_aligned_model(edit rng, forms).join("\n"),
     correct_model(edit rng).into_bytes(),
   ] {
-    var lines = model.lines().map(line => copy line)
-    for edit line in lines {
-      if rng.chance(0.5) { continue }
-      for _ in 0..rng.between(1, 12) {
-        line.insert(0, if rng.chance(0.1) { '\t' } else { ' ' })
-      }
-    }
-
-    expect_original_values(model, lines.join("\n"))
+    expect_original_values(model, indented(edit rng, model))
   }
 }
 
