@@ -7,6 +7,9 @@
 2. `questions` prints an empty line after each question, as its three cases in examples.jsonl show.
    The case for `BEAM 1 1 2 0.0054 2.1E8 3` has none, though nothing else asks for a new form. That's
    taken for a slip in the case, so the output differs from it by two empty lines. Is that right?
+3. With `--tabs`, a line goes only by how it looks. So if spaces are put before a line that already
+   has tabs, and its name and numbers then move by different amounts on the screen, it has two slips,
+   and may be repaired wrongly. Should rule 16 cover that too?
 
 ## Rules that must always hold
 1. A repair only moves blanks. It never changes, adds, drops or reorders a digit, a sign, a decimal
@@ -36,6 +39,8 @@
     model was.
 15. Unless I answer the line, no repair takes digits across a blank from the front of a real into a
     joint's number.
+16. A line that had no fault before it got tabs or an indent is repaired to its original values or
+    left, unless my answers or width are wrong.
 
 ## Other rules
 The old program reads blanks as zeros, and its layouts are built in. Moving blanks includes replacing
@@ -65,11 +70,13 @@ Which repairs are plausible:
   other line could define, and that some line uses in each of its plausible meanings, it isn't taken
   to mean a joint that's unused or that another line could define, except as below. The same goes if
   both lines are in their columns and have that joint in their fields.
-- If undoing a slip would put each number at the right of its field, or if removing its indent, or
-  tabs at a width from 2 to 8, would put the line in its columns, that's a plausible meaning beside
-  any others, but never alone. If the rules above don't find it, it's listed after those that they
-  do. A JOINT line with no repair may still define its joint, and the need for another joint never
-  rules that one out.
+- If undoing a slip would put each number at the right of its field, or if removing its indent, tabs
+  at a width from 2 to 8, or both in either order, would put the line in its columns, that's a
+  plausible meaning beside any others, but never alone. If the rules above don't find it, it's listed
+  after those that they do. A JOINT line with no repair may still define its joint, and the need for
+  another joint never rules that one out.
+- The same goes if removing them gives a line that isn't in its columns, but may have no fault in
+  this model, such as `LOAD     10` with joint 1 and no joint 10.
 
 Lines that are in their columns, as README.md defines them:
 - The values in the fields are a plausible meaning beside any others. If the rules above don't find

@@ -4,10 +4,10 @@ import ./cards { Card }
 import ./classes { columns_before, columns_between }
 import ./layouts { Field, Layout, line_width }
 import ./lines { blanks }
+import ./numbers
 import ./reader { Reading }
 import ./slips { Piece, max_drift }
 import ./spacing
-import ./numbers
 
 // A line as it may have been meant, and the columns of its characters.
 pub data Candidate {
@@ -18,6 +18,18 @@ pub data Candidate {
   // Undoing the line's tabs or its indent gives these values, or undoing at most one slip does,
   // with each number then at the right of its field. Only origins.stet looks for this.
   is_restored: Bool = false,
+  stops_short: Bool = false,  // The restored line isn't in its columns, but may have no fault.
+}
+
+// Whether each number stays in the field that it was typed in, and keeps its value.
+pub fn Candidate.keeps_fields_of(self, card: Card, layout: Layout) -> Bool {
+  (typed, meant) = (reader.pad(card.line.text), reader.pad(@text))
+  is_divided_alike = layout.fields().all(field => {
+    typed[field.start..field.end].trim() == meant[field.start..field.end].trim()
+  })
+
+  // A straddle hides a field's other faults, such as blanks that are read as zeros.
+  is_divided_alike and reader.read_line(typed, layout) == reader.read_line(meant, layout)
 }
 
 // An editor may have shown tabs at any of these widths. The old program's is 1.

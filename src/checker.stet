@@ -6,6 +6,7 @@ import ./faults { Fault }
 import ./findings { Finding, are_about }
 import ./joints { Integers, Joints }
 import ./layouts { Layout }
+import ./origins
 import ./screens { TabWidth }
 import ./verdicts { Ruling, repairs_only_faults }
 
@@ -241,7 +242,12 @@ fn weigh(edit suspect: Finding, known: Joints) {
   }
 
   suspect.rule_out(candidate => known.objection(Integers(candidate.text, layout), line.number))
-  (needed, restored) = (needed_joints(suspect, known), restored_joints(suspect))
+  needed = needed_joints(suspect, known)
+  suspect.origins.retain(origin => {
+    not origin.stops_short or may_have_been_sound(origin, suspect.card, needed, known)
+  })
+
+  restored = restored_joints(suspect)
   suspect.rule_out(candidate => needless_joint(candidate, needed, restored, known))
   suspect.add_origins(origin => {
     known.objection(Integers(origin.text, layout), line.number)
@@ -250,6 +256,24 @@ fn weigh(edit suspect: Finding, known: Joints) {
 
   suspect.excuse_if_only_unannounced()
   suspect.settle_if_only_tabbed()
+}
+
+// An origin that isn't in its columns only counts if it may have had no fault in this model, or
+// JOINT, a tab and 150 would always be left as joint 15 with x=0. It had a fault if the model rules
+// it out, or surely allows other integers that it could mean.
+fn may_have_been_sound(origin: Candidate, card: Card, needed: [Int], known: Joints) -> Bool {
+  layout = card.layout else panic("only a line with a layout has candidates")
+  integers = Integers(origin.text, layout)
+  if known.objection(integers, card.line.number) is not none { return false }
+  not origins.repairs_of(origin, card, layout).any(repair => {
+    rival = Integers(repair.text, layout)
+    is_sure = match rival.new_joint() {
+      some(number) => needed.has(number) and known.is_surely_used(number)
+      none => known.are_certain(rival)
+    }
+
+    rival != integers and is_sure and known.objection(rival, card.line.number) is none
+  })
 }
 
 // The joints that a misaligned line refers to in every meaning that the model allows.

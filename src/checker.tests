@@ -184,3 +184,17 @@ test "undoing a slip may still join a real's first digit to a joint, beside anot
   expect meant(with_joints([1, 12], "LOAD    1 2123456.7-3"))
     == ["LOAD     1 2123456.7        -3", "LOAD    12123456.7-3"]
 }
+
+test "a zero that stops short is a meaning of a tabbed line only if that line may have been sound" {
+  expect meant("JOINT\t\t10\nJOINT\t10       6.0")[..2] == ["JOINT   10", "JOINT    10"]
+  expect meant(each("JOINT    1\nJOINT\t\t10", "JOINT\t\t10\nPIN     10")) == ["JOINT   10"]
+
+  model = with_joints(each([20, 2], [20, 3]), "LOAD\t  20")
+  expect check(model).map(ruling => (ruling.verdict, ruling.finding.ruled_out.size))
+    == [(:repair, 0)]
+}
+
+test "a line with both tabs and an indent keeps its own values among its meanings" {
+  expect meant("\tJOINT\t\t 2\t\t\t\t\t -250.0\t\t0.0")
+    == ["JOINT    2    -250.0       0.0", "JOINT    2           -250.0   0.0"]
+}

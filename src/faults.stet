@@ -2,6 +2,8 @@
 import ./cards { Card }
 import ./columns
 import ./layouts { Field, Layout, mark_column }
+import ./numbers
+import ./reader
 
 pub type Fault =
   | tab(column: Int)
@@ -58,7 +60,7 @@ fn mark_fault(card: Card) -> Fault? {
 }
 
 // Names at most one fault in each field, since a straddling number brings the others with it.
-fn column_faults(card: Card, layout: Layout) -> List<Fault> {
+pub fn column_faults(card: Card, layout: Layout) -> List<Fault> {
   flaws = card.flaws(layout)
   fields = layout.fields()
   var faults = List<Fault>()
@@ -82,4 +84,17 @@ fn column_faults(card: Card, layout: Layout) -> List<Fault> {
   }
 
   faults
+}
+
+// Whether each of a line's `faults` is a straddle that could be two numbers that touch.
+pub fn may_only_touch(card: Card, faults: [Fault]) -> Bool {
+  line = reader.pad(card.line.text)
+  faults.all(fault => fault is :straddle(left, right) and could_be_two(line, left, right))
+}
+
+// Two reals that touch need a sign or a second point to tell them apart. Counting the meanings
+// isn't enough, since 0.1234567 is read alike whether or not it's divided after the zero.
+fn could_be_two(line: [u8], left: Field, right: Field) -> Bool {
+  (first, second) = (line[left.start..left.end], line[right.start..right.end])
+  left.is_integer() or numbers.is_sign(second[0]) or (first.has('.') and second.has('.'))
 }

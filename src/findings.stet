@@ -5,8 +5,6 @@ import ./cards { Card }
 import ./faults { Fault }
 import ./fitting
 import ./joints { Integers }
-import ./layouts { Field }
-import ./numbers
 import ./origins
 import ./reader
 import ./screens { Screen, TabWidth }
@@ -169,20 +167,5 @@ pub fn Finding.is_faulty(self) -> Bool {
 fn Finding.is_false_alarm(self) -> Bool {
   layout = @card.layout else return false
   [only] = @meant else return false
-  (typed, meant) = (reader.pad(@card.line.text), reader.pad(only.text))
-  is_divided_alike = layout.fields().all(field => {
-    typed[field.start..field.end].trim() == meant[field.start..field.end].trim()
-  })
-
-  // A straddle hides a field's other faults, such as blanks that are read as zeros.
-  @faults.all(fault => fault is :straddle(left, right) and could_be_two(typed, left, right))
-    and is_divided_alike
-    and reader.read_line(typed, layout) == reader.read_line(meant, layout)
-}
-
-// Two reals that touch need a sign or a second point to tell them apart. Counting the meanings
-// isn't enough, since 0.1234567 is read alike whether or not it's divided after the zero.
-fn could_be_two(line: [u8], left: Field, right: Field) -> Bool {
-  (first, second) = (line[left.start..left.end], line[right.start..right.end])
-  left.is_integer() or numbers.is_sign(second[0]) or (first.has('.') and second.has('.'))
+  faults.may_only_touch(@card, @faults) and only.keeps_fields_of(@card, layout)
 }

@@ -3,7 +3,8 @@
 import ./candidates { Candidate }
 import ./cards { Card }
 import ./columns
-import ./layouts { Layout, line_width }
+import ./faults
+import ./layouts { Layout, line_width, mark_column }
 import ./lines { Line, blanks }
 import ./reader { Reading }
 import ./screens { Screen, max_tab_width, min_tab_width }
@@ -14,21 +15,63 @@ const max_slip = 5
 
 // Some of the results may be read alike, and their integers may be blank or below 1.
 pub fn find(card: Card, layout: Layout) -> List<Candidate> {
-  var origins = if card.line.text.has('\t') { untabbed(card) } else { unslipped(card, layout) }
-  if unindented(card) is some(origin) { _ = origins.push_unique(origin) }
+  var origins = if card.line.text.has('\t') {
+    untabbed(card, layout)
+  } else {
+    unslipped(card, layout)
+  }
+
+  for origin in unindented(card, layout) { _ = origins.push_unique(origin) }
   origins
 }
 
-// Returns the line without the blanks before its name, if that puts it in its columns.
-fn unindented(card: Card) -> Candidate? {
-  indent = card.line.text.skip(0, blanks)
-  if indent == 0 { return none }
+// The repairs that the search would find if the card were typed as one of its origins.
+pub fn repairs_of(origin: Candidate, card: Card, layout: Layout) -> List<Candidate> {
+  line = Line { ..card.line, text: origin.text, rest_of_file: origin.text }
+  body_end = if card.has_mark() { mark_column } else { origin.text.size }
+  candidates.find(Card { ..card, line, body_start: layout.keyword.size, body_end }, layout)
+}
 
+// Returns the lines that may have been right before they were indented. Any tabs among the numbers
+// may have been put in before the indent, or afterward.
+fn unindented(card: Card, layout: Layout) -> List<Candidate> {
+  if not blanks.has(card.line.text[0]) { return [] }
+  moved = without_indent(card)
+  if not moved.line.text.has('\t') { return [as_origin(moved, layout) else return []] }
+
+  var origins = untabbed(moved, layout)
+  for tab_width in min_tab_width..=max_tab_width {
+    screen = Screen(card, tab_width)
+    origins.append(unindented(screen.show(card), layout))
+  }
+
+  origins
+}
+
+fn without_indent(card: Card) -> Card {
+  indent = card.line.text.skip(0, blanks)
   text = card.line.text[indent..]
   line = Line { ..card.line, text, rest_of_file: text }
-  (body_start, body_end) = (card.body_start - indent, card.body_end - indent)
-  moved = Card { ..card, line, body_start, body_end }
-  if moved.is_in_columns() { restore(card, moved.ink()) } else { none }
+  Card { ..card, line, body_start: card.body_start - indent, body_end: card.body_end - indent }
+}
+
+// Returns a line that has had its tabs or its indent undone, if it may be right as it now stands.
+fn as_origin(card: Card, layout: Layout) -> Candidate? {
+  stops_short = not card.is_in_columns()
+  if stops_short and not is_harmlessly_short(card, layout) { return none }
+  Candidate { ..restore(card, card.ink()), stops_short }
+}
+
+// Whether a line that isn't in its columns would have no fault in some model. That takes a number
+// that touches the one before, and that blanks don't scale, such as 0 or 1.5E+00.
+fn is_harmlessly_short(card: Card, layout: Layout) -> Bool {
+  flaws = card.flaws(layout)
+  other_flaws = flaws.unreadable | flaws.gaps | flaws.stray | (flaws.short & ~flaws.straddling)
+  if other_flaws != 0 or card.is_name_misplaced() { return false }
+
+  // The search is slow, so it comes last.
+  faults.may_only_touch(card, faults.column_faults(card, layout))
+    and candidates.find(card, layout).any(repair => repair.keeps_fields_of(card, layout))
 }
 
 // Returns the lines with each number at the right of its field that are one slip away, and then the
@@ -60,13 +103,12 @@ fn unslipped(card: Card, layout: Layout) -> List<Candidate> {
   origins
 }
 
-// Returns the line as it looks at each tab width that puts it in its columns.
-fn untabbed(card: Card) -> List<Candidate> {
+// Returns the line as it looks at each tab width at which it may be right.
+fn untabbed(card: Card, layout: Layout) -> List<Candidate> {
   var origins = List<Candidate>()
   for tab_width in min_tab_width..=max_tab_width {
     screen = Screen(card, tab_width)
-    expanded = screen.show(card)
-    if expanded.is_in_columns() { origins.push(restore(card, expanded.ink())) }
+    if as_origin(screen.show(card), layout) is some(origin) { origins.push(origin) }
   }
 
   origins

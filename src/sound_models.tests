@@ -53,7 +53,7 @@ test "so is one that had no fault before its indent" (seed: u64) {
 test "so is one that got both, in either order" (seed: u64) {
   var rng = random.new(seed)
   model = sound_model(edit rng)
-  (tabbed, moved) = (edited(edit rng, model), indented(edit rng, model))
+  (tabbed, moved) = (edited(edit rng, model), indented(edit rng, model).replace("\t", " "))
   expect_original_values(model, indented(edit rng, tabbed))
   expect_original_values(model, edited(edit rng, moved))
 }

@@ -5,8 +5,8 @@ import ./columns
 import ./findings { Finding }
 import ./joints { Integers, Joints }
 import ./layouts { Layout, mark_column }
-import ./spacing { Repair, ink, is_line_kept }
 import ./seams
+import ./spacing { Repair, ink, is_line_kept }
 
 pub type Verdict =
   | repair
