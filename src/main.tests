@@ -1119,3 +1119,54 @@ test "tabs or an indent don't move a sound line's load to another axis" with sce
     """
   expect_some_left(model, stdout)
 }
+
+test "a joint isn't defined again after a line whose x is a zero that stops short" with scenarios {
+  model = """
+    JOINT    10
+    JOINT   10       6.0
+    JOINT    1-2.5
+
+    """
+  stdout = """
+    in:3: 1-2.5 straddles joint (columns 6-10) and x (columns 11-20)
+      fields         [-j-][---x----][---y----][---z----]
+      typed     JOINT    1-2.5
+      read      JOINT joint=1 x=-2.5 y=0 z=0
+      ruled out joint 1 is also defined on line 1
+      left      no plausible repair moves only blanks
+
+    in: 1 faulty line, 0 repaired in out, 1 left for you
+
+    """
+  expect_some_left(model, stdout)
+}
+
+test "no line is repaired to define that joint again, and one that uses it is repaired"
+    with scenarios {
+  model = """
+    JOINT    10
+    JOINT   10       6.0
+    JOINT   1        3.0
+    PIN     1
+
+    """
+  stdout = """
+    in:3: 1 stops short in joint (columns 6-10), and blanks are read as zeros
+      fields         [-j-][---x----][---y----][---z----]
+      typed     JOINT   1        3.0
+      read      JOINT joint=10 x=3 y=0 z=0
+      ruled out joint 1 is also defined on line 1
+      left      no plausible repair moves only blanks
+
+    in:4: 1 stops short in joint (columns 6-10), and blanks are read as zeros
+      fields         [-j-]
+      typed     PIN     1
+      read      PIN joint=10
+      meant     PIN joint=1
+      repair    PIN      1
+
+    in: 2 faulty lines, 1 repaired in out, 1 left for you
+
+    """
+  expect_some_left(model, stdout)
+}
