@@ -59,7 +59,7 @@ fn faulty_indexes(model: [u8], tab_width: TabWidth? = none) -> List<Int> {
 }
 
 // Answers that fit, by their lines' indexes. Some are plausible, and some aren't.
-fn drawn_answers(seed: u64, model: [u8], tab_width: TabWidth? = none) -> Map<Int, Reading> {
+pub fn drawn_answers(seed: u64, model: [u8], tab_width: TabWidth? = none) -> Map<Int, Reading> {
   var rng = random.new(~seed), drawn = Map<Int, Reading>()
   (faulty, rulings) = (faulty_indexes(model, tab_width), checker.check(model, tab_width))
   for index, card in Cards(model).list() {
@@ -78,7 +78,7 @@ fn drawn_answers(seed: u64, model: [u8], tab_width: TabWidth? = none) -> Map<Int
   drawn
 }
 
-fn written(drawn: Map<Int, Reading>) -> Text {
+pub fn written(drawn: Map<Int, Reading>) -> Text {
   drawn.map((index, reading) => "{index + 1}: {report.describe_reading(reading)}\n").join("")
 }
 

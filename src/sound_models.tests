@@ -1,10 +1,14 @@
 // Draws lines that may or may not be faulty, and checks what has to follow if no fault is found.
 import random { Rng }
+import ./answered_models { drawn_answers, written }
 import ./checker
 import ./correct_models { random_line }
-import ./damaged_models { expect_original_values }
+import ./damaged_models { expect_original_values, readings, slip }
 import ./layouts { Layout }
+import ./numbers { Value }
+import ./screens { TabWidth }
 import ./tabbed_models { edited, edited_at, indented }
+import ./verdicts
 
 // These aren't in their columns if they stop short, though blanks leave most of them as they are.
 const short_reals: List<Text> = [
@@ -56,4 +60,57 @@ test "so is one that got both, in either order" (seed: u64) {
   (tabbed, moved) = (edited(edit rng, model), indented(edit rng, model).replace("\t", " "))
   expect_original_values(model, indented(edit rng, tabbed))
   expect_original_values(model, edited(edit rng, moved))
+}
+
+// The joints that the old program reads from a model's JOINT lines.
+fn joints_as_read(model: [u8]) -> List<Value> {
+  readings(model).filter_map(reading => {
+    if reading is some(line) and line.layout is :joint { line.values[0] } else { none }
+  })
+}
+
+// A few lines that name the same few joints, some of them with a slip.
+fn crowded_model(edit rng: Rng) -> List<u8> {
+  var lines = List<List<u8>>()
+  for _ in 0..rng.between(2, 4) {
+    layout = if rng.chance(0.9) { Layout.joint } else { :pin }
+    typed = random_line(edit rng, layout, rng.sample([1, 1, 10, 10, 100], 1), short_reals[..3])
+    var line = copy typed.first_bytes(if rng.chance(0.8) { 20 } else { 40 }).bytes
+    if rng.chance(0.2) { slip(edit rng, edit line, 3) }
+    lines.push(line)
+  }
+
+  lines.join("\n")
+}
+
+// A model with no faults is its own copy, so this covers `check` too.
+test "if no line is left, the copy defines no joint twice" (seed: u64, any_width: TabWidth) {
+  tab_width: TabWidth? = each(none, any_width)
+  var rng = random.new(seed)
+  for round in 0..u64(10) {
+    var model = crowded_model(edit rng)
+    if rng.chance(0.3) { model = edited_at(edit rng, model, any_width) }
+    rulings = if rng.chance(0.7) {
+      checker.check(model, tab_width)
+    } else {
+      answered = written(drawn_answers(seed +% round, model, tab_width))
+      checker.check_answered(model, answered, tab_width)
+    }
+
+    if not rulings.all(ruling => ruling.is_mended()) { continue }
+    defined = joints_as_read(verdicts.repaired_copy(model, rulings))
+    expect (model.utf8_lossy(), Set.of(defined).size) == (model.utf8_lossy(), defined.size)
+  }
+}
+
+test "a line can be repaired onto any joint of a model with no faults" (seed: u64) {
+  var rng = random.new(seed)
+  for _ in 0..10 {
+    model = crowded_model(edit rng)
+    if not checker.check(model).is_empty() { continue }
+    for joint in joints_as_read(model) {
+      pinned = "{model.utf8_lossy()}\nPIN\t{joint}"
+      expect (pinned, checker.check(pinned).last()?.verdict) == (pinned, :repair)
+    }
+  }
 }
