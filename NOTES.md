@@ -41,6 +41,8 @@
     joint's number.
 16. A line that had no fault before it got tabs or an indent is repaired to its original values or
     left, unless my answers or width are wrong.
+17. If `check` or `repair` exits with 0, the checked model or the copy, as read, defines no joint
+    twice.
 
 ## Other rules
 The old program reads blanks as zeros, and its layouts are built in. Moving blanks includes replacing

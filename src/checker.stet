@@ -336,12 +336,15 @@ fn settle_joint(edit suspect: Finding, edit known: Joints) {
 }
 
 // `number` is the line's one possible joint. If another meaning may have been typed, or the line
-// mustn't change, it only counts as defining the joint that's in its columns.
+// mustn't change, it only counts as defining the joint that's in its columns. A line with no fault
+// is read as it stands, so it has to count, even if it isn't in its columns.
 fn is_sure_to_define(suspect: Finding, number: Int) -> Bool {
   not suspect.meant.is_empty()
     and suspect.standing is not :disputed
     and (not suspect.was_sound or sound_joint(suspect.card) == number)
-    and (not suspect.has_lost_origin() or typed_joint(suspect.seen()) == number)
+    and (not suspect.has_lost_origin()
+      or typed_joint(suspect.seen()) == number
+      or not suspect.is_faulty())
 }
 
 // A line contends for the joints of its origins, even before they're candidates.
