@@ -1,15 +1,14 @@
 # Notes
 
 ## Open questions
-1. With `--tabs`, a line that looks right is "repaired as usual", so its numbers go to the right of
-   their fields. If two would then look like one, as `5.` before `1000000000` would, it's left, with
-   its one meaning. Should such a line get just its tabs replaced by spaces?
-2. `questions` prints an empty line after each question, as its three cases in examples.jsonl show.
-   The case for `BEAM 1 1 2 0.0054 2.1E8 3` has none, though nothing else asks for a new form. That's
-   taken for a slip in the case, so the output differs from it by two empty lines. Is that right?
-3. With `--tabs`, a line goes only by how it looks. So if spaces are put before a line that already
+1. `questions` prints an empty line after each question, as three of its given cases show. The case
+   for `BEAM 1 1 2 0.0054 2.1E8 3` has none, though nothing else asks for a new form. That's taken
+   for a slip in the case, so the output differs from it by two empty lines. Is that right?
+2. With `--tabs`, a line goes only by how it looks. So if spaces are put before a line that already
    has tabs, and its name and numbers then move by different amounts on the screen, it has two slips,
    and may be repaired wrongly. Should rule 16 cover that too?
+3. A JOINT line that's left for a gap or a decimal point still defines the joint of its one repair.
+   So `PIN 12` is repaired while `JOINT  1 2       6.0` is left. Should it wait for that line?
 
 ## Rules that must always hold
 1. A repair only moves blanks. It never changes, adds, drops or reorders a digit, a sign, a decimal
@@ -59,7 +58,7 @@ Which repairs are plausible:
   unless the line could be a list, with no tab and no gap of over three spaces after its integers.
 - Numbers that are listed with up to three spaces between them, or a tab for each field, may go in
   successive fields. A tab is also tried at widths of 1, 4 and 8.
-- One gap of up to three spaces inside a number may be closed.
+- One gap of up to three spaces inside a number may be closed, though the line may then be left.
 - A run of characters may be divided at a sign, between two points, or after an integer if the run
   crosses a boundary. A real that's merely too wide is never divided. The second number can't begin
   with a zero and another digit, unless it's an integer that fills its own columns.
@@ -68,6 +67,7 @@ Which repairs are plausible:
   number here, so `LOAD    1 2-500` may mean joint 12.
 - A line with two points side by side has no plausible repair, unless it's in its columns.
 - A line may only use joints that a JOINT line defines, above or below it, and each only once.
+- A JOINT line with no fault defines the joint that's read from it, even if it isn't in its columns.
 - A faulty JOINT line can't mean a joint that's defined elsewhere. If it could mean one that no
   other line could define, and that some line uses in each of its plausible meanings, it isn't taken
   to mean a joint that's unused or that another line could define, except as below. The same goes if
@@ -159,6 +159,8 @@ With `--tabs`, in place of what's said above of trying and undoing tabs:
   that looks right.
 - A line that looks right is still left for a broken continuation, or for a joint that only a faulty
   JOINT line may define. In its repair, a point with no digits stops one column short.
+- It's also left, with its one meaning, if its numbers would run together at the right of their
+  fields, as `5.` before `1000000000` would. An answer repairs it.
 - A line that looks aligned, and has an integer below 1 or an unknown, repeated or redefined joint,
   has that as its `ruled out` row. It has no meaning, and is repaired only by an answer.
 - A tab is still something wrong with its line. So answers may give that line other values, or get it

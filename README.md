@@ -158,7 +158,8 @@ any others, so the line is left for you.
 - Numbers that touch may be reported though they're right. A file can't always say whether `512.5`
   across a boundary is one number or two.
 - A slip in a line whose numbers aren't at the right of their fields may be repaired wrongly. So may
-  a line with several slips, with one of more than five spaces, or with both a slip and a tab.
+  a line with several slips, with one of more than five spaces, or with both a slip and a tab. With
+  `--tabs`, spaces that are put before a line that already has tabs can look like two slips.
 - If a line's joint touches the next number and has no JOINT line, the line may be repaired onto a
   joint that has one, or pass as sound if it's read as such a joint.
 - A slip that leaves a sound line can't be seen, as when two spaces move `5.` wholly into the next
@@ -214,7 +215,8 @@ Only tested:
   models have numbers of any form, lines in any order, and joints that no line uses.
 - In random correct models of any style, a line whose spaces an editor turned into tabs, at a width
   from 2 to 8, is reported, and is either repaired to its original values or left. A line that's
-  indented by any amount is repaired to no other values either.
+  indented by any amount is repaired to no other values either. The same goes for tabs, an indent or
+  both in random models with no faults, whose lines needn't be in their columns.
 - With `--tabs` and the editor's width, a random model that had no faults, and each number at the
   right of its field, is wholly repaired, and the copy is read as the model was. In random correct
   models of any style, and in slipped ones, a line with tabs has the faults that it has without the
@@ -229,12 +231,18 @@ Only tested:
   a comma after the joint in some JOINT lines changes nothing that's read from the other lines.
 - In random correct models, a line with a doubled point, slipped or not, is reported and left with
   no repair, unless it's in its columns.
+- In random correct models, a first real that's too wide, and has a blank before it, changes no
+  integer. A line with a number too many is left, unless deleting one gap puts it in its columns. A
+  joint that's written as a real pushes no value along, apart from the limits above.
+- In small random models whose JOINT lines compete, with or without tabs and answers, the copy
+  defines no joint twice if no line is left.
 - In random correct models, a sound continuation is saved as typed, whatever damage the line before
   has. If it's reported as unannounced, it has one meaning, and is called repaired just if the copy
   announces it.
 - After random damage of any kind, a repaired line is sound, is read as the report says, and uses
   only joints that the model has. Every tab and broken continuation is reported, and so is a run
-  across two real fields that has no sign at the boundary and no second point.
+  across two real fields that has no sign at the boundary and no second point. No repair joins the
+  front of a decimal across a blank to an integer.
 - Answers are parsed exactly, and each kind of refusal is reported. Fitting agrees with a slow model
   that tries every division of a short line's characters.
 - In random models with random answers, an answered line is left, or is read from the copy as it was

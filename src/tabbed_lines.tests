@@ -106,6 +106,10 @@ test "an answer may give other values to a line that looks right" {
   expect verdicts.repaired_copy(model, rulings) == "JOINT    1         2".bytes
 }
 
+test "an answer repairs a line that looks right, even if its numbers then run together" {
+  expect judged("JOINT\t 7\t5.\t\t1000000000", "1: JOINT joint=7 x=5 y=1E9") == [(1, :repair)]
+}
+
 test "a JOINT line that looks right keeps its joint from another line's answer" {
   line = each("JOINT\t 7", "JOINT\t 7-3.5")
   far_off = "JOINT               7"
