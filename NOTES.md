@@ -1,14 +1,7 @@
 # Notes
 
 ## Open questions
-1. `questions` prints an empty line after each question, as three of its given cases show. The case
-   for `BEAM 1 1 2 0.0054 2.1E8 3` has none, though nothing else asks for a new form. That's taken
-   for a slip in the case, so the output differs from it by two empty lines. Is that right?
-2. With `--tabs`, a line goes only by how it looks. So if spaces are put before a line that already
-   has tabs, and its name and numbers then move by different amounts on the screen, it has two slips,
-   and may be repaired wrongly. Should rule 16 cover that too?
-3. A JOINT line that's left for a gap or a decimal point still defines the joint of its one repair.
-   So `PIN 12` is repaired while `JOINT  1 2       6.0` is left. Should it wait for that line?
+None.
 
 ## Rules that must always hold
 1. A repair only moves blanks. It never changes, adds, drops or reorders a digit, a sign, a decimal
@@ -38,8 +31,8 @@
     model was.
 15. Unless I answer the line, no repair takes digits across a blank from the front of a real into a
     joint's number.
-16. A line that had no fault before it got tabs or an indent is repaired to its original values or
-    left, unless my answers or width are wrong.
+16. A line that had no fault before it got tabs, an indent, or both in either order, is repaired to
+    its original values or left, with or without `--tabs`, unless my answers or width are wrong.
 17. If `check` or `repair` exits with 0, the checked model or the copy, as read, defines no joint
     twice.
 
@@ -118,6 +111,8 @@ What's repaired:
     such as `.0` or `.0E+00`. No meaning is shown or offered, but its `ruled out` rows are shown.
   - Its repair closes a gap, and deleting that gap's spaces, and nothing else, wouldn't put it in its
     columns. Its meaning is shown and offered. If it has two gaps, each is tried alone.
+- A JOINT line that's left for a gap, a decimal point or numbers that would run together still
+  defines the joint of its one repair.
 - A continuation that would have no fault if the line before announced it is reported only as
   unannounced, even if its numbers touch. Its one meaning is the values in its fields, and it's
   saved byte for byte. If the line before is repaired so as to announce it, it counts as repaired,
@@ -127,6 +122,7 @@ What's repaired:
 - The copy is written even if lines are left, and replaces any file of its name but the original.
 
 Answers, beyond what README.md says of them:
+- `questions` prints an empty line after each question.
 - Every integer has to be given. Any value may be written as a real, of any length, so `joint=3.0`
   and `fx=1.5-3` are accepted. Spaces and tabs may go around an answer's words, but not around `=`.
 - A comment's `*` is in column 1. A carriage return that doesn't end a line makes that line

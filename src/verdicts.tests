@@ -16,6 +16,12 @@ test "a line isn't repaired onto a joint that's in doubt" {
   expect verdicts_on("JOINT    7       1250.0\nPIN 7") == [:ambiguous, :repair]
 }
 
+test "a JOINT line that's left for a gap, a point or numbers that run together defines its joint" {
+  expect verdicts_on("JOINT  1 2       6.0\nPIN 12") == [:doubtful_gap, :repair]
+  expect verdicts_on("JOINT   2.0\nPIN 2") == [:pointed_integer, :repair]
+  expect verdicts_on("JOINT  13        500 1234567.89\nPIN 13") == [:run_together, :repair]
+}
+
 test "moving a mark into its column mends the continuation" {
   expect verdicts_on("LOAD     1 &\n* A comment\n &             250.0") == [:repair, :repair]
 }
