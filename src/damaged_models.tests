@@ -145,8 +145,8 @@ fn is_sound_continuation(line: [u8]) -> Bool {
 
 // A wrong repair needs every other meaning to be ruled out too, so it's far rarer than its cause,
 // which is that the original values were missed or ruled out.
-pub fn expect_original_values(original: [u8], damaged: [u8]) {
-  rulings = checker.check(damaged)
+pub fn expect_original_values(original: [u8], damaged: [u8], tab_width: TabWidth? = none) {
+  rulings = checker.check(damaged, tab_width)
   (intended, result) = (readings(original), readings(verdicts.repaired_copy(damaged, rulings)))
   for ruling in rulings {
     (index, typed) = (line_index(ruling), ruling.finding.card.line.text.utf8_lossy())

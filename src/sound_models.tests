@@ -2,12 +2,12 @@
 import random { Rng }
 import ./answered_models { drawn_answers, written }
 import ./checker
-import ./correct_models { random_line }
-import ./damaged_models { expect_original_values, readings, slip }
+import ./correct_models { correct_model, random_line }
+import ./damaged_models { Forms, expect_original_values, readings, right_aligned_model, slip }
 import ./layouts { Layout }
 import ./numbers { Value }
 import ./screens { TabWidth }
-import ./tabbed_models { edited, edited_at, indented }
+import ./tabbed_models { edited_at, indented }
 import ./verdicts
 
 // These aren't in their columns if they stop short, though blanks leave most of them as they are.
@@ -40,26 +40,43 @@ fn sound_model(edit rng: Rng) -> Text {
   model
 }
 
+// `tab_width` is the editor's, which the student may give or not.
+fn expect_original_either_way(model: [u8], damaged: [u8], tab_width: TabWidth) {
+  expect_original_values(model, damaged)
+  expect_original_values(model, damaged, tab_width)
+}
+
 test "a line that had no fault before its tabs is repaired to its values, or left" (seed: u64) {
   var rng = random.new(seed)
   model = sound_model(edit rng)
   for tab_width in 2..=8 {
-    expect_original_values(model, edited_at(edit rng, model, tab_width))
+    expect_original_either_way(model, edited_at(edit rng, model, tab_width), tab_width)
   }
 }
 
-test "so is one that had no fault before its indent" (seed: u64) {
+test "so is one that had no fault before its indent" (seed: u64, tab_width: TabWidth) {
   var rng = random.new(seed)
   model = sound_model(edit rng)
-  for _ in 0..5 { expect_original_values(model, indented(edit rng, model)) }
+  for _ in 0..5 {
+    expect_original_either_way(model, indented(edit rng, model), tab_width)
+  }
 }
 
-test "so is one that got both, in either order" (seed: u64) {
+test "so is one of any style that got both, in either order" (seed: u64, forms: Forms) {
   var rng = random.new(seed)
-  model = sound_model(edit rng)
-  (tabbed, moved) = (edited(edit rng, model), indented(edit rng, model).replace("\t", " "))
-  expect_original_values(model, indented(edit rng, tabbed))
-  expect_original_values(model, edited(edit rng, moved))
+  for tab_width in 2..=8 {
+    model = match rng.below(3) {
+      0 => sound_model(edit rng).into_bytes()
+      1 => correct_model(edit rng).into_bytes()
+      else => right_aligned_model(edit rng, forms).join("\n")
+    }
+
+    tabbed = edited_at(edit rng, model, tab_width)
+    expect_original_either_way(model, indented(edit rng, tabbed), tab_width)
+
+    moved = indented(edit rng, model).replace("\t", " ")
+    expect_original_either_way(model, edited_at(edit rng, moved, tab_width), tab_width)
+  }
 }
 
 // The joints that the old program reads from a model's JOINT lines.
