@@ -151,6 +151,9 @@ With `--tabs`, in place of what's said above of trying and undoing tabs:
 - A line has the meanings that it would have if its tabs were the spaces on my screen, and counts for
   the model's joints as it would then. So a JOINT line that looks right keeps its joint from a later
   line with no tab, and from an answer to any other line.
+- An indented line may have had its tabs first. So the blanks before its name are also deleted as
+  it's typed, and the rest is seen at my width. If that's in its columns, or may have no fault in
+  this model, its values count as an undone indent's do above, and are listed last.
 - A gap, or a zero that's cut from an integer, is judged by how the line looks, and never leaves one
   that looks right.
 - A line that looks right is still left for a broken continuation, or for a joint that only a faulty

@@ -60,7 +60,13 @@ spaces is still reported, and has one meaning, the values that you see in its fi
       meant     JOINT joint=7 x=6 y=3.5 z=0
       repair    JOINT    7       6.0       3.5
 
-**A wrong width can give a wrong repair.** With `--tabs 8`, that line is repaired to x=0 y=6 z=3.5.
+An indent may have been put before a line that already had its tabs. So the line is also seen at your
+width with the blanks before its name deleted. If it's then in its columns, or may have no fault in
+your model, those values are a plausible meaning beside any others, but never alone. With three
+spaces before it, the line above is left, as either x=0 y=6 z=3.5 or x=6 y=3.5 z=0.
+
+**A wrong width can give a wrong repair.** With `--tabs 8` and no indent, that line is repaired to
+x=0 y=6 z=3.5.
 
 ## Answering the lines that are left
 
@@ -158,8 +164,9 @@ any others, so the line is left for you.
 - Numbers that touch may be reported though they're right. A file can't always say whether `512.5`
   across a boundary is one number or two.
 - A slip in a line whose numbers aren't at the right of their fields may be repaired wrongly. So may
-  a line with several slips, with one of more than five spaces, or with both a slip and a tab. With
-  `--tabs`, spaces that are put before a line that already has tabs can look like two slips.
+  a line with several slips, with one of more than five spaces, or with both a slip and a tab. An
+  indent and tabs are undone together, in either order, but not if the editor has put in tabs both
+  before and after the indent.
 - If a line's joint touches the next number and has no JOINT line, the line may be repaired onto a
   joint that has one, or pass as sound if it's read as such a joint.
 - A slip that leaves a sound line can't be seen, as when two spaces move `5.` wholly into the next
@@ -216,12 +223,14 @@ Only tested:
 - In random correct models of any style, a line whose spaces an editor turned into tabs, at a width
   from 2 to 8, is reported, and is either repaired to its original values or left. A line that's
   indented by any amount is repaired to no other values either. The same goes for tabs, an indent or
-  both in random models with no faults, whose lines needn't be in their columns.
+  both in either order, with or without `--tabs`, in random models with no faults, whose lines
+  needn't be in their columns.
 - With `--tabs` and the editor's width, a random model that had no faults, and each number at the
   right of its field, is wholly repaired, and the copy is read as the model was. In random correct
   models of any style, and in slipped ones, a line with tabs has the faults that it has without the
   option, and the meanings that it had with spaces. If it had nothing wrong, that's just the values
-  in its fields, with nothing ruled out. The option changes nothing for a model with no tabs.
+  in its fields, with nothing ruled out. If it's indented, it may also mean what's in its fields once
+  the indent is deleted. The option changes nothing for a model with no tabs.
 - In random models with each number at the right of its field, and joints that are unknown, repeated,
   left out or defined twice, such a slip or such tabs are still repaired only to the values typed.
 - In random correct models, a line that's retyped as a list, with one to three spaces between its

@@ -73,6 +73,10 @@ pub fn Finding.of_misaligned(card: Card, tab_width: TabWidth?) -> Finding {
 
   finding.meant = candidates.find(finding.seen(), layout)
   finding.origins = origins.find(finding.seen(), layout)
+  if tab_width is some(width) and origins.before_indent(card, layout, width) is some(origin) {
+    _ = finding.origins.push_unique(origin)
+  }
+
   finding
 }
 

@@ -7,7 +7,7 @@ import ./faults
 import ./layouts { Layout, line_width, mark_column }
 import ./lines { Line, blanks }
 import ./reader { Reading }
-import ./screens { Screen, max_tab_width, min_tab_width }
+import ./screens { Screen, TabWidth, max_tab_width, min_tab_width }
 import ./spacing
 
 // A slip adds or drops up to this many spaces in one place.
@@ -25,6 +25,15 @@ pub fn find(card: Card, layout: Layout) -> List<Candidate> {
   origins
 }
 
+// Returns the line as it looked before its indent, if it had its tabs by then and may have been
+// right. `find` can't see that in how it looks now, as a tab swallows an indent or widens it.
+pub fn before_indent(card: Card, layout: Layout, tab_width: TabWidth) -> Candidate? {
+  if not is_indented(card) or not card.line.text.has('\t') { return none }
+  moved = without_indent(card)
+  screen = Screen(moved, tab_width)
+  as_origin(screen.show(moved), layout)
+}
+
 // The repairs that the search would find if the card were typed as one of its origins.
 pub fn repairs_of(origin: Candidate, card: Card, layout: Layout) -> List<Candidate> {
   line = Line { ..card.line, text: origin.text, rest_of_file: origin.text }
@@ -35,7 +44,7 @@ pub fn repairs_of(origin: Candidate, card: Card, layout: Layout) -> List<Candida
 // Returns the lines that may have been right before they were indented. Any tabs among the numbers
 // may have been put in before the indent, or afterward.
 fn unindented(card: Card, layout: Layout) -> List<Candidate> {
-  if not blanks.has(card.line.text[0]) { return [] }
+  if not is_indented(card) { return [] }
   moved = without_indent(card)
   if not moved.line.text.has('\t') { return [as_origin(moved, layout) else return []] }
 
@@ -47,6 +56,8 @@ fn unindented(card: Card, layout: Layout) -> List<Candidate> {
 
   origins
 }
+
+fn is_indented(card: Card) -> Bool { blanks.has(card.line.text[0]) }
 
 fn without_indent(card: Card) -> Card {
   indent = card.line.text.skip(0, blanks)

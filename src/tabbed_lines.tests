@@ -94,6 +94,33 @@ test "a zero is cut from an integer if the line looks right, and not if it has s
   expect at_width_4("JOINT\t7.0") == ["left an integer can't have a decimal point"]
 }
 
+test "an indent of spaces or tabs is deleted as it's typed, and still no other width is tried" {
+  line = "JOINT\t 7\t\t 6.0\t   3.5"
+  expect at_width_4(" {line}") == ["meant JOINT joint=7 x=6 y=3.5 z=0"]
+  expect at_width_4("\t   {line}") == [no_repair]
+  expect at_width_4("JOINT  202\n\t LOAD   202\t  -250.0\t -1500") == [
+    "meant LOAD joint=202 fx=0 fy=-250 fz=-1500",
+    "or LOAD joint=202 fx=-250 fy=-1500 fz=0",
+    "left more than one repair is plausible",
+  ]
+}
+
+test "if the rest isn't in its columns, it counts only if it may have no fault in this model" {
+  line = "   JOINT\t 50\t\t\t24.0"
+  meant = "meant JOINT joint=50 x=0 y=24 z=0"
+  expect at_width_4(line)
+    == [meant, "or JOINT joint=5 x=0 y=24 z=0", "left more than one repair is plausible"]
+  expect at_width_4("{line}\n" + each("JOINT    5", "PIN     50")) == [meant]
+}
+
+test "if it's in its columns, and the joints rule it out, the line is still left" {
+  expect at_width_4("JOINT    1\n   LOAD\t12.5") == [
+    "meant LOAD joint=1 fx=2.5 fy=0 fz=0",
+    "ruled out joint 12 isn't in the model",
+    "left you may have meant what's ruled out, and a repair would hide that",
+  ]
+}
+
 // Each reported line's number and verdict, at a width of 4.
 fn judged(model: Str, answered: Str) -> List<(Int, Verdict)> {
   checker.check_answered(model, answered, 4)

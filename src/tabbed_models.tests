@@ -5,6 +5,7 @@ import ./correct_models { correct_model }
 import ./damaged_models {
   Forms, expect_original_values, line_index, readings, right_aligned_model, with_slips,
 }
+import ./layouts { Layout }
 import ./reader { Reading }
 import ./screens { TabWidth }
 import ./verdicts { Ruling }
@@ -118,7 +119,18 @@ fn meanings(ruling: Ruling) -> List<Reading> {
   ruling.finding.meant.map(candidate => reader.read_line(candidate.text, layout))
 }
 
-// The model as it was before the editor changed it says what each line should mean.
+// What's in a tabbed line's fields on the screen, once its indent is deleted.
+fn read_unindented(line: Str, layout: Layout, tab_width: TabWidth) -> Reading {
+  var seen = ""
+  for part in line.trim_start().split('\t') {
+    seen = (seen + part).pad_end((seen.size + part.size + 1).round_up(tab_width))
+  }
+
+  reader.read_line(seen, layout)
+}
+
+// The model as it was before the editor changed it says what each line should mean. An indented
+// line may have one more meaning, since its tabs may have come first.
 fn expect_meant_as_spaced(model: [u8], tabbed: [u8], tab_width: TabWidth) {
   (spaced, guessed) = (checker.check(model), checker.check(tabbed))
   rulings = checker.check(tabbed, tab_width)
@@ -129,7 +141,12 @@ fn expect_meant_as_spaced(model: [u8], tabbed: [u8], tab_width: TabWidth) {
       == ruling.finding.faults
 
     if spaced.first_where(other => line_index(other) == index) is some(faulty) {
-      expect (typed, meanings(ruling)) == (typed, meanings(faulty))
+      var expected = meanings(faulty)
+      if typed != typed.trim_start() and 0 < expected.size < meanings(ruling).size {
+        _ = expected.push_unique(read_unindented(typed, expected[0].layout, tab_width))
+      }
+
+      expect (typed, meanings(ruling)) == (typed, expected)
     } else {
       reading = readings(model)[index] else panic("a sound line is read")
       expect (typed, meanings(ruling)) == (typed, [reading])
