@@ -166,3 +166,13 @@ test "a line that looks right is judged anew if an answer takes its joint away" 
     == ["meant LOAD joint=1 fx=250 fy=0 fz=0", "ruled out joint 12 isn't in the model"]
   expect judged(model, "1: JOINT joint=1 x=2") == [(1, :repair), (2, :repair)]
 }
+
+test "a JOINT line that had no fault isn't renumbered if a faulty one takes its joint" {
+  (faulty, sound) = ("J OINT   10", "JOINT   10+1.5             0.0-0")
+  expect checker.check("{faulty}\n{sound}").map(ruling => ruling.finding.card.line.number) == [1]
+  expect outline(checker.check("   J OINT\t10\n {sound}", 6)[1..]) == [
+    "meant JOINT joint=1 x=0 y=1.5 z=0",
+    "ruled out joint 10 is also defined on line 1",
+    "left you may have meant what's ruled out, and a repair would hide that",
+  ]
+}
