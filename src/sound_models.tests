@@ -3,7 +3,9 @@ import random { Rng }
 import ./answered_models { drawn_answers, written }
 import ./checker
 import ./correct_models { correct_model, random_line }
-import ./damaged_models { Forms, expect_original_values, readings, right_aligned_model, slip }
+import ./damaged_models {
+  Forms, expect_original_values, line_index, readings, repaired, right_aligned_model, slip,
+}
 import ./layouts { Layout }
 import ./numbers { Value }
 import ./screens { TabWidth }
@@ -76,6 +78,27 @@ test "so is one of any style that got both, in either order" (seed: u64, forms: 
 
     moved = indented(edit rng, model).replace("\t", " ")
     expect_original_either_way(model, edited_at(edit rng, moved, tab_width), tab_width)
+  }
+}
+
+test "so is a JOINT line that had no fault, though a faulty one names its joint" (
+  seed: u64,
+  any_width: TabWidth,
+) {
+  tab_width: TabWidth? = each(none, any_width)
+  var rng = random.new(seed)
+  for _ in 0..30 {
+    joint = rng.sample(joint_numbers, 1)
+    model = List.filled_by(2, _ => random_line(edit rng, :joint, joint, short_reals)).join("\n")
+    if checker.check(model).map(line_index).has(1) { continue }
+
+    tabbed = edited_at(edit rng, model, any_width).utf8_lossy()
+    for _ in 0..20 {
+      damaged = tabbed.lines().map(line => " ".repeat(rng.below(4)) + line).join("\n")
+      saved = repaired(damaged, tab_width)
+      if saved.lines()[1] == damaged.lines()[1].bytes { continue }
+      expect (damaged, readings(saved)[1]) == (damaged, readings(model)[1])
+    }
   }
 }
 
