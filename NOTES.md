@@ -72,6 +72,9 @@ Which repairs are plausible:
   another joint never rules that one out.
 - The same goes if removing them gives a line that isn't in its columns, but may have no fault in
   this model, such as `LOAD     10` with joint 1 and no joint 10.
+- If the model allows such a line no meaning, it's still listed as ruled out, and the line is left,
+  where the line has one repair, no other undoing counts, and the unknown or redefined joint is one
+  that a misaligned JOINT line could have meant and no aligned one has.
 
 Lines that are in their columns, as README.md defines them:
 - The values in the fields are a plausible meaning beside any others. If the rules above don't find

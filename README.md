@@ -225,6 +225,8 @@ Only tested:
   indented by any amount is repaired to no other values either. The same goes for tabs, an indent or
   both in either order, with or without `--tabs`, in random models with no faults, whose lines
   needn't be in their columns.
+- Of two random JOINT lines for one joint, the second is repaired only to its original values after
+  tabs and an indent, if it had no fault before.
 - With `--tabs` and the editor's width, a random model that had no faults, and each number at the
   right of its field, is wholly repaired, and the copy is read as the model was. In random correct
   models of any style, and in slipped ones, a line with tabs has the faults that it has without the

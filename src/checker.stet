@@ -243,10 +243,7 @@ fn weigh(edit suspect: Finding, known: Joints) {
 
   suspect.rule_out(candidate => known.objection(Integers(candidate.text, layout), line.number))
   needed = needed_joints(suspect, known)
-  suspect.origins.retain(origin => {
-    not origin.stops_short or may_have_been_sound(origin, suspect.card, needed, known)
-  })
-
+  drop_faulty_origins(edit suspect, needed, known)
   restored = restored_joints(suspect)
   suspect.rule_out(candidate => needless_joint(candidate, needed, restored, known))
   suspect.add_origins(origin => {
@@ -256,6 +253,20 @@ fn weigh(edit suspect: Finding, known: Joints) {
 
   suspect.excuse_if_only_unannounced()
   suspect.settle_if_only_tabbed()
+}
+
+// A line with one meaning and no origins is repaired, so it mustn't lose them all to a guess.
+fn drop_faulty_origins(edit suspect: Finding, needed: [Int], known: Joints) {
+  if not suspect.origins.any(origin => origin.stops_short) { return }
+  var kept = suspect.origins.filter(origin => {
+    not origin.stops_short or may_have_been_sound(origin, suspect.card, needed, known)
+  })
+
+  if kept.is_empty() and suspect.meant.size == 1 {
+    kept = suspect.origins.filter(origin => is_ruled_out_by_guess(origin, suspect.card, known))
+  }
+
+  suspect.origins = kept
 }
 
 // An origin that isn't in its columns only counts if it may have had no fault in this model, or
@@ -274,6 +285,17 @@ fn may_have_been_sound(origin: Candidate, card: Card, needed: [Int], known: Join
 
     rival != integers and is_sure and known.objection(rival, card.line.number) is none
   })
+}
+
+// A faulty JOINT line may have been settled otherwise before it got tabs or an indent. An origin
+// that it now rules out may then have had no fault, if the model allows it no other meaning.
+fn is_ruled_out_by_guess(origin: Candidate, card: Card, known: Joints) -> Bool {
+  layout = card.layout else panic("only a line with a layout has candidates")
+  known.objection(Integers(origin.text, layout), card.line.number) is some(fault)
+    and known.rests_on_guess(fault)
+    and origins.repairs_of(origin, card, layout).all(repair => {
+      known.objection(Integers(repair.text, layout), card.line.number) is not none
+    })
 }
 
 // The joints that a misaligned line refers to in every meaning that the model allows.

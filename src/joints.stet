@@ -67,6 +67,7 @@ fn to_joint(text: [u8]) -> Int? {
 data Joint {
   defined_on: Int? = none,        // The line that certainly defines it.
   contenders: Int = 0,            // How many faulty lines may have been meant to define it.
+  was_in_doubt: Bool = false,     // One of them may have, and no aligned line does.
   is_used: Bool = false,          // Some line refers to it, or may have been meant to.
   is_surely_used: Bool = false,   // Some line refers to it, whichever way that line was meant.
   is_used_as_read: Bool = false,  // A line that's in its columns has it in a field.
@@ -83,7 +84,11 @@ pub fn Joints.define(edit self, number: Int, line_number: Int) {
 }
 
 pub fn Joints.add_contender(edit self, numbers: [Int]) {
-  for number in numbers { @by_number[number].contenders += 1 }
+  for number in numbers {
+    edit joint = @by_number[number]
+    joint.contenders += 1
+    if joint.defined_on is none { joint.was_in_doubt = true }
+  }
 }
 
 pub fn Joints.remove_contender(edit self, numbers: [Int]) {
@@ -160,6 +165,12 @@ pub fn Joints.objection(self, integers: Integers, line_number: Int) -> Fault? {
   }
 
   none
+}
+
+// Whether an objection only comes from how the misaligned JOINT lines were settled.
+pub fn Joints.rests_on_guess(self, objection: Fault) -> Bool {
+  objection is :unknown_joint(number) | :redefined_joint(number, _)
+    and @by_number[number].was_in_doubt
 }
 
 fn Integers.names_joint_before(self, end: Int, number: Int) -> Bool {
