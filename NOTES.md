@@ -1,7 +1,12 @@
 # Notes
 
 ## Open questions
-None.
+1. Rule 16 can still fail if a faulty JOINT line got tabs or an indent too, and so changed its joint.
+   After `JOINT  12   5`, which is repaired to joint 125, `LOAD   125-2.5e0` has no fault, though it
+   isn't in its columns. But `JOINT  12→5` is repaired to joint 12, and the load, if it's indented,
+   is then repaired onto joint 12 as well, with exit code 0. Its original values don't count, as
+   they'd have a fault in this model. Should they count whatever the model's joints are? That would
+   leave some lines that are rightly repaired today, even ones with no indent or no tab.
 
 ## Rules that must always hold
 1. A repair only moves blanks. It never changes, adds, drops or reorders a digit, a sign, a decimal

@@ -147,7 +147,7 @@ NOTES.md says which repairs count as plausible. A sound model of a million lines
 in about 0.06 s, and one with 70,000 slipped loads in 0.6 s. With an answer for every line
 (src/fitting.stet), that takes about 4 s and 600 MB. With `--tabs`, a line's faults come from the line
 as it's typed, and its meanings from the line as it looks (src/screens.stet). A million lines with
-tabs then take about 2 s and 700 MB.
+tabs then take about 2 s and 700 MB, or 30 s and 1.6 GB if they're all indented too.
 
 A line is *in its columns* if its name is in place, it has no tab, it has nothing but an `&` outside
 its name and fields, and each field, taken alone, is blank or holds one valid number with no gap,
@@ -167,7 +167,9 @@ any others, so the line is left for you.
   a line with several slips, with one of more than five spaces, or with both a slip and a tab. An
   indent and tabs are undone together, in either order, but not if the editor has put in tabs both
   before and after the indent.
-- If a line's joint touches the next number and has no JOINT line, the line may be repaired onto a
+- Tabs or an indent may change which joint a faulty JOINT line is taken to mean. A line that had no
+  fault, and whose numbers touch, may then be repaired wrongly too. NOTES.md has an example.
+ number and has no JOINT line, the line may be repaired onto a
   joint that has one, or pass as sound if it's read as such a joint.
 - A slip that leaves a sound line can't be seen, as when two spaces move `5.` wholly into the next
   field, or five move `500.0`. If that line is a continuation, and the `&` above it slipped too, it
