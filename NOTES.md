@@ -1,44 +1,38 @@
 # Notes
 
-## Open questions
-1. Rule 16 can still fail if a faulty JOINT line got tabs or an indent too, and so changed its joint.
-   After `JOINT  12   5`, which is repaired to joint 125, `LOAD   125-2.5e0` has no fault, though it
-   isn't in its columns. But `JOINT  12→5` is repaired to joint 12, and the load, if it's indented,
-   is then repaired onto joint 12 as well, with exit code 0. Its original values don't count, as
-   they'd have a fault in this model. Should they count whatever the model's joints are? That would
-   leave some lines that are rightly repaired today, even ones with no indent or no tab.
-
 ## Rules that must always hold
-1. A repair only moves blanks. It never changes, adds, drops or reorders a digit, a sign, a decimal
-   point or anything else that I typed.
+1. A repair only moves blanks, whatever I answer. It never changes, adds, drops or reorders a digit,
+   a sign, a decimal point or anything else that I typed. It never changes my original file, a line
+   in which nothing is found wrong without my answers, or a continuation with nothing wrong in it,
+   whatever is wrong with the line before.
 2. A line with two plausible repairs is left for me, exactly as it was, unless I answer it.
 3. The values shown as read are exactly what a plain fixed-column reader gets.
-4. After a repair, the old program reads the values that I was shown as meant, or as my answer.
+4. After a repair, the old program reads the values that I was shown as meant, or as my answer. If
+   `repair` exits with 0, it reads every answered line of the copy exactly as I answered.
 5. If I type a line's numbers at the right of their fields, one slip of up to five spaces is never
    repaired into values that I didn't mean, unless my answers are wrong. A slip in any other line may
    be. No line is repaired onto a joint that isn't in my model.
 6. No straddling number, tab among my data or broken continuation goes unreported. Numbers that
    touch don't straddle once I've confirmed them.
-7. Lines with nothing wrong, and my original file, are never changed. A continuation with nothing
-   wrong in it is never changed, whatever is wrong with the line before.
-8. If every line is in its columns, and the joints and continuations are in order as read, the
+7. If every line is in its columns, and the joints and continuations are in order as read, the
    repaired copy is read exactly as my file is, unless I answer with other values. Numbers that touch
    may still be reported.
-9. If an editor turns a correct line's spaces into tabs, at a width from 2 to 8, the line is repaired
-   to its original values or left for me, unless my answers or the width that I give are wrong.
+8. A line that was correct, or had no fault, before it got tabs at a width from 2 to 8 is repaired to
+   its original values or left. So is one that had no fault before it got an indent, or both in either
+   order. That holds with or without `--tabs`, unless my answers or my width are wrong.
+
+   There's one exception. If the line wasn't in its columns, its original values needn't count where
+   they'd have a fault with the model's joints as they're now taken. So it may be repaired wrongly if
+   tabs or an indent also changed the joint that a faulty JOINT line is taken to mean. README.md's
+   limits have an example.
+9. If my model had no faults, and each number at the right of its field, before my editor put tabs
+   in it, then `repair` with that editor's width leaves nothing for me, and the copy is read as the
+   model was.
 10. A file that's refused leaves any earlier copy as it was.
-11. If `repair` exits with 0, the old program reads every answered line of the copy exactly as I
-    answered.
-12. No answer changes anything but blanks, or a line with nothing wrong.
-13. Any meaning that `questions` prints fits its line.
-14. If my model had no faults, and each number at the right of its field, before my editor put tabs
-    in it, then `repair` with that editor's width leaves nothing for me, and the copy is read as the
-    model was.
-15. Unless I answer the line, no repair takes digits across a blank from the front of a real into a
+11. Any meaning that `questions` prints fits its line.
+12. Unless I answer the line, no repair takes digits across a blank from the front of a real into a
     joint's number.
-16. A line that had no fault before it got tabs, an indent, or both in either order, is repaired to
-    its original values or left, with or without `--tabs`, unless my answers or width are wrong.
-17. If `check` or `repair` exits with 0, the checked model or the copy, as read, defines no joint
+13. If `check` or `repair` exits with 0, the checked model or the copy, as read, defines no joint
     twice.
 
 ## Other rules

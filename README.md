@@ -168,8 +168,11 @@ any others, so the line is left for you.
   indent and tabs are undone together, in either order, but not if the editor has put in tabs both
   before and after the indent.
 - Tabs or an indent may change which joint a faulty JOINT line is taken to mean. A line that had no
-  fault, and whose numbers touch, may then be repaired wrongly too. NOTES.md has an example.
- number and has no JOINT line, the line may be repaired onto a
+  fault, and whose numbers touch, may then be repaired wrongly too. After `JOINT  12   5`, which is
+  repaired to joint 125, `LOAD   125-2.5e0` has no fault, though it isn't in its columns. But
+  `JOINT  12→5` is repaired to joint 12, and the load, if it's indented by a space, is then repaired
+  onto joint 12 as well, with exit code 0.
+- If a line's joint touches the next number and has no JOINT line, the line may be repaired onto a
   joint that has one, or pass as sound if it's read as such a joint.
 - A slip that leaves a sound line can't be seen, as when two spaces move `5.` wholly into the next
   field, or five move `500.0`. If that line is a continuation, and the `&` above it slipped too, it
