@@ -7,7 +7,44 @@ fn with_model(model: Str, scene: fn()) {
 }
 
 test "layouts lists each line type's columns" with scenarios {
-  load = """
+  stdout = """
+    JOINT
+      1-5    JOINT    starting in column 1
+      6-10   joint    the number of a new joint
+      11-20  x        a real number
+      21-30  y        a real number
+      31-40  z        a real number
+
+    PIN
+      1-5    PIN      starting in column 1
+      6-10   joint    the number of a joint in the model
+
+    BEAM
+      1-5    BEAM     starting in column 1
+      6-10   beam     a whole number, from 1 up
+      11-15  from     the number of a joint in the model
+      16-20  to       the number of a joint in the model
+      21-30  area     a real number
+      31-40  modulus  a real number
+      64     &        if a continuation follows
+
+    BEAM continuation
+      1-5    &        starting in column 1
+      11-20  iy       a real number
+      21-30  iz       a real number
+      31-40  torsion  a real number
+
+    PLATE
+      1-5    PLATE    starting in column 1
+      6-10   plate    a whole number, from 1 up
+      11-15  a        the number of a joint in the model
+      16-20  b        the number of a joint in the model
+      21-25  c        the number of a joint in the model
+      26-30  d        the number of a joint in the model
+      31-40  depth    a real number
+      41-50  modulus  a real number
+      51-60  poisson  a real number
+
     LOAD
       1-5    LOAD     starting in column 1
       6-10   joint    the number of a joint in the model
@@ -15,8 +52,15 @@ test "layouts lists each line type's columns" with scenarios {
       21-30  fy       a real number
       31-40  fz       a real number
       64     &        if a continuation follows
+
+    LOAD continuation
+      1-5    &        starting in column 1
+      11-20  mx       a real number
+      21-30  my       a real number
+      31-40  mz       a real number
+
     """
-  with_model("", () => { expect run_command("layouts").stdout.contains(load) })
+  with_model("", () => { expect run_command("layouts") == CommandResult { stdout } })
 }
 
 test "show prints what the old program reads" with scenarios {
@@ -1294,4 +1338,179 @@ test "an indent that a tab swallows is repaired, and an undone one is never the 
 
     """
   expect_some_left(model, stdout, "--tabs 4")
+}
+
+test "a continuation of nothing, an unknown name and a line that an & swallows are left"
+    with scenarios {
+  model = """
+    JOINT    1
+    &              250.0
+    WALL     1
+    LOAD     1     500.0                                           &
+    PIN      1
+
+    """
+  stdout = """
+    in:2: this continuation doesn't follow a line that can be continued
+      typed     &              250.0
+      read      nothing, as the line is skipped
+      left      no plausible repair moves only blanks
+
+    in:3: the line doesn't begin with the name of a line type
+      typed     WALL     1
+      read      nothing, as the line is skipped
+      left      no plausible repair moves only blanks
+
+    in:4: the line ends with &, but no continuation of it follows
+      fields         [-j-][---fx---][---fy---][---fz---]                       &
+      typed     LOAD     1     500.0                                           &
+      read      LOAD joint=1 fx=500 fy=0 fz=0
+      meant     LOAD joint=1 fx=500 fy=0 fz=0
+      left      the continuation has to be put right first
+
+    in:5: the line is read as a continuation, but doesn't begin with &
+      fields         [-j-]
+      typed     PIN      1
+      read      LOAD continuation mx=0 my=0 mz=0
+      meant     PIN joint=1
+      left      the continuation has to be put right first
+
+    in: 4 faulty lines, 0 repairable, 4 left for you
+
+    """
+  with_model(model, () => {
+    expect run_command("check in") == CommandResult { exit_code: 1, stdout }
+  })
+}
+
+test "a beam numbered 0, or with one joint at both ends, is left" with scenarios {
+  model = """
+    JOINT    1
+    JOINT    2       6.0
+    BEAM     0    1    2
+    BEAM     2    2    2
+
+    """
+  stdout = """
+    in:3: beam (columns 6-10) needs a number from 1 up
+      fields         [-b-][-f-][to-][--area--][modulus-]                       &
+      typed     BEAM     0    1    2
+      read      BEAM beam=0 from=1 to=2 area=0 modulus=0
+      left      no plausible repair moves only blanks
+
+    in:4: joint 2 is connected to itself
+      fields         [-b-][-f-][to-][--area--][modulus-]                       &
+      typed     BEAM     2    2    2
+      read      BEAM beam=2 from=2 to=2 area=0 modulus=0
+      left      no plausible repair moves only blanks
+
+    in: 2 faulty lines, 0 repairable, 2 left for you
+
+    """
+  with_model(model, () => {
+    expect run_command("check in") == CommandResult { exit_code: 1, stdout }
+  })
+}
+
+test "no line is repaired onto the joint of a JOINT line that has a typo" with scenarios {
+  model = """
+    JOINT    7      1O.0
+    PIN 7
+
+    """
+  stdout = """
+    in:1: 1O.0 can't be read as x (columns 11-20)
+      fields         [-j-][---x----][---y----][---z----]
+      typed     JOINT    7      1O.0
+      read      JOINT joint=7 x=error y=0 z=0
+      left      no plausible repair moves only blanks
+
+    in:2: 7 uses column 5, which isn't read
+      fields         [-j-]
+      typed     PIN 7
+      read      nothing, as the line is skipped
+      meant     PIN joint=7
+      left      a faulty JOINT line has to be put right first
+
+    in: 2 faulty lines, 0 repaired in out, 2 left for you
+
+    """
+  expect_some_left(model, stdout)
+}
+
+test "a JOINT line that's left because its numbers would run together still supplies its joint"
+    with scenarios {
+  model = """
+    JOINT  13        500 1234567.89
+    PIN    13
+
+    """
+  stdout = """
+    in:1: 13 stops short in joint (columns 6-10), and blanks are read as zeros
+    in:1: 1234567.89 straddles y (columns 21-30) and z (columns 31-40)
+      fields         [-j-][---x----][---y----][---z----]
+      typed     JOINT  13        500 1234567.89
+      read      JOINT joint=130 x=500 y=1234567.8 z=9000000000
+      meant     JOINT joint=13 x=500 y=1234567.89 z=0
+      left      two numbers would still look like one, so give each a decimal point
+
+    in:2: 13 stops short in joint (columns 6-10), and blanks are read as zeros
+      fields         [-j-]
+      typed     PIN    13
+      read      PIN joint=130
+      meant     PIN joint=13
+      repair    PIN     13
+
+    in: 2 faulty lines, 1 repaired in out, 1 left for you
+
+    """
+  expect_some_left(model, stdout)
+}
+
+test "a line is left if undoing a slip gives a joint that's missing" with scenarios {
+  model = """
+    JOINT    2
+    LOAD    2 1
+
+    """
+  stdout = """
+    in:2: 2 stops short in joint (columns 6-10), and blanks are read as zeros
+    in:2: 1 stops short in fx (columns 11-20), and blanks are read as zeros
+      fields         [-j-][---fx---][---fy---][---fz---]                       &
+      typed     LOAD    2 1
+      read      LOAD joint=20 fx=1000000000 fy=0 fz=0
+      meant     LOAD joint=2 fx=1 fy=0 fz=0
+      ruled out joint 21 isn't in the model
+      left      you may have meant what's ruled out, and a repair would hide that
+
+    in: 1 faulty line, 0 repaired in out, 1 left for you
+
+    """
+  expect_some_left(model, stdout)
+}
+
+test "the report lists five meanings, and counts the rest" with scenarios {
+  model = """
+    JOINT\t12345 1 2 3
+
+    """
+  stdout = """
+    in:1: column 6 has a tab, which is one column wide and isn't a blank
+      fields         [-j-][---x----][---y----][---z----]
+      typed     JOINT→12345 1 2 3
+      read      JOINT joint=error x=5010203000 y=0 z=0
+      meant     JOINT joint=123 x=45 y=1 z=23
+      or        JOINT joint=123 x=45 y=12 z=3
+      or        JOINT joint=1234 x=5 y=1 z=23
+      or        JOINT joint=1234 x=5 y=12 z=3
+      or        JOINT joint=12345 x=1 y=2 z=3
+      or        6 more
+      left      more than one repair is plausible
+
+    in: 1 faulty line, 0 repairable, 1 left for you
+
+    """
+  with_model(model, () => {
+    expect run_command("check in") == CommandResult { exit_code: 1, stdout }
+  })
 }
