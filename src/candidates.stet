@@ -5,8 +5,8 @@ import ./classes { columns_before, columns_between }
 import ./layouts { Field, Layout, line_width }
 import ./lines { blanks }
 import ./numbers
+import ./pieces { Piece, max_drift }
 import ./reader { Reading }
-import ./slips { Piece, max_drift }
 import ./spacing
 
 // A line as it may have been meant, and the columns of its characters.
@@ -32,8 +32,10 @@ pub fn Candidate.keeps_fields_of(self, card: Card, layout: Layout) -> Bool {
   is_divided_alike and reader.read_line(typed, layout) == reader.read_line(meant, layout)
 }
 
-// An editor may have shown tabs at any of these widths. The old program's is 1.
-const tab_widths = [1, 4, 8]
+// The old program's width, and the two that editors usually have. The search is slow and loose, and
+// what it finds may become a repair by itself, so it doesn't guess at rarer widths. origins.stet
+// tries them all, since it only takes an exact fit, and only to have a line left.
+const usual_tab_widths = [1, 4, 8]
 
 // Each number ends in its field's last column. No two candidates are read as the same values.
 pub fn find(card: Card, layout: Layout) -> List<Candidate> {
@@ -48,7 +50,7 @@ pub fn find(card: Card, layout: Layout) -> List<Candidate> {
 
   mark = card.mark_mask()
   var candidates = List<Candidate>(), readings = Set<Reading>()
-  for tab_width in tab_widths {
+  for tab_width in usual_tab_widths {
     var found = List<u64>()
     Search(card, layout, tab_width)
       .extend(Progress { columns: columns_before(layout.keyword.size) | mark }, edit found)
@@ -176,10 +178,10 @@ fn Search.can_place(self, progress: Progress, size: Int, index: Int) -> Bool {
 fn Search.can_cut_before(self, progress: Progress, end: Int, index: Int) -> Bool {
   (latest, piece) = (@piece(progress.latest, progress.placed), @piece(progress.placed, end))
   if @fields[index].is_integer() and piece.fills(@fields[index]) { return true }
-  if not slips.may_touch(latest, piece, @fields[index]) { return false }
+  if not pieces.gaps_allow_cut(latest, piece, @fields[index]) { return false }
   if @gives_digits_across_gap(progress, index) { return false }
   run = @run_around(progress.placed, progress.latest, end)
-  slips.can_split(run, piece, @fields[index - 1], @fields)
+  pieces.can_split(run, piece, @fields[index - 1], @fields)
 }
 
 // Whether the next number, in field `index`, is what's left of a real whose first digits have been

@@ -1,4 +1,5 @@
-// Decides which fields a number could have slipped out of.
+// The pieces into which the search in candidates.stet divides a line: which fields each could
+// belong to, and where one may be cut from the next.
 import ./layouts { Field }
 import ./numbers
 
@@ -52,7 +53,7 @@ pub fn Piece.fills(self, field: Field) -> Bool {
 
 // Closing a gap and then cutting anywhere could make almost any number. So a piece with a gap may
 // touch another only where the second has a visible reason to begin. `field` is the second's.
-pub fn may_touch(first: Piece, second: Piece, field: Field) -> Bool {
+pub fn gaps_allow_cut(first: Piece, second: Piece, field: Field) -> Bool {
   if numbers.is_sign(second.text[0]) or second.text.size == field.width() { return true }
   not first.has_gap()
     and (not second.has_gap()
