@@ -15,6 +15,11 @@ pub data Card {
   continued_on: Int?,  // The next line's number, if this ends with a mark and that begins with one.
 } where body_start <= body_end <= line.text.size
 
+// The card as it would be if its line had other blanks, which put its body at these offsets.
+pub fn Card.retyped(self, text: [u8], body_start: Size, body_end: Size) -> Card {
+  Card { ..self, line: Line { ..@line, text, rest_of_file: text }, body_start, body_end }
+}
+
 pub fn Card.body(self) -> [u8] { @line.text[@body_start..@body_end] }
 
 // The mark, if there is one, is in the column `body_end`.

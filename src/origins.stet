@@ -5,7 +5,7 @@ import ./cards { Card }
 import ./columns
 import ./faults
 import ./layouts { Layout, line_width, mark_column }
-import ./lines { Line, blanks }
+import ./lines { blanks }
 import ./reader { Reading }
 import ./screens { Screen, TabWidth, max_tab_width, min_tab_width }
 import ./spacing
@@ -36,9 +36,8 @@ pub fn before_indent(card: Card, layout: Layout, tab_width: TabWidth) -> Candida
 
 // The repairs that the search would find if the card were typed as one of its origins.
 pub fn repairs_of(origin: Candidate, card: Card, layout: Layout) -> List<Candidate> {
-  line = Line { ..card.line, text: origin.text, rest_of_file: origin.text }
   body_end = if card.has_mark() { mark_column } else { origin.text.size }
-  candidates.find(Card { ..card, line, body_start: layout.keyword.size, body_end }, layout)
+  candidates.find(card.retyped(origin.text, layout.keyword.size, body_end), layout)
 }
 
 // Returns the lines that may have been right before they were indented. Any tabs among the numbers
@@ -61,9 +60,7 @@ fn is_indented(card: Card) -> Bool { blanks.has(card.line.text[0]) }
 
 fn without_indent(card: Card) -> Card {
   indent = card.line.text.skip(0, blanks)
-  text = card.line.text[indent..]
-  line = Line { ..card.line, text, rest_of_file: text }
-  Card { ..card, line, body_start: card.body_start - indent, body_end: card.body_end - indent }
+  card.retyped(card.line.text[indent..], card.body_start - indent, card.body_end - indent)
 }
 
 // Returns a line that has had its tabs or its indent undone, if it may be right as it now stands.

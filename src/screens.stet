@@ -1,6 +1,5 @@
 // How a line with tabs looks in an editor.
 import ./cards { Card }
-import ./lines { Line }
 
 pub const min_tab_width = 2
 pub const max_tab_width = 8
@@ -21,9 +20,7 @@ pub fn Screen.new(card: Card, tab_width: TabWidth) -> Screen {
 // Returns the card that this was made from, as if it had been typed with those spaces. A
 // continuation counts as announced, since tabs in the line before may be all that hides its mark.
 pub fn Screen.show(self, card: Card) -> Card {
-  line = Line { ..card.line, text: @text, rest_of_file: @text }
-  read_as = card.read_as else card.layout
-  Card { ..card, line, read_as, body_start: @body_start, body_end: @body_end }
+  Card { ..card.retyped(@text, @body_start, @body_end), read_as: card.read_as else card.layout }
 }
 
 fn expand_tabs(line: [u8], tab_width: TabWidth) -> List<u8> {

@@ -4,7 +4,7 @@ import ./candidates { Candidate }
 import ./cards { Card }
 import ./classes { columns_before }
 import ./layouts { Field, Layout }
-import ./lines { Line, blanks }
+import ./lines { blanks }
 import ./numbers { Value }
 import ./reader
 
@@ -31,8 +31,7 @@ pub fn may_join_two_numbers(card: Card, layout: Layout, repair: Candidate) -> Bo
 fn is_mended_without(card: Card, gap: Int) -> Bool {
   gap_end = card.line.text.skip(gap, " ")
   text = concat([card.line.text[..gap], card.line.text[gap_end..]])
-  line = Line { ..card.line, text, rest_of_file: text }
-  Card { ..card, line, body_end: card.body_end - (gap_end - gap) }.is_in_columns()
+  card.retyped(text, card.body_start, card.body_end - (gap_end - gap)).is_in_columns()
 }
 
 // Where the number that the repair puts in `field` starts and ends in the typed line.
