@@ -14,12 +14,11 @@ import ./verdicts { Ruling }
 
 // An answer that fits its line. `meaning` is as typed if the answer confirms what's in the fields.
 pub data Answer {
-  layout: Layout,
   meaning: Candidate,
   objection: Fault? = none,  // Why it doesn't agree with the model, once that has been found.
 }
 
-pub fn Answer.integers(self) -> Integers { Integers(@meaning.text, @layout) }
+pub fn Answer.integers(self) -> Integers { @meaning.integers() }
 
 // The maps go by the model's line numbers.
 pub type Answers {
@@ -106,7 +105,7 @@ pub fn Answers.dispute(edit self, types: [Layout], known: Joints) -> Bool {
 
   var is_any_new = false
   for line_number, edit answer in @by_line {
-    if answer.objection is not none or not types.has(answer.layout) { continue }
+    if answer.objection is not none or not types.has(answer.meaning.layout) { continue }
     answer.objection = known.objection(answer.integers(), line_number)
     if answer.objection is not none { is_any_new = true }
   }
@@ -149,7 +148,7 @@ fn Answer.new(card: Card, reading: Reading, was_sound: Bool) -> Answer {
   // A line can be sound and not in its columns, if a 0 that stops short touches its joint.
   is_as_typed = is_in_fields and (was_sound or card.is_in_columns())
   text = spacing.respace(line.text, columns)
-  Answer { layout, meaning: Candidate { columns, text, is_as_typed } }
+  Answer { meaning: Candidate { layout, columns, text, is_as_typed } }
 }
 
 // Takes "13: LOAD joint=3" apart at its colon.

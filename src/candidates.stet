@@ -2,6 +2,7 @@
 // rest of the model.
 import ./cards { Card }
 import ./classes { columns_before, columns_between }
+import ./joints { Integers }
 import ./layouts { Field, Layout, line_width }
 import ./lines { blanks }
 import ./numbers
@@ -11,6 +12,7 @@ import ./spacing
 
 // A line as it may have been meant, and the columns of its characters.
 pub data Candidate {
+  layout: Layout,
   columns: u64,
   text: List<u8>,
   is_as_typed: Bool,  // The typed line is in its columns, and its fields hold these same values.
@@ -21,15 +23,19 @@ pub data Candidate {
   stops_short: Bool = false,  // The restored line isn't in its columns, but may have no fault.
 }
 
+pub fn Candidate.reading(self) -> Reading { reader.read_line(@text, @layout) }
+
+pub fn Candidate.integers(self) -> Integers { Integers(@text, @layout) }
+
 // Whether each number stays in the field that it was typed in, and keeps its value.
-pub fn Candidate.keeps_fields_of(self, card: Card, layout: Layout) -> Bool {
+pub fn Candidate.keeps_fields_of(self, card: Card) -> Bool {
   (typed, meant) = (reader.pad(card.line.text), reader.pad(@text))
-  is_divided_alike = layout.fields().all(field => {
+  is_divided_alike = @layout.fields().all(field => {
     typed[field.start..field.end].trim() == meant[field.start..field.end].trim()
   })
 
   // A straddle hides a field's other faults, such as blanks that are read as zeros.
-  is_divided_alike and reader.read_line(typed, layout) == reader.read_line(meant, layout)
+  is_divided_alike and reader.read_line(typed, @layout) == reader.read_line(meant, @layout)
 }
 
 // The old program's width, and the two that editors usually have. The search is slow and loose, and
@@ -59,7 +65,9 @@ pub fn find(card: Card, layout: Layout) -> List<Candidate> {
       text = spacing.respace(line, columns)
       reading = reader.read_line(text, layout)
       is_as_typed = typed == reading
-      if readings.add(reading) { candidates.push(Candidate { columns, text, is_as_typed }) }
+      if readings.add(reading) {
+        candidates.push(Candidate { layout, columns, text, is_as_typed })
+      }
     }
 
     if not line.has('\t') { break }

@@ -182,9 +182,9 @@ fn note_misaligned(edit suspect: Finding, layout: Layout, is_answered: Bool, edi
   seen = suspect.seen()
   if seen.is_aligned() {
     is_settled = note_aligned(seen, layout, is_answered, edit known)
-    if is_settled { suspect.settle_as_seen() }
+    if is_settled { suspect.settle_as_seen(layout) }
   } else {
-    for candidate in suspect.meant { known.note_uses(Integers(candidate.text, layout)) }
+    for candidate in suspect.meant { known.note_uses(candidate.integers()) }
     if seen.is_in_columns() { known.note_uses_as_read(Integers(seen.line.text, layout)) }
   }
 }
@@ -235,24 +235,24 @@ fn weigh(edit suspect: Finding, known: Joints) {
   if suspect.seen().is_aligned() {
     match known.objection(Integers(suspect.seen().line.text, layout), line.number) {
       some(fault) => suspect.ruled_out.push(fault)
-      none => suspect.settle_as_seen()
+      none => suspect.settle_as_seen(layout)
     }
 
     return
   }
 
-  suspect.rule_out(candidate => known.objection(Integers(candidate.text, layout), line.number))
+  suspect.rule_out(candidate => known.objection(candidate.integers(), line.number))
   needed = needed_joints(suspect, known)
   drop_faulty_origins(edit suspect, needed, known)
   restored = restored_joints(suspect)
   suspect.rule_out(candidate => needless_joint(candidate, needed, restored, known))
   suspect.add_origins(origin => {
-    known.objection(Integers(origin.text, layout), line.number)
+    known.objection(origin.integers(), line.number)
       else needless_joint(origin, needed, restored, known)
   })
 
-  suspect.excuse_if_only_unannounced()
-  suspect.settle_if_only_tabbed()
+  suspect.excuse_if_only_unannounced(layout)
+  suspect.settle_if_only_tabbed(layout)
 }
 
 // A line with one meaning and no origins is repaired, so it mustn't lose them all to a guess.
@@ -273,11 +273,10 @@ fn drop_faulty_origins(edit suspect: Finding, needed: [Int], known: Joints) {
 // JOINT, a tab and 150 would always be left as joint 15 with x=0. It had a fault if the model rules
 // it out, or surely allows other integers that it could mean.
 fn may_have_been_sound(origin: Candidate, card: Card, needed: [Int], known: Joints) -> Bool {
-  layout = card.layout else panic("only a line with a layout has candidates")
-  integers = Integers(origin.text, layout)
+  integers = origin.integers()
   if known.objection(integers, card.line.number) is not none { return false }
-  not origins.repairs_of(origin, card, layout).any(repair => {
-    rival = Integers(repair.text, layout)
+  not origins.repairs_of(origin, card).any(repair => {
+    rival = repair.integers()
     is_sure = match rival.new_joint() {
       some(number) => needed.has(number) and known.is_surely_used(number)
       none => known.are_certain(rival)
@@ -290,20 +289,18 @@ fn may_have_been_sound(origin: Candidate, card: Card, needed: [Int], known: Join
 // A faulty JOINT line may have been settled otherwise before it got tabs or an indent. An origin
 // that it now rules out may then have had no fault, if the model allows it no other meaning.
 fn is_ruled_out_by_guess(origin: Candidate, card: Card, known: Joints) -> Bool {
-  layout = card.layout else panic("only a line with a layout has candidates")
-  known.objection(Integers(origin.text, layout), card.line.number) is some(fault)
+  known.objection(origin.integers(), card.line.number) is some(fault)
     and known.rests_on_guess(fault)
-    and origins.repairs_of(origin, card, layout).all(repair => {
-      known.objection(Integers(repair.text, layout), card.line.number) is not none
+    and origins.repairs_of(origin, card).all(repair => {
+      known.objection(repair.integers(), card.line.number) is not none
     })
 }
 
 // The joints that a misaligned line refers to in every meaning that the model allows.
 fn sure_uses(suspect: Finding, known: Joints) -> List<Int> {
   if suspect.meant.is_empty() { return [] }
-  layout = suspect.card.layout else panic("only a line with a layout has candidates")
-  var meanings = suspect.meant.map(candidate => Integers(candidate.text, layout))
-  for origin in suspect.origins { meanings.push(Integers(origin.text, layout)) }
+  var meanings = suspect.meant.map(candidate => candidate.integers())
+  for origin in suspect.origins { meanings.push(origin.integers()) }
   meanings.retain(integers => known.objection(integers, suspect.card.line.number) is none)
   first = meanings.first() else return []
   first.used_joints().filter(number => meanings.all(integers => integers.used_joints().has(number)))
@@ -395,9 +392,7 @@ fn origin_joints(suspect: Finding) -> List<Int> {
 fn new_joints(meanings: [Candidate]) -> List<Int> {
   var numbers = List<Int>()
   for meaning in meanings {
-    if Integers(meaning.text, :joint).new_joint() is some(number) {
-      _ = numbers.push_unique(number)
-    }
+    if meaning.integers().new_joint() is some(number) { _ = numbers.push_unique(number) }
   }
 
   numbers
@@ -414,5 +409,5 @@ fn sound_joint(card: Card) -> Int {
 }
 
 fn new_joint(candidate: Candidate) -> Int {
-  Integers(candidate.text, :joint).new_joint() else panic("a candidate's integers are positive")
+  candidate.integers().new_joint() else panic("a candidate's integers are positive")
 }

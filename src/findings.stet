@@ -5,8 +5,8 @@ import ./cards { Card }
 import ./faults { Fault }
 import ./fitting
 import ./joints { Integers }
+import ./layouts { Layout }
 import ./origins
-import ./reader
 import ./screens { Screen, TabWidth }
 import ./spacing
 
@@ -102,9 +102,8 @@ pub fn Finding.has_lost_origin(self) -> Bool {
 fn Finding.has_meaning(self, origin: Candidate) -> Bool {
   if origin.is_as_typed { return @meant.any(candidate => candidate.is_as_typed) }
   if @meant.any(candidate => candidate.columns == origin.columns) { return true }
-  layout = @card.layout else panic("only a line with a layout has candidates")
-  reading = reader.read_line(origin.text, layout)
-  @meant.any(candidate => reader.read_line(candidate.text, layout) == reading)
+  reading = origin.reading()
+  @meant.any(candidate => candidate.reading() == reading)
 }
 
 fn Finding.consider(edit self, take candidate: Candidate, objection: fn(Candidate) -> Fault?) {
@@ -116,32 +115,32 @@ fn Finding.consider(edit self, take candidate: Candidate, objection: fn(Candidat
 
 // Leaves a continuation that has no fault of its own with just the meaning that it was typed with.
 // Its meanings have to be weighed first, since they decide whether numbers that touch are a fault.
-pub fn Finding.excuse_if_only_unannounced(edit self) {
+pub fn Finding.excuse_if_only_unannounced(edit self, layout: Layout) {
   if not @faults.has(:unannounced) { return }
-  announced = Finding { ..self, faults: faults.find(Card { ..@card, read_as: @card.layout }) }
-  if not announced.is_faulty() { @keep_as_only_unannounced() }
+  announced = Finding { ..self, faults: faults.find(Card { ..@card, read_as: layout }) }
+  if not announced.is_faulty() { @keep_as_only_unannounced(layout) }
 }
 
-fn Finding.keep_as_only_unannounced(edit self) {
+fn Finding.keep_as_only_unannounced(edit self, layout: Layout) {
   @faults = [:unannounced]
-  @settle_on(Candidate { columns: @card.ink(), text: @card.line.text, is_as_typed: true })
+  @settle_on(Candidate { layout, columns: @card.ink(), text: @card.line.text, is_as_typed: true })
   @is_only_unannounced = true
 }
 
 // Leaves a line that would have no fault if its tabs were spaces with just the values that are seen
 // in its fields.
-pub fn Finding.settle_as_seen(edit self) {
-  columns = fitting.align_right(@seen())
+pub fn Finding.settle_as_seen(edit self, layout: Layout) {
+  columns = fitting.align_right(@seen(), layout)
   text = spacing.respace(@card.line.text, columns)
-  @settle_on(Candidate { columns, text, is_as_typed: false })
+  @settle_on(Candidate { layout, columns, text, is_as_typed: false })
   @is_only_tabbed = true
 }
 
 // The same, if the numbers only touch on the screen. The line's meanings have to be weighed first.
-pub fn Finding.settle_if_only_tabbed(edit self) {
+pub fn Finding.settle_if_only_tabbed(edit self, layout: Layout) {
   if @screen is none { return }
   spaced = Finding { card: @seen(), faults: faults.find(@seen()), meant: @meant }
-  if not spaced.is_faulty() { @settle_as_seen() }
+  if not spaced.is_faulty() { @settle_as_seen(layout) }
 }
 
 fn Finding.settle_on(edit self, take meaning: Candidate) {
@@ -156,7 +155,7 @@ pub fn Finding.take_answer(edit self, answer: Answer, prior_faults: [Fault]) {
   if answer.meaning.is_as_typed {
     @faults.retain(fault => fault is not :straddle(_, _))
     if @faults.is_empty() { @faults = @ruled_out }
-    if @faults[..] is [:unannounced] { @keep_as_only_unannounced() }
+    if @faults[..] is [:unannounced] { @keep_as_only_unannounced(answer.meaning.layout) }
   } else if @faults.is_empty() {
     // The other answers have put an aligned line's joints in order, but it still has to change.
     @faults.extend(prior_faults)
@@ -169,7 +168,6 @@ pub fn Finding.is_faulty(self) -> Bool {
 
 // Numbers that only touch at a boundary aren't a fault, if they can't be divided anywhere else.
 fn Finding.is_false_alarm(self) -> Bool {
-  layout = @card.layout else return false
   [only] = @meant else return false
-  faults.may_only_touch(@card, @faults) and only.keeps_fields_of(@card, layout)
+  faults.may_only_touch(@card, @faults) and only.keeps_fields_of(@card)
 }

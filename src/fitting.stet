@@ -2,7 +2,7 @@
 // search in candidates.stet, it moves any blanks, however unlikely that is.
 import ./cards { Card }
 import ./classes { columns_before, columns_between }
-import ./layouts { Field }
+import ./layouts { Field, Layout }
 import ./lines { blanks }
 import ./numbers { Value }
 import ./reader { Reading }
@@ -26,8 +26,7 @@ pub fn fit(card: Card, wanted: Reading) -> u64? {
 }
 
 // Returns the columns that put each of a sound line's numbers at the right of its own field.
-pub fn align_right(card: Card) -> u64 {
-  layout = card.layout else panic("a sound line has a layout")
+pub fn align_right(card: Card, layout: Layout) -> u64 {
   line = reader.pad(card.line.text)
   var columns = columns_before(layout.keyword.size) | card.mark_mask()
   for field in layout.fields() {

@@ -1,7 +1,6 @@
 import random { Rng }
 import ./answers
 import ./cards { Cards }
-import ./layouts { Layout }
 
 fn card_of(line: [u8]) -> Card { Cards(line).first() else panic("the line has a name") }
 

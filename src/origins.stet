@@ -35,9 +35,9 @@ pub fn before_indent(card: Card, layout: Layout, tab_width: TabWidth) -> Candida
 }
 
 // The repairs that the search would find if the card were typed as one of its origins.
-pub fn repairs_of(origin: Candidate, card: Card, layout: Layout) -> List<Candidate> {
+pub fn repairs_of(origin: Candidate, card: Card) -> List<Candidate> {
   body_end = if card.has_mark() { mark_column } else { origin.text.size }
-  candidates.find(card.retyped(origin.text, layout.keyword.size, body_end), layout)
+  candidates.find(card.retyped(origin.text, origin.layout.keyword.size, body_end), origin.layout)
 }
 
 // Returns the lines that may have been right before they were indented. Any tabs among the numbers
@@ -67,7 +67,7 @@ fn without_indent(card: Card) -> Card {
 fn as_origin(card: Card, layout: Layout) -> Candidate? {
   stops_short = not card.is_in_columns()
   if stops_short and not is_harmlessly_short(card, layout) { return none }
-  Candidate { ..restore(card, card.ink()), stops_short }
+  Candidate { ..restore(card, layout, card.ink()), stops_short }
 }
 
 // Whether a line that isn't in its columns would have no fault in some model. That takes a number
@@ -79,7 +79,7 @@ fn is_harmlessly_short(card: Card, layout: Layout) -> Bool {
 
   // The search is slow, so it comes last.
   faults.may_only_touch(card, faults.column_faults(card, layout))
-    and candidates.find(card, layout).any(repair => repair.keeps_fields_of(card, layout))
+    and candidates.find(card, layout).any(repair => repair.keeps_fields_of(card))
 }
 
 // Returns the lines with each number at the right of its field that are one slip away, and then the
@@ -95,8 +95,8 @@ fn unslipped(card: Card, layout: Layout) -> List<Candidate> {
   var origins = List<Candidate>()
   var is_restored = columns.is_right_aligned(card.ink(), layout)
   for ink in before_slip(slipped, layout) {
-    origin = restore(card, ink)
-    reading = reader.read_line(origin.text, layout)
+    origin = restore(card, layout, ink)
+    reading = origin.reading()
     if reading == typed {
       is_restored = true
     } else if reading.values.all(value => value is not none) {
@@ -105,7 +105,7 @@ fn unslipped(card: Card, layout: Layout) -> List<Candidate> {
   }
 
   if typed is not none {
-    origins.push(Candidate { ..restore(card, card.ink()), is_as_typed: true, is_restored })
+    origins.push(Candidate { ..restore(card, layout, card.ink()), is_as_typed: true, is_restored })
   }
 
   origins
@@ -123,10 +123,10 @@ fn untabbed(card: Card, layout: Layout) -> List<Candidate> {
 }
 
 // Moves the card's name and body to the columns in `ink`.
-fn restore(card: Card, ink: u64) -> Candidate {
+fn restore(card: Card, layout: Layout, ink: u64) -> Candidate {
   mask = ink | card.mark_mask()
   text = spacing.respace(card.line.text, mask)
-  Candidate { columns: mask, text, is_as_typed: false, is_restored: true }
+  Candidate { layout, columns: mask, text, is_as_typed: false, is_restored: true }
 }
 
 // The columns that hold the name and the body, even those past the old program's last. Returns none

@@ -18,8 +18,7 @@ pub fn describe_ruling(file_name: Str, ruling: Ruling) -> Text {
   text.add(row("typed", printable(line.text)))
   reading = card.read_as.map(layout => reader.read_line(line.text, layout))
   text.add(row("read", describe_reading(reading)))
-  if card.layout is some(layout) { text.add(describe_meanings(ruling, layout)) }
-  text + describe_verdict(ruling) + "\n"
+  text + describe_meanings(ruling) + describe_verdict(ruling) + "\n"
 }
 
 fn describe_verdict(ruling: Ruling) -> Text {
@@ -42,12 +41,12 @@ fn describe_verdict(ruling: Ruling) -> Text {
 // A long run of digits can be divided in thousands of ways, which nobody would read.
 const max_listed = 5
 
-fn describe_meanings(ruling: Ruling, layout: Layout) -> Text {
+fn describe_meanings(ruling: Ruling) -> Text {
   finding = ruling.finding
   first_label = if finding.is_answered() { "answer" } else { "meant" }
   var text = ""
   for index, candidate in ruling.meanings().first_items(max_listed) {
-    values = describe_reading(reader.read_line(candidate.text, layout))
+    values = describe_reading(candidate.reading())
     text.add(row(if index == 0 { first_label } else { "or" }, values))
   }
 
@@ -69,9 +68,8 @@ pub fn describe_question(ruling: Ruling) -> Text {
   line = finding.card.line
   var text = "* line {line.number}: {printable(line.text)}\n"
   for candidate in ruling.meanings().first_items(max_listed) {
-    layout = finding.card.layout else panic("only a line with a layout has candidates")
-    reading = reader.read_line(candidate.text, layout)
-    fits = not finding.was_sound or reading == reader.read_line(line.text, layout)
+    reading = candidate.reading()
+    fits = not finding.was_sound or reading == reader.read_line(line.text, candidate.layout)
     if fits { text.add("*{line.number}: {describe_reading(reading)}\n") }
   }
 

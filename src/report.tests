@@ -58,7 +58,7 @@ test "joint numbers are checked against the whole model" {
 test "only the first few of many candidates are listed" {
   model = "PLATE  12345678912345678912.3456789.12345678.9123"
   [ruling] = checker.check(model) else panic("there's one faulty line")
-  rows = describe_meanings(ruling, :plate).lines()
+  rows = describe_meanings(ruling).lines()
   expect rows.size == 6
   expect rows[5] == "  ruled out {ruling.finding.ruled_out.size - 5} more"
 }
@@ -82,6 +82,6 @@ test "a question shows the line and its first five meanings as the report does" 
   [ruling] = checker.check("JOINT\t12345 1 2 3") else panic("there's one faulty line")
   expect ruling.finding.meant.size > 5
 
-  meanings = describe_meanings(ruling, :joint).lines()[..5].map(row => "*1: {row[12..]}\n")
+  meanings = describe_meanings(ruling).lines()[..5].map(row => "*1: {row[12..]}\n")
   expect describe_question(ruling) == "* line 1: JOINT→12345 1 2 3\n{meanings.join("")}\n"
 }

@@ -3,15 +3,15 @@
 import ./candidates { Candidate }
 import ./cards { Card }
 import ./classes { columns_before }
-import ./layouts { Field, Layout }
+import ./layouts { Field }
 import ./lines { blanks }
 import ./numbers { Value }
 import ./reader
 
 // Whether the repair makes a real of the zero at the end of an integer that's written like 1.0.
-pub fn cuts_zero_from_integer(card: Card, layout: Layout, repair: Candidate) -> Bool {
-  if layout.is_continuation() { return false }
-  field = layout.fields().first_where(field => not field.is_integer()) else return false
+pub fn cuts_zero_from_integer(card: Card, repair: Candidate) -> Bool {
+  if repair.layout.is_continuation() { return false }
+  field = repair.layout.fields().first_where(field => not field.is_integer()) else return false
   real = reader.pad(repair.text)[field.start..field.end].trim()
   real.starts_with(".")
     and numbers.read_real(real) == Value(0)
@@ -20,8 +20,8 @@ pub fn cuts_zero_from_integer(card: Card, layout: Layout, repair: Candidate) -> 
 }
 
 // Whether the repair closes a gap that isn't all that keeps the line out of its columns.
-pub fn may_join_two_numbers(card: Card, layout: Layout, repair: Candidate) -> Bool {
-  layout.fields().any(field => {
+pub fn may_join_two_numbers(card: Card, repair: Candidate) -> Bool {
+  repair.layout.fields().any(field => {
     (start, end) = typed_span(card, repair, field) else return false
     card.line.text[start..end].find(' ') is some(gap) and not is_mended_without(card, start + gap)
   })

@@ -3,8 +3,8 @@ import ./candidates { Candidate }
 import ./classes { columns_between }
 import ./columns
 import ./findings { Finding }
-import ./joints { Integers, Joints }
-import ./layouts { Layout, mark_column }
+import ./joints { Joints }
+import ./layouts { mark_column }
 import ./seams
 import ./spacing { Repair, ink, is_line_kept }
 
@@ -67,7 +67,6 @@ pub fn decide_all(take findings: List<Finding>, known: Joints) -> List<Ruling> {
 // A repair is made only if it leaves nothing wrong with the line. `is_announced` says that the
 // repair of the line before puts its mark in place.
 fn decide(finding: Finding, only: Candidate, is_announced: Bool, known: Joints) -> Verdict {
-  layout = finding.card.layout else panic("only a line with a layout has candidates")
   if finding.standing is :disputed { return :disputed }
   stays_broken = finding.faults.any(fault => {
     fault is :dangling_mark | :swallowed or (fault is :unannounced and not is_announced)
@@ -75,25 +74,25 @@ fn decide(finding: Finding, only: Candidate, is_announced: Bool, known: Joints) 
 
   if stays_broken { return :broken_continuation }
   if finding.is_only_unannounced { return :announced }
-  if not known.are_certain(Integers(only.text, layout)) { return :doubtful_joint }
+  if not known.are_certain(only.integers()) { return :doubtful_joint }
   if finding.was_sound { return :doubtful_meaning }
   if finding.standing is :accepted { return :repair }
-  if has_flaws(only.text, layout) { return :run_together }
+  if has_flaws(only) { return :run_together }
   if finding.has_lost_origin() { return :doubtful_meaning }
   if finding.is_only_tabbed { return :repair }
 
   seen = finding.seen()
-  if seams.cuts_zero_from_integer(seen, layout, only) and not seen.is_in_columns() {
+  if seams.cuts_zero_from_integer(seen, only) and not seen.is_in_columns() {
     return :pointed_integer
   }
 
-  if seams.may_join_two_numbers(seen, layout, only) { :doubtful_gap } else { :repair }
+  if seams.may_join_two_numbers(seen, only) { :doubtful_gap } else { :repair }
 }
 
-fn has_flaws(repaired: [u8], layout: Layout) -> Bool {
-  line = classes.classify(repaired, repaired.size)
-  body = line.keeping(columns_between(layout.keyword.size, mark_column))
-  not columns.find_flaws(body, layout).is_empty()
+fn has_flaws(repaired: Candidate) -> Bool {
+  line = classes.classify(repaired.text, repaired.text.size)
+  body = line.keeping(columns_between(repaired.layout.keyword.size, mark_column))
+  not columns.find_flaws(body, repaired.layout).is_empty()
 }
 
 fn repairs(rulings: [Ruling]) -> List<Repair> {
