@@ -9,12 +9,12 @@ import ./layouts { Field, Layout }
 import ./lines { Lines }
 import ./numbers { Value }
 import ./reader { Reading }
-import ./spacing
 import ./verdicts { Ruling }
 
-// An answer that fits its line. `meaning` is as typed if the answer confirms what's in the fields.
+// An answer that fits its line.
 pub data Answer {
   meaning: Candidate,
+  is_confirmation: Bool,     // The line is sound or in its columns, and has these values as typed.
   objection: Fault? = none,  // Why it doesn't agree with the model, once that has been found.
 }
 
@@ -146,9 +146,8 @@ fn Answer.new(card: Card, reading: Reading, was_sound: Bool) -> Answer {
   columns = fitting.fit(card, reading) else fail Problem.out_of_reach(line.number)
 
   // A line can be sound and not in its columns, if a 0 that stops short touches its joint.
-  is_as_typed = is_in_fields and (was_sound or card.is_in_columns())
-  text = spacing.respace(line.text, columns)
-  Answer { meaning: Candidate { layout, columns, text, is_as_typed } }
+  is_confirmation = is_in_fields and (was_sound or card.is_in_columns())
+  Answer { meaning: Candidate(card, layout, columns), is_confirmation }
 }
 
 // Takes "13: LOAD joint=3" apart at its colon.

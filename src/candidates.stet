@@ -11,16 +11,10 @@ import ./reader { Reading }
 import ./spacing
 
 // A line as it may have been meant, and the columns of its characters.
-pub data Candidate {
-  layout: Layout,
-  columns: u64,
-  text: List<u8>,
-  is_as_typed: Bool,  // The typed line is in its columns, and its fields hold these same values.
+pub data Candidate { layout: Layout, columns: u64, text: List<u8> }
 
-  // Undoing the line's tabs or its indent gives these values, or undoing at most one slip does,
-  // with each number then at the right of its field. Only origins.stet looks for this.
-  is_restored: Bool = false,
-  stops_short: Bool = false,  // The restored line isn't in its columns, but may have no fault.
+pub fn Candidate.new(card: Card, layout: Layout, columns: u64) -> Candidate {
+  Candidate { layout, columns, text: spacing.respace(card.line.text, columns) }
 }
 
 pub fn Candidate.reading(self) -> Reading { reader.read_line(@text, @layout) }
@@ -48,11 +42,9 @@ pub fn find(card: Card, layout: Layout) -> List<Candidate> {
   // More characters than columns can't be placed, and a huge line would use a lot of memory.
   if card.body().count(byte => not blanks.has(byte)) > line_width { return [] }
 
-  line = card.line.text
-  typed: Reading? = if card.is_in_columns() { reader.read_line(line, layout) } else { none }
-
   // A doubled point is a typo, and dividing the number there would invent another.
-  if typed is none and line.contains("..") { return [] }
+  line = card.line.text
+  if line.contains("..") and not card.is_in_columns() { return [] }
 
   mark = card.mark_mask()
   var candidates = List<Candidate>(), readings = Set<Reading>()
@@ -62,12 +54,8 @@ pub fn find(card: Card, layout: Layout) -> List<Candidate> {
       .extend(Progress { columns: columns_before(layout.keyword.size) | mark }, edit found)
 
     for columns in found {
-      text = spacing.respace(line, columns)
-      reading = reader.read_line(text, layout)
-      is_as_typed = typed == reading
-      if readings.add(reading) {
-        candidates.push(Candidate { layout, columns, text, is_as_typed })
-      }
+      candidate = Candidate(card, layout, columns)
+      if readings.add(candidate.reading()) { candidates.push(candidate) }
     }
 
     if not line.has('\t') { break }

@@ -3,7 +3,7 @@ import ./classes { columns_between }
 import ./columns { Flaws }
 import ./layouts { Layout, line_width, mark, mark_column }
 import ./lines { Line, Lines, blanks }
-import ./reader { Reader }
+import ./reader { Reader, Reading }
 
 // A line, seen as a name, a body that holds its numbers, and perhaps a continuation mark.
 pub data Card {
@@ -77,6 +77,11 @@ pub fn Card.is_in_columns(self) -> Bool {
     and not @line.text.has('\t')
     and not (@has_mark() and layout.fields().any(field => field.start <= @body_end < field.end))
     and not (@overrun() is some(column) and column < @body_end)
+}
+
+// The values in the line's fields, if it's in its columns.
+pub fn Card.typed_values(self) -> Reading? {
+  if @is_in_columns() { reader.read_line(@line.text, try @layout) } else { none }
 }
 
 // An iterator over a file's cards.

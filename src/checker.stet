@@ -7,6 +7,7 @@ import ./findings { Finding, are_about }
 import ./joints { Integers, Joints }
 import ./layouts { Layout }
 import ./origins
+import ./reader { Reading }
 import ./screens { TabWidth }
 import ./verdicts { Ruling, repairs_only_faults }
 
@@ -243,64 +244,25 @@ fn weigh(edit suspect: Finding, known: Joints) {
 
   suspect.rule_out(candidate => known.objection(candidate.integers(), line.number))
   needed = needed_joints(suspect, known)
-  drop_faulty_origins(edit suspect, needed, known)
+  origins.sift(edit suspect.origins, suspect.card, suspect.meant, needed, known)
   restored = restored_joints(suspect)
-  suspect.rule_out(candidate => needless_joint(candidate, needed, restored, known))
-  suspect.add_origins(origin => {
-    known.objection(origin.integers(), line.number)
-      else needless_joint(origin, needed, restored, known)
-  })
+  typed: Reading? = if needed.is_empty() { none } else { suspect.seen().typed_values() }
+  suspect.rule_out(candidate => needless_joint(candidate, typed, needed, restored, known))
+  for origin in take origins.missed(suspect.origins, suspect.meant) {
+    objection = known.objection(origin.integers(), line.number)
+      else needless_joint(origin, typed, needed, restored, known)
+    suspect.consider(origin, objection)
+  }
 
   suspect.excuse_if_only_unannounced(layout)
   suspect.settle_if_only_tabbed(layout)
-}
-
-// A line with one meaning and no origins is repaired, so it mustn't lose them all to a guess.
-fn drop_faulty_origins(edit suspect: Finding, needed: [Int], known: Joints) {
-  if not suspect.origins.any(origin => origin.stops_short) { return }
-  var kept = suspect.origins.filter(origin => {
-    not origin.stops_short or may_have_been_sound(origin, suspect.card, needed, known)
-  })
-
-  if kept.is_empty() and suspect.meant.size == 1 {
-    kept = suspect.origins.filter(origin => is_ruled_out_by_guess(origin, suspect.card, known))
-  }
-
-  suspect.origins = kept
-}
-
-// An origin that isn't in its columns only counts if it may have had no fault in this model, or
-// JOINT, a tab and 150 would always be left as joint 15 with x=0. It had a fault if the model rules
-// it out, or surely allows other integers that it could mean.
-fn may_have_been_sound(origin: Candidate, card: Card, needed: [Int], known: Joints) -> Bool {
-  integers = origin.integers()
-  if known.objection(integers, card.line.number) is not none { return false }
-  not origins.repairs_of(origin, card).any(repair => {
-    rival = repair.integers()
-    is_sure = match rival.new_joint() {
-      some(number) => needed.has(number) and known.is_surely_used(number)
-      none => known.are_certain(rival)
-    }
-
-    rival != integers and is_sure and known.objection(rival, card.line.number) is none
-  })
-}
-
-// A faulty JOINT line may have been settled otherwise before it got tabs or an indent. An origin
-// that it now rules out may then have had no fault, if the model allows it no other meaning.
-fn is_ruled_out_by_guess(origin: Candidate, card: Card, known: Joints) -> Bool {
-  known.objection(origin.integers(), card.line.number) is some(fault)
-    and known.rests_on_guess(fault)
-    and origins.repairs_of(origin, card).all(repair => {
-      known.objection(repair.integers(), card.line.number) is not none
-    })
 }
 
 // The joints that a misaligned line refers to in every meaning that the model allows.
 fn sure_uses(suspect: Finding, known: Joints) -> List<Int> {
   if suspect.meant.is_empty() { return [] }
   var meanings = suspect.meant.map(candidate => candidate.integers())
-  for origin in suspect.origins { meanings.push(origin.integers()) }
+  for origin in suspect.origins { meanings.push(origin.meaning.integers()) }
   meanings.retain(integers => known.objection(integers, suspect.card.line.number) is none)
   first = meanings.first() else return []
   first.used_joints().filter(number => meanings.all(integers => integers.used_joints().has(number)))
@@ -323,18 +285,26 @@ fn needed_joints(suspect: Finding, known: Joints) -> List<Int> {
 // leaves the values in its fields as they are.
 fn restored_joints(suspect: Finding) -> List<Int> {
   if suspect.card.layout != :joint { return [] }
-  new_joints(suspect.origins.filter(origin => not origin.is_as_typed))
+  new_joints(
+    suspect.origins.filter(origin => not origin.is_as_typed()).map(origin => origin.meaning)
+  )
 }
 
 // If a JOINT line could mean joints that the model needs and no other line provides, it doesn't
 // mean one that the model can do without. But only the joints that are used as read can overrule
 // what was typed in its columns. Nothing overrules a restored joint, as the model may simply lack
 // the other.
-fn needless_joint(candidate: Candidate, needed: [Int], restored: [Int], known: Joints) -> Fault? {
+fn needless_joint(
+  candidate: Candidate,
+  typed: Reading?,
+  needed: [Int],
+  restored: [Int],
+  known: Joints,
+) -> Fault? {
   if needed.is_empty() { return none }
   number = new_joint(candidate)
   if restored.has(number) { return none }
-  is_overruled = not candidate.is_as_typed
+  is_overruled = candidate.reading() != typed
     or (needed.any(other => known.is_used_as_read(other)) and not known.is_used_as_read(number))
   if is_overruled and not needed.has(number) { :needless_joint(number) } else { none }
 }
@@ -361,7 +331,7 @@ fn is_sure_to_define(suspect: Finding, number: Int) -> Bool {
   not suspect.meant.is_empty()
     and suspect.standing is not :disputed
     and (not suspect.was_sound or sound_joint(suspect.card) == number)
-    and (not suspect.has_lost_origin()
+    and (not origins.is_any_lost(suspect.origins, suspect.meant)
       or typed_joint(suspect.seen()) == number
       or not suspect.is_faulty())
 }
@@ -386,7 +356,11 @@ fn possible_joints(suspect: Finding) -> List<Int> {
 }
 
 fn origin_joints(suspect: Finding) -> List<Int> {
-  if suspect.card.layout == :joint { new_joints(suspect.origins) } else { [] }
+  if suspect.card.layout == :joint {
+    new_joints(suspect.origins.map(origin => origin.meaning))
+  } else {
+    []
+  }
 }
 
 fn new_joints(meanings: [Candidate]) -> List<Int> {

@@ -6,9 +6,8 @@ import ./faults { Fault }
 import ./fitting
 import ./joints { Integers }
 import ./layouts { Layout }
-import ./origins
+import ./origins { Origin }
 import ./screens { Screen, TabWidth }
-import ./spacing
 
 // Whether a line has an answer, and whether that agrees with the model.
 pub type Standing = unanswered | accepted | disputed
@@ -17,9 +16,9 @@ pub data Finding {
   card: Card,
   screen: Box<Screen>? = none,  // How the line looks, if it has a tab and their width was given.
   faults: List<Fault> = [],
-  meant: List<Candidate> = [],    // The plausible repairs.
-  origins: List<Candidate> = [],  // These join `meant` later, if it has any others.
-  ruled_out: List<Fault> = [],    // Why the rest of the model excludes the other candidates.
+  meant: List<Candidate> = [],  // The plausible repairs.
+  origins: List<Origin> = [],   // What the line could have come from.
+  ruled_out: List<Fault> = [],  // Why the rest of the model excludes the other candidates.
 
   // The line is a continuation that would have no fault if the line before announced it.
   is_only_unannounced: Bool = false,
@@ -72,42 +71,20 @@ pub fn Finding.of_misaligned(card: Card, tab_width: TabWidth?) -> Finding {
   }
 
   finding.meant = candidates.find(finding.seen(), layout)
-  finding.origins = origins.find(finding.seen(), layout)
-  if tab_width is some(width) and origins.before_indent(card, layout, width) is some(origin) {
-    _ = finding.origins.push_unique(origin)
-  }
-
+  finding.origins = origins.find(card, layout, tab_width)
   finding
 }
 
-pub fn Finding.rule_out(edit self, objection: fn(Candidate) -> Fault?) {
-  for candidate in take replace(edit @meant, []) { @consider(candidate, objection) }
-}
-
-// Adds the origins that the search missed, once its candidates have been weighed. They're never
-// added alone, or a real that's too wide would pass as two.
-pub fn Finding.add_origins(edit self, objection: fn(Candidate) -> Fault?) {
-  if @meant.is_empty() { return }
-  for origin in copy @origins {
-    if not @has_meaning(origin) { @consider(origin, objection) }
+pub fn Finding.rule_out(edit self, objection_to: fn(Candidate) -> Fault?) {
+  for candidate in take replace(edit @meant, []) {
+    objection = objection_to(candidate)
+    @consider(candidate, objection)
   }
 }
 
-// Whether undoing a slip, an indent or tabs gives a line that has been ruled out. That may still be
-// what the student typed, as a model can have mistakes in its joints too.
-pub fn Finding.has_lost_origin(self) -> Bool {
-  @origins.any(origin => origin.is_restored and not @has_meaning(origin))
-}
-
-fn Finding.has_meaning(self, origin: Candidate) -> Bool {
-  if origin.is_as_typed { return @meant.any(candidate => candidate.is_as_typed) }
-  if @meant.any(candidate => candidate.columns == origin.columns) { return true }
-  reading = origin.reading()
-  @meant.any(candidate => candidate.reading() == reading)
-}
-
-fn Finding.consider(edit self, take candidate: Candidate, objection: fn(Candidate) -> Fault?) {
-  match objection(candidate) {
+// Adds a meaning, or else the reason why it's ruled out.
+pub fn Finding.consider(edit self, take candidate: Candidate, objection: Fault?) {
+  match objection {
     some(fault) => { _ = @ruled_out.push_unique(fault) }
     none => @meant.push(candidate)
   }
@@ -123,16 +100,14 @@ pub fn Finding.excuse_if_only_unannounced(edit self, layout: Layout) {
 
 fn Finding.keep_as_only_unannounced(edit self, layout: Layout) {
   @faults = [:unannounced]
-  @settle_on(Candidate { layout, columns: @card.ink(), text: @card.line.text, is_as_typed: true })
+  @settle_on(Candidate { layout, columns: @card.ink(), text: @card.line.text })
   @is_only_unannounced = true
 }
 
 // Leaves a line that would have no fault if its tabs were spaces with just the values that are seen
 // in its fields.
 pub fn Finding.settle_as_seen(edit self, layout: Layout) {
-  columns = fitting.align_right(@seen(), layout)
-  text = spacing.respace(@card.line.text, columns)
-  @settle_on(Candidate { layout, columns, text, is_as_typed: false })
+  @settle_on(Candidate(@card, layout, fitting.align_right(@seen(), layout)))
   @is_only_tabbed = true
 }
 
@@ -152,7 +127,7 @@ fn Finding.settle_on(edit self, take meaning: Candidate) {
 pub fn Finding.take_answer(edit self, answer: Answer, prior_faults: [Fault]) {
   @settle_on(answer.meaning)
   if answer.objection is some(fault) { @ruled_out.push(fault) }
-  if answer.meaning.is_as_typed {
+  if answer.is_confirmation {
     @faults.retain(fault => fault is not :straddle(_, _))
     if @faults.is_empty() { @faults = @ruled_out }
     if @faults[..] is [:unannounced] { @keep_as_only_unannounced(answer.meaning.layout) }

@@ -4,7 +4,7 @@ import ./layouts { Field }
 import ./numbers
 
 // The search lets a number lie this many columns from its field, and allows this many spaces inside
-// a number or between those of a list. origins.stet undoes longer slips.
+// a number or between those of a list. slips.stet undoes longer slips.
 pub const max_drift = 3
 
 // Some of a line's characters, taken as one number. They lie in the columns from `start` to `end`,

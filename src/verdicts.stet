@@ -5,6 +5,7 @@ import ./columns
 import ./findings { Finding }
 import ./joints { Joints }
 import ./layouts { mark_column }
+import ./origins
 import ./seams
 import ./spacing { Repair, ink, is_line_kept }
 
@@ -78,7 +79,7 @@ fn decide(finding: Finding, only: Candidate, is_announced: Bool, known: Joints) 
   if finding.was_sound { return :doubtful_meaning }
   if finding.standing is :accepted { return :repair }
   if has_flaws(only) { return :run_together }
-  if finding.has_lost_origin() { return :doubtful_meaning }
+  if origins.is_any_lost(finding.origins, finding.meant) { return :doubtful_meaning }
   if finding.is_only_tabbed { return :repair }
 
   seen = finding.seen()
