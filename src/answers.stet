@@ -65,7 +65,9 @@ pub fn Answers.new(file: [u8], model: [u8], rulings: [Ruling]) -> Answers {
       given.prior_faults[finding.card.line.number] = finding.faults
     }
 
-    if finding.seen_joint() is some(joint) { given.seen_joints[finding.card.line.number] = joint }
+    if finding.is_only_tabbed and joints.as_read(finding.seen()) is some(joint) {
+      given.seen_joints[finding.card.line.number] = joint
+    }
   }
 
   named = named_cards(file, model)
@@ -96,6 +98,19 @@ pub fn Answers.seen_joint(self, line_number: Int) -> Int? { @seen_joints.get(lin
 
 pub fn Answers.prior_faults_of(self, line_number: Int) -> [Fault] {
   @prior_faults.get(line_number) else []
+}
+
+// For each joint that an undisputed answer defines, the first line that has such an answer.
+pub fn Answers.first_lines_by_joint(self) -> Map<Int, Int> {
+  var first_lines = Map<Int, Int>()
+  for line_number, answer in @by_line {
+    if answer.meaning.layout is not :joint or answer.objection is not none { continue }
+    number = answer.integers().new_joint() else continue
+    edit first = first_lines.get_or_insert(number, line_number)
+    first = min(first, line_number)
+  }
+
+  first_lines
 }
 
 // Notes why any answers to lines of these types don't agree with the model's joints. Returns

@@ -1,4 +1,5 @@
 // Checks a whole model.
+import ./answered_joints
 import ./answers { Answers }
 import ./candidates { Candidate }
 import ./cards { Card, Cards }
@@ -57,13 +58,14 @@ fn check_with(model: [u8], tab_width: TabWidth?, take given: Answers) -> List<Ru
     invariant given.are_same_as(old given)
 
     var known = Joints()
+    answered_joints.define_kept(given, edit known)
     var suspects = scan(model, tab_width, given, edit known)
     for edit suspect in suspects {
       suspect.standing = given.standing(suspect.card.line.number)
       suspect.was_sound = given.was_sound(suspect.card.line.number)
     }
 
-    define_answered_joints(suspects, given, edit known)
+    answered_joints.define_rest(given, suspects, edit known)
     if given.dispute([:joint], known) { continue }
 
     weigh_all(edit suspects, edit known)
@@ -142,7 +144,7 @@ inline fn scan(
   claim are_about(result, model)
   claim every suspect in result { not suspect.is_answered() }
 
-  var suspects = List<Finding>(), answered_joints = Set<Int>()
+  var suspects = List<Finding>()
   for card in Cards(model) {
     invariant every suspect in suspects { suspect.line_number() <= _rest.lines.line_number }
 
@@ -153,17 +155,7 @@ inline fn scan(
 
     answer = given.get(card.line.number)
     if answer is some(accepted) and accepted.objection is none {
-      integers = accepted.integers()
-      known.note_aligned_uses(integers)
-
-      // A sound line keeps its joint from the lines below, unless an answered line above claims it.
-      // So does one that only has tabs, if it's answered with the joint that it shows.
-      if integers.new_joint() is some(number) {
-        is_first = answered_joints.add(number)
-        is_kept = given.was_sound(card.line.number) or given.seen_joint(card.line.number) == number
-        if is_first and is_kept { known.define(number, card.line.number) }
-      }
-
+      known.note_aligned_uses(accepted.integers())
       suspects.push(Finding { card, faults: faults.find(card) })
     } else if card.is_aligned() {
       is_settled = note_aligned(card, layout, answer is not none, edit known)
@@ -197,26 +189,6 @@ inline fn note_aligned(card: Card, layout: Layout, is_answered: Bool, edit known
   if is_answered { return false }
   if integers.new_joint() is some(number) { known.define(number, card.line.number) }
   known.objection(integers, card.line.number) is none
-}
-
-// Gives each answered JOINT line its joint, unless that's taken. The aligned lines have theirs
-// already, but a sound line whose numbers touch is still a suspect.
-fn define_answered_joints(suspects: [Finding], given: Answers, edit known: Joints) {
-  var sound_lines = Map<Int, Int>()
-  for suspect in suspects {
-    line = suspect.card.line
-    if suspect.card.layout != :joint or suspect.is_answered() { continue }
-    if suspect.was_sound { sound_lines[sound_joint(suspect.card)] = line.number }
-    if given.seen_joint(line.number) is some(number) { sound_lines[number] = line.number }
-  }
-
-  for suspect in suspects {
-    line = suspect.card.line
-    if suspect.standing is :accepted
-        and given.get(line.number)?.integers().new_joint() is some(number) {
-      known.define(number, sound_lines.get(number) else line.number)
-    }
-  }
 }
 
 // Checks a suspect's joints, or those of its candidates, against the model.
@@ -273,7 +245,7 @@ fn sure_uses(suspect: Finding, known: Joints) -> List<Int> {
 // confirm a joint that both lines have in their columns.
 fn needed_joints(suspect: Finding, known: Joints) -> List<Int> {
   numbers = possible_joints(suspect).filter(number => known.depends_on_contender(number))
-  typed = typed_joint(suspect.seen())
+  typed = typed_joint(suspect)
   is_needed = numbers.any(number => {
     known.is_surely_used(number) or (number == typed and known.is_used_as_read(number))
   })
@@ -302,7 +274,7 @@ fn needless_joint(
   known: Joints,
 ) -> Fault? {
   if needed.is_empty() { return none }
-  number = new_joint(candidate)
+  number = candidate.integers().new_joint() else panic("a candidate's integers are positive")
   if restored.has(number) { return none }
   is_overruled = candidate.reading() != typed
     or (needed.any(other => known.is_used_as_read(other)) and not known.is_used_as_read(number))
@@ -330,9 +302,9 @@ fn settle_joint(edit suspect: Finding, edit known: Joints) {
 fn is_sure_to_define(suspect: Finding, number: Int) -> Bool {
   not suspect.meant.is_empty()
     and suspect.standing is not :disputed
-    and (not suspect.was_sound or sound_joint(suspect.card) == number)
+    and (not suspect.was_sound or joints.as_read(suspect.card) == number)
     and (not origins.is_any_lost(suspect.origins, suspect.meant)
-      or typed_joint(suspect.seen()) == number
+      or typed_joint(suspect) == number
       or not suspect.is_faulty())
 }
 
@@ -372,16 +344,8 @@ fn new_joints(meanings: [Candidate]) -> List<Int> {
   numbers
 }
 
-// The joint that a JOINT line defines as it stands, if it's in its columns.
-fn typed_joint(card: Card) -> Int? {
-  if card.layout != :joint or not card.is_in_columns() { return none }
-  Integers(card.line.text, :joint).new_joint()
-}
-
-fn sound_joint(card: Card) -> Int {
-  Integers(card.line.text, :joint).new_joint() else panic("a sound line's integers are positive")
-}
-
-fn new_joint(candidate: Candidate) -> Int {
-  candidate.integers().new_joint() else panic("a candidate's integers are positive")
+// The joint in a JOINT line's field, if the line looks as though it's in its columns.
+fn typed_joint(suspect: Finding) -> Int? {
+  seen = suspect.seen()
+  if seen.layout == :joint and seen.is_in_columns() { joints.as_read(seen) } else { none }
 }

@@ -4,7 +4,6 @@ import ./candidates { Candidate }
 import ./cards { Card }
 import ./faults { Fault }
 import ./fitting
-import ./joints { Integers }
 import ./layouts { Layout }
 import ./origins { Origin }
 import ./screens { Screen, TabWidth }
@@ -35,12 +34,6 @@ pub fn Finding.is_answered(self) -> Bool { @standing is not :unanswered }
 // The line as the student sees it. Its meanings go by this, and its faults by `card`.
 pub fn Finding.seen(self) -> Card {
   if @screen is some(screen) { screen.show(@card) } else { @card }
-}
-
-// The joint that the line defines, if it has nothing wrong but its tabs.
-pub fn Finding.seen_joint(self) -> Int? {
-  if not @is_only_tabbed { return none }
-  Integers(@seen().line.text, try @card.layout).new_joint()
 }
 
 pub spec fn Finding.line_number(self) -> Int { @card.line.number }

@@ -41,6 +41,12 @@ pub fn Integers.used_joints(self) -> List<Int> {
   numbers
 }
 
+// The joint that a JOINT line defines as it stands. Its integer field has to be readable, as it is
+// if the line is sound or in its columns.
+pub fn as_read(card: Card) -> Int? {
+  if card.layout == :joint { Integers(card.line.text, :joint).new_joint() } else { none }
+}
+
 // The joint numbers that a JOINT line's body could begin with. Unless one stands apart at the right
 // of its field, it may have a gap in it, or run into the next number.
 pub fn leading_numbers(card: Card) -> List<Int> {
