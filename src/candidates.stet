@@ -21,6 +21,16 @@ pub fn Candidate.reading(self) -> Reading { reader.read_line(@text, @layout) }
 
 pub fn Candidate.integers(self) -> Integers { Integers(@text, @layout) }
 
+// Whether two candidates for one line have the same values. Blanks scale none of their numbers, so
+// only the fields that hold other characters have to be read.
+pub fn Candidate.is_read_like(self, other: Candidate) -> Bool {
+  (line, other_line) = (reader.pad(@text), reader.pad(other.text))
+  @layout.fields().all(field => {
+    line[field.start..field.end].trim() == other_line[field.start..field.end].trim()
+      or reader.read_field(line, field) == reader.read_field(other_line, field)
+  })
+}
+
 // Whether each number stays in the field that it was typed in, and keeps its value.
 pub fn Candidate.keeps_fields_of(self, card: Card) -> Bool {
   (typed, meant) = (reader.pad(card.line.text), reader.pad(@text))

@@ -64,7 +64,7 @@ pub fn Finding.of_misaligned(card: Card, tab_width: TabWidth?) -> Finding {
   }
 
   finding.meant = candidates.find(finding.seen(), layout)
-  finding.origins = origins.find(card, layout, tab_width)
+  finding.origins = origins.find(card, finding.seen(), layout, tab_width)
   finding
 }
 

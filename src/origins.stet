@@ -32,14 +32,21 @@ type Kind =
 // Whether this is what the line's fields hold as it stands.
 pub fn Origin.is_as_typed(self) -> Bool { @kind is :typed | :typed_at_right }
 
-// Some of the results may be read alike, and their integers may be blank or below 1. Without
-// `tab_width`, every width is tried.
-pub fn find(card: Card, layout: Layout, tab_width: TabWidth? = none) -> List<Origin> {
-  has_tab = card.line.text.has('\t')
-  if has_tab and tab_width is some(width) { return find_at_width(card, layout, width) }
+// `seen` is the card as it looks at `tab_width`. Without a width, it's the card itself, and every
+// width is tried. Some of the results may be read alike, and their integers may be blank or
+// below 1.
+pub fn find(card: Card, seen: Card, layout: Layout, tab_width: TabWidth?) -> List<Origin> {
+  var origins = if seen.line.text.has('\t') {
+    untabbed(seen, layout)
+  } else {
+    unslipped(seen, layout)
+  }
 
-  var origins = if has_tab { untabbed(card, layout) } else { unslipped(card, layout) }
-  for origin in unindented(card, layout) { _ = origins.push_unique(origin) }
+  for origin in unindented(seen, layout) { _ = origins.push_unique(origin) }
+  if tab_width is some(width) and before_indent(card, layout, width) is some(origin) {
+    _ = origins.push_unique(origin)
+  }
+
   origins
 }
 
@@ -84,10 +91,8 @@ pub fn is_any_lost(origins: [Origin], meant: [Candidate]) -> Bool {
 }
 
 fn Origin.is_among(self, meanings: [Candidate]) -> Bool {
-  if meanings.is_empty() { return false }
-  if meanings.any(other => other.columns == @meaning.columns) { return true }
-  reading = @meaning.reading()
-  meanings.any(other => other.reading() == reading)
+  meanings.any(other => other.columns == @meaning.columns)
+    or meanings.any(other => other.is_read_like(@meaning))
 }
 
 // An origin that isn't in its columns only counts if it may have had no fault in this model, or
@@ -160,23 +165,6 @@ fn untabbed(card: Card, layout: Layout) -> List<Origin> {
   origins
 }
 
-// Returns the origins of the line as it looks, and then the line as it looked before its indent, if
-// it had its tabs by then. That can't be seen in how it looks now, as a tab swallows an indent or
-// widens it.
-fn find_at_width(card: Card, layout: Layout, tab_width: TabWidth) -> List<Origin> {
-  screen = Screen(card, tab_width)
-  var origins = find(screen.show(card), layout)
-  if not is_indented(card) { return origins }
-
-  moved = without_indent(card)
-  earlier_screen = Screen(moved, tab_width)
-  if as_origin(earlier_screen.show(moved), layout) is some(origin) {
-    _ = origins.push_unique(origin)
-  }
-
-  origins
-}
-
 // Returns the lines that may have been right before they were indented. Any tabs among the numbers
 // may have been put in before the indent, or afterward.
 fn unindented(card: Card, layout: Layout) -> List<Origin> {
@@ -191,6 +179,15 @@ fn unindented(card: Card, layout: Layout) -> List<Origin> {
   }
 
   origins
+}
+
+// Returns the line as it looked before its indent, if it had its tabs by then and may have been
+// right. That can't be seen in how it looks now, as a tab swallows an indent or widens it.
+fn before_indent(card: Card, layout: Layout, tab_width: TabWidth) -> Origin? {
+  if not is_indented(card) or not card.line.text.has('\t') { return none }
+  moved = without_indent(card)
+  screen = Screen(moved, tab_width)
+  as_origin(screen.show(moved), layout)
 }
 
 fn is_indented(card: Card) -> Bool { blanks.has(card.line.text[0]) }

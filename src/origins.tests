@@ -1,7 +1,7 @@
 fn origins_of(line: Str) -> List<Text> {
   card = cards.Cards(line).first() else panic("the line isn't blank")
   layout = card.layout else panic("the line has a name")
-  find(card, layout).map(origin => origin.meaning.text.utf8_lossy())
+  find(card, card, layout, none).map(origin => origin.meaning.text.utf8_lossy())
 }
 
 test "a slip is undone wherever it is" {

@@ -30,7 +30,7 @@ pub fn read_line(line: [u8], layout: Layout) -> Reading {
   Reading { layout, values: layout.fields().map(field => read_field(line, field)) }
 }
 
-fn read_field(line: [u8], field: Field) -> Value? {
+pub fn read_field(line: [u8], field: Field) -> Value? {
   if field.is_integer() { return Value(try read_integer(line, field)) }
   numbers.read_real(pad(line)[field.start..field.end])
 }
