@@ -1,7 +1,7 @@
 // Works backward from a faulty line to the readable lines that it could have come from. The search
 // in candidates.stet goes by what looks likely, so it can miss the one that it did come from.
 //
-// An origin can get a line left, but is never its repair. When one counts is decided here:
+// An origin can get a line left, but never gets one repaired. When one counts is decided here:
 // 1. `find` lists them, knowing nothing of the rest of the model.
 // 2. `sift` drops any that stops short and would have had a fault in this model.
 // 3. `missed` gives those that the search didn't find, to be weighed as meanings beside its own.
