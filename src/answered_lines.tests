@@ -1,26 +1,7 @@
 // Checks what the whole checker makes of small models with answers.
 import ./checker
+import ./helpers/outcomes { judged, reported, rulings_on, saved }
 import ./report
-import ./verdicts { Verdict }
-
-// Each reported line's number and verdict.
-fn judged(model: Str, answered: Str) -> List<(Int, Verdict)> {
-  checker.check_answered(model, answered)
-    .map(ruling => (ruling.finding.card.line.number, ruling.verdict))
-}
-
-fn saved(model: Str, answered: Str) -> Text {
-  verdicts.repaired_copy(model, checker.check_answered(model, answered)).utf8_lossy()
-}
-
-// The report, without the rows that only show the line as it was.
-fn reported(model: Str, answered: Str) -> List<Text> {
-  text = checker.check_answered(model, answered)
-    .map(ruling => report.describe_ruling("in", ruling))
-    .join("")
-  rows = text.lines().map(row => row.words().list().join(" "))
-  rows.filter(row => row.cut(' ').0 is not "" | "fields" | "typed" | "read")
-}
 
 test "an answered line is repaired even if two of its numbers then touch" {
   answered = "1: JOINT joint=1 x=100 y=1234.56789"
@@ -34,17 +15,14 @@ test "a line that isn't in its columns is confirmed only if it had nothing wrong
 }
 
 test "a confirmed line is reported for its other faults" {
-  expect reported(
-    "JOINT    3\nLOAD     3         512.5".pad_end(73) + "&\n&",
-    "2: LOAD joint=3 fx=5 fy=12.5",
-  )[..3]
-    == [
-      "in:2: the & is in column 63, and not in 64",
-      "answer LOAD joint=3 fx=5 fy=12.5 fz=0",
-      "repair LOAD 3 5 12.5 &",
-    ]
+  model = "JOINT    3\nLOAD     3         512.5".pad_end(73) + "&\n&"
+  expect reported(rulings_on(model, "2: LOAD joint=3 fx=5 fy=12.5"))[..3] == [
+    "in:2: the & is in column 63, and not in 64",
+    "answer LOAD joint=3 fx=5 fy=12.5 fz=0",
+    "repair LOAD 3 5 12.5 &",
+  ]
 
-  expect reported("JOINT    2\nLOAD    2150.0", "2: LOAD joint=21 fx=50") == [
+  expect reported(rulings_on("JOINT    2\nLOAD    2150.0", "2: LOAD joint=21 fx=50")) == [
     "in:2: joint 21 isn't in the model",
     "answer LOAD joint=21 fx=50 fy=0 fz=0",
     "ruled out joint 21 isn't in the model",
@@ -73,7 +51,8 @@ test "an answer that doesn't agree with the model is left, with the reason" {
     ("beam=1 from=3 to=3", "joint 3 is connected to itself"),
   )
 
-  expect reported("JOINT    3\nBEAM 1 3 3" + each("", " &"), "2: BEAM {values}").last_items(2)
+  model = "JOINT    3\nBEAM 1 3 3" + each("", " &")
+  expect reported(rulings_on(model, "2: BEAM {values}")).last_items(2)
     == ["ruled out {reason}", "left your answer doesn't agree with the model"]
 }
 
@@ -81,14 +60,14 @@ test "an aligned line with an unknown joint is repaired, even if an answer defin
   model = "JOINT    2\nLOAD    21        50\nJOINT    2         1"
   answered = "2: LOAD joint=2 fx=150" + each("", "\n3: JOINT joint=21")
   expect saved(model, answered).lines()[1] == "LOAD     2       150"
-  expect reported(model, answered)[0] == "in:2: joint 21 isn't in the model"
+  expect reported(rulings_on(model, answered))[0] == "in:2: joint 21 isn't in the model"
 }
 
 test "of two answered lines that define one joint, the earlier keeps it" {
   model = "JOINT 12\n" + each("JOINT 12", "JOINT   12")
   answered = "2: JOINT joint=12\n1: JOINT joint=12"
   expect judged(model, answered) == [(1, :repair), (2, :disputed)]
-  expect reported(model, answered).has("ruled out joint 12 is also defined on line 1")
+  expect reported(rulings_on(model, answered)).has("ruled out joint 12 is also defined on line 1")
 }
 
 test "a line with nothing wrong keeps its joint, and a faulty one gives way" {

@@ -4,9 +4,8 @@ import ./answers
 import ./cards { Card, Cards }
 import ./checker
 import ./correct_models { correct_model }
-import ./damaged_models {
-  Forms, line_index, mangled_model, readings, right_aligned_model, with_slips,
-}
+import ./damaged_models { Forms, mangled_model, right_aligned_model, with_slips }
+import ./helpers/outcomes { line_index, readings }
 import ./lines { blanks }
 import ./reader { Reading }
 import ./report

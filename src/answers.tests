@@ -1,6 +1,7 @@
 import random
 import ./checker
-import ./damaged_models { Forms, readings, right_aligned_model }
+import ./damaged_models { Forms, right_aligned_model }
+import ./helpers/outcomes { readings }
 import ./report
 
 expect split_answer(" 13: PIN") == (13, " PIN".bytes)

@@ -2,7 +2,8 @@
 import random { Rng }
 import ./checker
 import ./correct_models { correct_model }
-import ./damaged_models { Forms, line_index, readings, right_aligned_model, slip }
+import ./damaged_models { Forms, right_aligned_model, slip }
+import ./helpers/outcomes { line_index, readings }
 import ./report
 import ./verdicts
 

@@ -3,7 +3,8 @@
 import random { Rng }
 import ./cards { Cards }
 import ./checker
-import ./damaged_models { Forms, line_index, readings, repaired, right_aligned_model, slip }
+import ./damaged_models { Forms, right_aligned_model, slip }
+import ./helpers/outcomes { line_index, readings, saved }
 import ./layouts { Field, Layout }
 import ./reader
 
@@ -68,7 +69,7 @@ pub fn correct_model(edit rng: Rng) -> Text {
 test "the repaired copy of a correct model is read exactly as the model is" (seed: u64) {
   var rng = random.new(seed)
   model = correct_model(edit rng)
-  (original, result) = (readings(model), readings(repaired(model)))
+  (original, result) = (readings(model), readings(saved(model)))
   for index, typed in model.lines() { expect (typed, result[index]) == (typed, original[index]) }
 }
 
@@ -104,7 +105,7 @@ test "JOINT lines with typos, slipped or not, change nothing that's read from th
     }
 
     damaged = lines.join("\n")
-    expect readings(repaired(damaged)) == readings(damaged)
+    expect readings(saved(damaged)) == readings(damaged)
   }
 }
 

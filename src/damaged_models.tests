@@ -3,13 +3,12 @@ import random { Rng }
 import ./cards { Cards }
 import ./checker
 import ./faults
+import ./helpers/outcomes { expect_original_values, line_index, readings, saved }
 import ./layouts { Layout }
-import ./lines { Lines }
 import ./numbers { Value }
-import ./reader { Reader, Reading }
+import ./reader
 import ./report
 import ./screens { TabWidth }
-import ./verdicts { Ruling }
 
 // Many of these begin with another, so that a wrong division often names a real joint.
 pub const joint_numbers = [1, 2, 5, 12, 15, 25, 125, 150, 1250, 12500, 12505]
@@ -118,52 +117,9 @@ pub fn mangled_model(seed: u64, forms: Forms) -> List<u8> {
   model.join("\n")
 }
 
-// These models have no comments or blank lines, so there's a reading for each line.
-pub fn readings(model: [u8]) -> List<Reading?> {
-  var old_program = Reader()
-  Lines(model).map(line => {
-    old_program.advance(line.text).map(layout => reader.read_line(line.text, layout))
-  })
-}
-
-pub fn repaired(model: [u8], tab_width: TabWidth? = none) -> List<u8> {
-  verdicts.repaired_copy(model, checker.check(model, tab_width))
-}
-
-pub fn line_index(ruling: Ruling) -> Int { ruling.finding.card.line.number - 1 }
-
 test "a sound model has no faults" (seed: u64) {
   (sound, _) = with_slips(seed, :common, 1)
   expect checker.check(sound).is_empty()
-}
-
-// Whether the line is a continuation that has no fault once it's announced.
-fn is_sound_continuation(line: [u8]) -> Bool {
-  announced = concat(["JOINT    1\n", "LOAD     1".pad_end(63), "&\n", line])
-  line.starts_with("&") and checker.check(announced).is_empty()
-}
-
-// A wrong repair needs every other meaning to be ruled out too, so it's far rarer than its cause,
-// which is that the original values were missed or ruled out.
-pub fn expect_original_values(original: [u8], damaged: [u8], tab_width: TabWidth? = none) {
-  rulings = checker.check(damaged, tab_width)
-  (intended, result) = (readings(original), readings(verdicts.repaired_copy(damaged, rulings)))
-  for ruling in rulings {
-    (index, typed) = (line_index(ruling), ruling.finding.card.line.text.utf8_lossy())
-
-    // A slip that leaves a sound line can't be seen, even if it's reported for the line before.
-    if ruling.finding.is_only_unannounced {
-      expect is_sound_continuation(typed)
-      expect ruling.finding.meant.map(candidate => candidate.text.utf8_lossy()) == [typed]
-      continue
-    }
-
-    if ruling.verdict is :repair { expect (typed, result[index]) == (typed, intended[index]) }
-
-    (meant, reading) = (ruling.finding.meant, intended[index] else panic("a correct line is read"))
-    count = meant.count(candidate => reader.read_line(candidate.text, reading.layout) == reading)
-    if not meant.is_empty() { expect (typed, count) == (typed, 1) }
-  }
 }
 
 test "a slip is never repaired to anything but the original values" (seed: u64, forms: Forms) {
@@ -200,7 +156,7 @@ test "a JOINT line keeps its values even if the model lacks some other joints" (
     for edit line in model { slip(edit rng, edit line, 5) }
 
     slipped = model.join("\n")
-    result = readings(repaired(slipped))
+    result = readings(saved(slipped))
     for ruling in checker.check(slipped) {
       if ruling.verdict is :repair and ruling.finding.card.layout == :joint {
         expect result[line_index(ruling)] == original[line_index(ruling)]
@@ -257,9 +213,9 @@ test "after any damage, repaired lines are sound and read as shown, and no other
 ) {
   tab_width: TabWidth? = each(none, any_width)
   model = mangled_model(seed, forms)
-  result = repaired(model, tab_width)
+  result = saved(model, tabs: tab_width)
   (rulings, read_after) = (checker.check(model, tab_width), readings(result))
-  (before, after) = (model.lines(), result.lines())
+  (before, after) = (model.lines(), result.bytes.lines())
   expect before.size == after.size
   for index, line in after {
     if rulings.first_where(ruling => line_index(ruling) == index) is some(ruling)
@@ -285,7 +241,7 @@ test "after any damage, the printed report says what's read from each repaired l
   forms: Forms,
 ) {
   model = mangled_model(seed, forms)
-  (before, after) = (readings(model), readings(repaired(model)))
+  (before, after) = (readings(model), readings(saved(model)))
   for ruling in checker.check(model) {
     rows = report.describe_ruling("in", ruling).lines().map(row => row.words().list().join(" "))
     index = line_index(ruling)
@@ -305,7 +261,7 @@ test "after any damage, no line is repaired onto a joint that's missing or in do
 ) {
   tab_width: TabWidth? = each(none, any_width)
   model = mangled_model(seed, forms)
-  (rulings, result) = (checker.check(model, tab_width), readings(repaired(model, tab_width)))
+  (rulings, result) = (checker.check(model, tab_width), readings(saved(model, tabs: tab_width)))
   var defined = List<Value?>()
   for index, reading in result {
     match rulings.first_where(ruling => line_index(ruling) == index) {
@@ -399,5 +355,5 @@ test "after any damage, every tab, broken continuation and straddling real is re
 test "comments, blank lines and CR LF change no repair, and are kept" (seed: u64, forms: Forms) {
   model = mangled_model(seed, forms)
   between = each("\r\n", "\n*\tLOAD  1 &\n", "\r\n \t\r\n\n")
-  expect repaired(model.replace("\n", between)) == repaired(model).replace("\n", between)
+  expect saved(model.replace("\n", between)) == saved(model).replace("\n", between)
 }

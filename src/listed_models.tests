@@ -1,6 +1,7 @@
 // Retypes the lines of random, correct models as lists of numbers that ignore the columns.
 import random { Rng }
-import ./damaged_models { Forms, expect_original_values, readings, right_aligned_model }
+import ./damaged_models { Forms, right_aligned_model }
+import ./helpers/outcomes { expect_original_values, readings }
 import ./layouts { Layout }
 import ./reader
 

@@ -1,9 +1,9 @@
 // Gives slips or tabs to random models that also have mistakes in their integers.
 import random { Rng }
 import ./checker
-import ./damaged_models { Forms, joint_numbers, line_index, readings, right_aligned_model, slip }
+import ./damaged_models { Forms, joint_numbers, right_aligned_model, slip }
+import ./helpers/outcomes { expect_repairs_to_restore, readings }
 import ./tabbed_models { edited }
-import ./verdicts
 
 // Each number is at the right of its field, but a joint may be unknown, repeated, defined twice,
 // left out or below 1.
@@ -25,15 +25,6 @@ fn mistaken_model(edit rng: Rng, forms: Forms) -> List<List<u8>> {
   model
 }
 
-fn expect_repairs_to_restore(original: [u8], damaged: [u8]) {
-  rulings = checker.check(damaged)
-  (intended, result) = (readings(original), readings(verdicts.repaired_copy(damaged, rulings)))
-  for ruling in rulings {
-    (index, typed) = (line_index(ruling), ruling.finding.card.line.text.utf8_lossy())
-    if ruling.verdict is :repair { expect (typed, result[index]) == (typed, intended[index]) }
-  }
-}
-
 test "whatever is wrong with the joints, a slip is repaired to the values typed, or left" (
   seed: u64,
   forms: Forms,
@@ -46,7 +37,8 @@ test "whatever is wrong with the joints, a slip is repaired to the values typed,
       if rng.chance(0.5) { slip(edit rng, edit line, 5) }
     }
 
-    expect_repairs_to_restore(original, model.join("\n"))
+    slipped = model.join("\n")
+    expect_repairs_to_restore(original, slipped, checker.check(slipped))
   }
 }
 
@@ -54,6 +46,7 @@ test "so is a line whose spaces an editor turned into tabs" (seed: u64, forms: F
   var rng = random.new(seed)
   for _ in 0..5 {
     original = mistaken_model(edit rng, forms).join("\n")
-    expect_repairs_to_restore(original, edited(edit rng, original))
+    tabbed = edited(edit rng, original)
+    expect_repairs_to_restore(original, tabbed, checker.check(tabbed))
   }
 }

@@ -2,7 +2,8 @@
 import random { Rng }
 import ./cards { Cards }
 import ./checker
-import ./damaged_models { Forms, line_index, random_digits, readings, right_aligned_model }
+import ./damaged_models { Forms, random_digits, right_aligned_model }
+import ./helpers/outcomes { line_index, readings }
 import ./layouts { Layout }
 import ./reader { Reading }
 import ./verdicts

@@ -3,9 +3,8 @@ import random { Rng }
 import ./answered_models { drawn_answers, written }
 import ./checker
 import ./correct_models { correct_model, random_line }
-import ./damaged_models {
-  Forms, expect_original_values, line_index, readings, repaired, right_aligned_model, slip,
-}
+import ./damaged_models { Forms, right_aligned_model, slip }
+import ./helpers/outcomes { expect_original_values, line_index, readings, saved }
 import ./layouts { Layout }
 import ./numbers { Value }
 import ./screens { TabWidth }
@@ -95,9 +94,9 @@ test "so is a JOINT line that had no fault, though a faulty one names its joint"
     tabbed = edited_at(edit rng, model, any_width).utf8_lossy()
     for _ in 0..20 {
       damaged = tabbed.lines().map(line => " ".repeat(rng.below(4)) + line).join("\n")
-      saved = repaired(damaged, tab_width)
-      if saved.lines()[1] == damaged.lines()[1].bytes { continue }
-      expect (damaged, readings(saved)[1]) == (damaged, readings(model)[1])
+      result = saved(damaged, tabs: tab_width)
+      if result.lines()[1] == damaged.lines()[1] { continue }
+      expect (damaged, readings(result)[1]) == (damaged, readings(model)[1])
     }
   }
 }

@@ -1,19 +1,6 @@
 // Checks what the whole checker makes of small models whose tabs have a given width.
 import ./checker
-import ./report
-import ./screens { TabWidth }
-import ./verdicts { Ruling, Verdict }
-
-fn saved(model: Str, tab_width: TabWidth) -> Text {
-  verdicts.repaired_copy(model, checker.check(model, tab_width)).utf8_lossy()
-}
-
-// The rows that give the lines' meanings, what's ruled out, and why any line is left.
-fn outline(rulings: [Ruling]) -> List<Text> {
-  text = rulings.map(ruling => report.describe_ruling("in", ruling)).join("")
-  rows = text.lines().map(row => row.words().list().join(" "))
-  rows.filter(row => row.cut(' ').0 is "meant" | "or" | "ruled" | "left")
-}
+import ./helpers/outcomes { judged, outline, saved }
 
 fn at_width_4(model: Str) -> List<Text> { outline(checker.check(model, 4)) }
 
@@ -21,13 +8,13 @@ const no_repair = "left no plausible repair moves only blanks"
 
 test "no other width is tried" {
   line = "JOINT\t 7\t\t 6.0\t   3.5"
-  expect saved(line, 4) == "JOINT    7       6.0       3.5"
-  expect saved(line, 8) == "JOINT    7                 6.0       3.5"
+  expect saved(line, tabs: 4) == "JOINT    7       6.0       3.5"
+  expect saved(line, tabs: 8) == "JOINT    7                 6.0       3.5"
 }
 
 test "a tab doesn't mean the next field" {
-  expect saved("JOINT    7\t\t6.0", 8) == "JOINT    7                 6.0"
-  expect saved("JOINT    7\t\t6.0", 2) == "JOINT    7       6.0"
+  expect saved("JOINT    7\t\t6.0", tabs: 8) == "JOINT    7                 6.0"
+  expect saved("JOINT    7\t\t6.0", tabs: 2) == "JOINT    7       6.0"
 }
 
 test "a line that looks aligned has one meaning, even if it could be a list" {
@@ -36,11 +23,11 @@ test "a line that looks aligned has one meaning, even if it could be a list" {
 
 test "numbers that may touch have one meaning, and nothing is ruled out" {
   expect at_width_4("LOAD\t1250.0\nJOINT   12") == ["meant LOAD joint=12 fx=50 fy=0 fz=0"]
-  expect saved("LOAD\t1250.0\nJOINT   12", 4) == "LOAD    12      50.0\nJOINT   12"
+  expect saved("LOAD\t1250.0\nJOINT   12", tabs: 4) == "LOAD    12      50.0\nJOINT   12"
 }
 
 test "each number stays in its own field, and a bare point stays readable" {
-  expect saved("JOINT\t 7\t\t\t0.0\t\t\t.\t", 4) == "JOINT    7                 0.0        ."
+  expect saved("JOINT\t 7\t\t\t0.0\t\t\t.\t", tabs: 4) == "JOINT    7                 0.0        ."
 }
 
 test "a line that looks right is left if its repair would run two numbers together" {
@@ -72,8 +59,8 @@ test "a JOINT line that looks right keeps its joint from a later line" {
 }
 
 test "a line that looks wrong is judged by how it looks" {
-  expect saved("JOINT    2\nLOAD\t 2\t\t500", 4) == "JOINT    2\nLOAD     2       500"
-  expect saved("JOINT    2\nLOAD\t2150.0", 4) == "JOINT    2\nLOAD     2     150.0"
+  expect saved("JOINT    2\nLOAD\t 2\t\t500", tabs: 4) == "JOINT    2\nLOAD     2       500"
+  expect saved("JOINT    2\nLOAD\t2150.0", tabs: 4) == "JOINT    2\nLOAD     2     150.0"
   expect at_width_4("JOINT    2\nLOAD\t 2\t\t -250.0") == [
     "meant LOAD joint=2 fx=-250 fy=0 fz=0",
     "or LOAD joint=2 fx=0 fy=-250 fz=0",
@@ -83,14 +70,14 @@ test "a line that looks wrong is judged by how it looks" {
 }
 
 test "a gap is closed if deleting it on the screen would put the line in its columns" {
-  expect saved("JOINT   12\nPIN\t\t1 2", 4) == "JOINT   12\nPIN     12"
+  expect saved("JOINT   12\nPIN\t\t1 2", tabs: 4) == "JOINT   12\nPIN     12"
   expect at_width_4("JOINT   12\nPIN\t1 2")
     == ["meant PIN joint=12", "left the gap may lie between two numbers"]
 }
 
 test "a zero is cut from an integer if the line looks right, and not if it has slipped" {
-  expect saved("JOINT\t 7.0", 4) == "JOINT    7        .0"
-  expect saved("JOINT\t 7.0E+00", 4) == "JOINT    7    .0E+00"
+  expect saved("JOINT\t 7.0", tabs: 4) == "JOINT    7        .0"
+  expect saved("JOINT\t 7.0E+00", tabs: 4) == "JOINT    7    .0E+00"
   expect at_width_4("JOINT\t7.0") == ["left an integer can't have a decimal point"]
 }
 
@@ -121,50 +108,44 @@ test "if it's in its columns, and the joints rule it out, the line is still left
   ]
 }
 
-// Each reported line's number and verdict, at a width of 4.
-fn judged(model: Str, answered: Str) -> List<(Int, Verdict)> {
-  checker.check_answered(model, answered, 4)
-    .map(ruling => (ruling.finding.card.line.number, ruling.verdict))
-}
-
 test "an answer may give other values to a line that looks right" {
-  model = "JOINT\t12"
-  rulings = checker.check_answered(model, "1: JOINT joint=1 x=2", 4)
-  expect verdicts.repaired_copy(model, rulings) == "JOINT    1         2".bytes
+  expect saved("JOINT\t12", "1: JOINT joint=1 x=2", tabs: 4) == "JOINT    1         2"
 }
 
 test "an answer repairs a line that looks right, even if its numbers then run together" {
-  expect judged("JOINT\t 7\t5.\t\t1000000000", "1: JOINT joint=7 x=5 y=1E9") == [(1, :repair)]
+  expect judged("JOINT\t 7\t5.\t\t1000000000", "1: JOINT joint=7 x=5 y=1E9", tabs: 4)
+    == [(1, :repair)]
 }
 
 test "a JOINT line that looks right keeps its joint from another line's answer" {
   line = each("JOINT\t 7", "JOINT\t 7-3.5")
   far_off = "JOINT               7"
-  expect judged("{far_off}\n{line}", "1: JOINT joint=7") == [(1, :disputed), (2, :repair)]
-  expect judged("{line}\nJOINT 7", "2: JOINT joint=7") == [(1, :repair), (2, :disputed)]
+  expect judged("{far_off}\n{line}", "1: JOINT joint=7", tabs: 4) == [(1, :disputed), (2, :repair)]
+  expect judged("{line}\nJOINT 7", "2: JOINT joint=7", tabs: 4) == [(1, :repair), (2, :disputed)]
 }
 
 test "but it gives way if it would be faulty with spaces too" {
   model = "JOINT 7\n" + each("JOINT    7-3.5", "JOINT\t 7-3.5")
-  expect judged(model, each("", "1: JOINT joint=7")) == [(1, :repair), (2, :no_repair)]
+  expect judged(model, each("", "1: JOINT joint=7"), tabs: 4) == [(1, :repair), (2, :no_repair)]
 }
 
 test "it keeps its joint if it's answered too, but takes no other from a sound line" {
-  expect judged("JOINT\t12\nJOINT   12", "1: JOINT joint=12") == [(1, :repair), (2, :no_repair)]
-  expect judged("JOINT\t12\nJOINT    1", "1: JOINT joint=1 x=2") == [(1, :disputed)]
+  expect judged("JOINT\t12\nJOINT   12", "1: JOINT joint=12", tabs: 4)
+    == [(1, :repair), (2, :no_repair)]
+  expect judged("JOINT\t12\nJOINT    1", "1: JOINT joint=1 x=2", tabs: 4) == [(1, :disputed)]
 }
 
 test "if its answer doesn't agree with the model, no line is repaired onto its joint" {
-  expect judged("JOINT    1\nJOINT\t12\nPIN\t\t12\nPIN     12", "2: JOINT joint=1 x=2")
+  expect judged("JOINT    1\nJOINT\t12\nPIN\t\t12\nPIN     12", "2: JOINT joint=1 x=2", tabs: 4)
     == [(2, :disputed), (3, :doubtful_joint)]
 }
 
 test "a line that looks right is judged anew if an answer takes its joint away" {
   model = "JOINT     12\nLOAD\t1250.0"
-  expect saved(model, 4) == "JOINT   12\nLOAD    12      50.0"
+  expect saved(model, tabs: 4) == "JOINT   12\nLOAD    12      50.0"
   expect outline(checker.check_answered(model, "1: JOINT joint=1 x=2", 4))[..2]
     == ["meant LOAD joint=1 fx=250 fy=0 fz=0", "ruled out joint 12 isn't in the model"]
-  expect judged(model, "1: JOINT joint=1 x=2") == [(1, :repair), (2, :repair)]
+  expect judged(model, "1: JOINT joint=1 x=2", tabs: 4) == [(1, :repair), (2, :repair)]
 }
 
 test "a JOINT line that had no fault isn't renumbered if a faulty one takes its joint" {

@@ -2,9 +2,8 @@
 import random { Rng }
 import ./checker
 import ./correct_models { correct_model }
-import ./damaged_models {
-  Forms, expect_original_values, line_index, readings, right_aligned_model, with_slips,
-}
+import ./damaged_models { Forms, right_aligned_model, with_slips }
+import ./helpers/outcomes { expect_original_values, line_index, readings }
 import ./layouts { Layout }
 import ./reader { Reading }
 import ./screens { TabWidth }
