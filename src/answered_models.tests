@@ -3,9 +3,10 @@ import random { Rng }
 import ./answers
 import ./cards { Card, Cards }
 import ./checker
-import ./correct_models { correct_model }
-import ./damaged_models { Forms, mangled_model, right_aligned_model, with_slips }
+import ./damaged_models { mangled_model, with_slips }
 import ./helpers/outcomes { line_index, readings }
+import ./helpers/random_lines { Forms }
+import ./helpers/random_models { any_style_model, right_aligned_model }
 import ./lines { blanks }
 import ./reader { Reading }
 import ./report
@@ -18,7 +19,7 @@ type Damage = undamaged | slipped | mangled
 fn drawn_model(seed: u64, forms: Forms, damage: Damage) -> List<u8> {
   var rng = random.new(seed)
   match damage {
-    :undamaged => correct_model(edit rng).into_bytes()
+    :undamaged => any_style_model(edit rng).into_bytes()
     :slipped => with_slips(seed, forms, 5).1
     :mangled => mangled_model(seed, forms)
   }

@@ -1,7 +1,8 @@
 import random
 import ./checker
-import ./damaged_models { Forms, right_aligned_model }
 import ./helpers/outcomes { readings }
+import ./helpers/random_lines { Forms }
+import ./helpers/random_models { right_aligned_model }
 import ./report
 
 expect split_answer(" 13: PIN") == (13, " PIN".bytes)

@@ -1,9 +1,10 @@
 // Damages the lines above the continuations of random, correct models.
 import random { Rng }
 import ./checker
-import ./correct_models { correct_model }
-import ./damaged_models { Forms, right_aligned_model, slip }
+import ./damaged_models { slip }
 import ./helpers/outcomes { line_index, readings }
+import ./helpers/random_lines { Forms }
+import ./helpers/random_models { any_style_model, right_aligned_model }
 import ./report
 import ./verdicts
 
@@ -60,7 +61,7 @@ test "whatever is wrong with the line before, a sound continuation has one meani
   for _ in 0..5 {
     right_aligned = right_aligned_model(edit rng, forms).join("\n")
     expect_sound_continuations_kept(edit rng, right_aligned)
-    any_style = correct_model(edit rng)
+    any_style = any_style_model(edit rng)
     expect_sound_continuations_kept(edit rng, any_style)
   }
 }

@@ -4,82 +4,13 @@ import ./cards { Cards }
 import ./checker
 import ./faults
 import ./helpers/outcomes { expect_original_values, line_index, readings, saved }
+import ./helpers/random_lines { Forms, right_aligned_line }
+import ./helpers/random_models { prefixed_joints, right_aligned_model }
 import ./layouts { Layout }
 import ./numbers { Value }
 import ./reader
 import ./report
 import ./screens { TabWidth }
-
-// Many of these begin with another, so that a wrong division often names a real joint.
-pub const joint_numbers = [1, 2, 5, 12, 15, 25, 125, 150, 1250, 12500, 12505]
-
-const reals: List<Text> = [
-  "", "", "0", "5", "50", "-250", "0.0", "5.0", "500.0", "-12.5", "125.", ".125", "2.1E5", "1.5E-3",
-  "12345.678", "-1234.5678",
-]
-
-// Numbers in the common forms make a sound model. In any form, two that touch may look like one.
-pub type Forms = common | any_form
-
-pub fn random_digits(edit rng: Rng, count: Int) -> Text {
-  var digits = ""
-  for _ in 0..count { digits.push("00125"[rng.below(5)]) }
-  digits
-}
-
-// Its sign, point and exponent are each optional, and it's often blank, tiny or full.
-fn any_real(edit rng: Rng, width: Int) -> Text {
-  if rng.chance(0.4) { return ["", "", "", "5.", ".5", "1.5"][rng.below(6)] }
-  sign = ["", "", "-", "+"][rng.below(4)]
-  exponent = if rng.chance(0.3) { ["E5", "e-2", "E+10", "-3", "+12"][rng.below(5)] } else { "" }
-  point = if rng.chance(0.7) { "." } else { "" }
-  room = width - sign.size - point.size - exponent.size
-  digits = random_digits(edit rng, if rng.chance(0.4) { room } else { rng.between(1, room) })
-  whole = rng.between(0, digits.size)
-  "{sign}{digits[..whole]}{point}{digits[whole..]}{exponent}"
-}
-
-fn random_line(edit rng: Rng, forms: Forms, layout: Layout, integers: [Int]) -> Text {
-  var line = layout.keyword.pad_end(layout.fields()[0].start)
-  for index, field in layout.fields() {
-    is_common = forms is :common or rng.chance(if field.is_integer() { 0.9 } else { 0.3 })
-    value: Text = match (field.is_integer(), is_common) {
-      (true, true) => "{integers[index]}"
-      (true, false) => integers[index].zero_pad(rng.between(1, field.width()))
-      (false, true) => reals[rng.below(reals.size)]
-      (false, false) => any_real(edit rng, field.width())
-    }
-
-    line.add(value.pad_start(field.width()))
-  }
-
-  line
-}
-
-// A correct model with each number at the right of its field. It has any of the joints, its lines
-// come in any order, and some joints may be unused.
-pub fn right_aligned_model(edit rng: Rng, forms: Forms) -> List<List<u8>> {
-  joints = rng.sample(joint_numbers, rng.between(4, joint_numbers.size))
-  pinned = if rng.chance(0.7) { 0 } else { rng.between(1, joints.size) }
-  var entries = List<Text>()
-  for number in joints { entries.push(random_line(edit rng, forms, :joint, [number])) }
-  for number in joints[..pinned] { entries.push(random_line(edit rng, forms, :pin, [number])) }
-  for layout in rng.sample([Layout.beam, :beam, :plate, :load, :load, :load], rng.between(0, 6)) {
-    label = if layout is :load { [] } else { rng.sample(joint_numbers, 1) }
-    var entry = random_line(edit rng, forms, layout, label + rng.sample(joints, 4))
-    if layout.continuation is some(continuation) and rng.chance(0.5) {
-      entry = "{entry.pad_end(63)}&\n{random_line(edit rng, forms, continuation, [])}"
-    }
-
-    entries.push(entry)
-  }
-
-  rng.shuffle(edit entries)
-  is_trimmed = rng.chance(0.5)
-  entries.join("\n")
-    .lines()
-    .map(line => copy (if is_trimmed { line.trim_end() } else { line }).bytes)
-}
 
 // Adds or drops up to `most` spaces in one place. Slips among the joints do the most harm.
 pub fn slip(edit rng: Rng, edit line: List<u8>, most: Int) {
@@ -132,9 +63,9 @@ test "a slip is never repaired to anything but the original values" (seed: u64, 
 // Only five spaces in a PLATE line reach that far, which random slips seldom draw.
 test "nor is a slip that pushes a number past column 64, wherever it is" (seed: u64, forms: Forms) {
   var rng = random.new(seed)
-  integers = rng.sample(joint_numbers, 5)
+  integers = rng.sample(prefixed_joints, 5)
   joints = integers[1..].map(number => "JOINT{"{number}".pad_start(5)}\n").join("")
-  line = random_line(edit rng, forms, :plate, integers)
+  line = right_aligned_line(edit rng, forms, :plate, integers)
   slipped = List.filled_by(line.size, at => "{line[..at]}     {line[at..]}\n").join("")
   expect_original_values(joints + "{line}\n".repeat(line.size), joints + slipped)
 }

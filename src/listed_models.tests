@@ -1,7 +1,8 @@
 // Retypes the lines of random, correct models as lists of numbers that ignore the columns.
 import random { Rng }
-import ./damaged_models { Forms, right_aligned_model }
 import ./helpers/outcomes { expect_original_values, readings }
+import ./helpers/random_lines { Forms }
+import ./helpers/random_models { right_aligned_model }
 import ./layouts { Layout }
 import ./reader
 

@@ -2,8 +2,9 @@
 import random { Rng }
 import ./cards { Cards }
 import ./checker
-import ./damaged_models { Forms, random_digits, right_aligned_model }
 import ./helpers/outcomes { line_index, readings }
+import ./helpers/random_lines { Forms, random_digits }
+import ./helpers/random_models { right_aligned_model }
 import ./layouts { Layout }
 import ./reader { Reading }
 import ./verdicts

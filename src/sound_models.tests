@@ -2,44 +2,17 @@
 import random { Rng }
 import ./answered_models { drawn_answers, written }
 import ./checker
-import ./correct_models { correct_model, random_line }
-import ./damaged_models { Forms, right_aligned_model, slip }
+import ./damaged_models { slip }
 import ./helpers/outcomes { expect_original_values, line_index, readings, saved }
+import ./helpers/random_lines { Forms, any_style_line, short_reals }
+import ./helpers/random_models {
+  any_style_model, faultless_model, right_aligned_model, rival_joint_lines,
+}
 import ./layouts { Layout }
 import ./numbers { Value }
 import ./screens { TabWidth }
 import ./tabbed_models { edited_at, indented }
 import ./verdicts
-
-// These aren't in their columns if they stop short, though blanks leave most of them as they are.
-const short_reals: List<Text> = [
-  "0", "0", "-0", "+0", "00", "0E5", "0.0E+01", "1.500E+00", "-2.5e0", "5E0", "2.5-0", "5",
-  "-1.5E1",
-]
-
-const joint_numbers = [1, 2, 10, 11, 12, 20, 100]
-
-// A model in which no fault is found. Each entry is kept only if it leaves the model so.
-fn sound_model(edit rng: Rng) -> Text {
-  joints = rng.sample(joint_numbers, 4)
-  var model = ""
-  for index, layout in [Layout.joint, :joint, :joint, :joint, :beam, :load, :load, :load] {
-    for _ in 0..3 {
-      integers = if layout is :joint { [joints[index]] } else { rng.sample(joints, 3) }
-      var entry = random_line(edit rng, layout, integers, short_reals)
-      if layout.continuation is some(continuation) and rng.chance(0.3) {
-        entry = "{entry.pad_end(63)}&\n{random_line(edit rng, continuation, [], short_reals)}"
-      }
-
-      if checker.check(model + entry).is_empty() {
-        model.add("{entry}\n")
-        break
-      }
-    }
-  }
-
-  model
-}
 
 // `tab_width` is the editor's, which the student may give or not.
 fn expect_original_either_way(model: [u8], damaged: [u8], tab_width: TabWidth) {
@@ -49,7 +22,7 @@ fn expect_original_either_way(model: [u8], damaged: [u8], tab_width: TabWidth) {
 
 test "a line that had no fault before its tabs is repaired to its values, or left" (seed: u64) {
   var rng = random.new(seed)
-  model = sound_model(edit rng)
+  model = faultless_model(edit rng)
   for tab_width in 2..=8 {
     expect_original_either_way(model, edited_at(edit rng, model, tab_width), tab_width)
   }
@@ -57,7 +30,7 @@ test "a line that had no fault before its tabs is repaired to its values, or lef
 
 test "so is one that had no fault before its indent" (seed: u64, tab_width: TabWidth) {
   var rng = random.new(seed)
-  model = sound_model(edit rng)
+  model = faultless_model(edit rng)
   for _ in 0..5 {
     expect_original_either_way(model, indented(edit rng, model), tab_width)
   }
@@ -67,8 +40,8 @@ test "so is one of any style that got both, in either order" (seed: u64, forms: 
   var rng = random.new(seed)
   for tab_width in 2..=8 {
     model = match rng.below(3) {
-      0 => sound_model(edit rng).into_bytes()
-      1 => correct_model(edit rng).into_bytes()
+      0 => faultless_model(edit rng).into_bytes()
+      1 => any_style_model(edit rng).into_bytes()
       else => right_aligned_model(edit rng, forms).join("\n")
     }
 
@@ -87,8 +60,7 @@ test "so is a JOINT line that had no fault, though a faulty one names its joint"
   tab_width: TabWidth? = each(none, any_width)
   var rng = random.new(seed)
   for _ in 0..30 {
-    joint = rng.sample(joint_numbers, 1)
-    model = List.filled_by(2, _ => random_line(edit rng, :joint, joint, short_reals)).join("\n")
+    model = rival_joint_lines(edit rng)
     if checker.check(model).map(line_index).has(1) { continue }
 
     tabbed = edited_at(edit rng, model, any_width).utf8_lossy()
@@ -113,7 +85,7 @@ fn crowded_model(edit rng: Rng) -> List<u8> {
   var lines = List<List<u8>>()
   for _ in 0..rng.between(2, 4) {
     layout = if rng.chance(0.9) { Layout.joint } else { :pin }
-    typed = random_line(edit rng, layout, rng.sample([1, 1, 10, 10, 100], 1), short_reals[..3])
+    typed = any_style_line(edit rng, layout, rng.sample([1, 1, 10, 10, 100], 1), short_reals[..3])
     var line = copy typed.first_bytes(if rng.chance(0.8) { 20 } else { 40 }).bytes
     if rng.chance(0.2) { slip(edit rng, edit line, 3) }
     lines.push(line)

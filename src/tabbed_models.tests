@@ -1,9 +1,10 @@
 // Turns the spaces of random, correct models into tabs, or indents their lines, as an editor would.
 import random { Rng }
 import ./checker
-import ./correct_models { correct_model }
-import ./damaged_models { Forms, right_aligned_model, with_slips }
+import ./damaged_models { with_slips }
 import ./helpers/outcomes { expect_original_values, line_index, readings }
+import ./helpers/random_lines { Forms }
+import ./helpers/random_models { any_style_model, right_aligned_model }
 import ./layouts { Layout }
 import ./reader { Reading }
 import ./screens { TabWidth }
@@ -78,7 +79,7 @@ test "a right-aligned line with tabs is repaired to its original values, or left
 test "so is a line with decimals anywhere in their fields" (seed: u64) {
   var rng = random.new(seed)
   for _ in 0..5 {
-    model = correct_model(edit rng)
+    model = any_style_model(edit rng)
     expect_tabs_undone(edit rng, model)
   }
 }
@@ -90,7 +91,7 @@ test "so is a line of either style that's indented by any spaces and tabs" (
   var rng = random.new(seed)
   for model in [
     right_aligned_model(edit rng, forms).join("\n"),
-    correct_model(edit rng).into_bytes(),
+    any_style_model(edit rng).into_bytes(),
   ] {
     expect_original_values(model, indented(edit rng, model))
   }
@@ -160,7 +161,7 @@ test "with that width, a line has the faults of its tabs and the meanings of its
   tab_width: TabWidth,
 ) {
   var rng = random.new(seed)
-  for model in [correct_model(edit rng).into_bytes(), with_slips(seed, forms, 5).1] {
+  for model in [any_style_model(edit rng).into_bytes(), with_slips(seed, forms, 5).1] {
     expect_meant_as_spaced(model, edited_at(edit rng, model, tab_width), tab_width)
   }
 }
@@ -170,7 +171,7 @@ test "with that width, a correct line of any style is repaired only to its origi
   tab_width: TabWidth,
 ) {
   var rng = random.new(seed)
-  model = correct_model(edit rng)
+  model = any_style_model(edit rng)
   tabbed = edited_at(edit rng, model, tab_width)
   rulings = checker.check(tabbed, tab_width)
   (intended, result) = (readings(model), readings(verdicts.repaired_copy(tabbed, rulings)))
