@@ -1,17 +1,16 @@
 // Answers some lines of random models, rightly or wrongly, and checks what the whole checker does.
-import random { Rng }
+import random
 import ./answers
-import ./cards { Card, Cards }
+import ./cards { Cards }
 import ./checker
-import ./damaged_models { mangled_model, with_slips }
 import ./helpers/outcomes { line_index, readings }
+import ./helpers/random_answers { drawn_answers, faulty_indexes, written }
+import ./helpers/random_damage { correct_and_slipped, mangled_model, with_tabs }
 import ./helpers/random_lines { Forms }
 import ./helpers/random_models { any_style_model, right_aligned_model }
-import ./lines { blanks }
 import ./reader { Reading }
 import ./report
 import ./screens { TabWidth }
-import ./tabbed_models { edited_at }
 import ./verdicts { Ruling }
 
 type Damage = undamaged | slipped | mangled
@@ -20,7 +19,7 @@ fn drawn_model(seed: u64, forms: Forms, damage: Damage) -> List<u8> {
   var rng = random.new(seed)
   match damage {
     :undamaged => any_style_model(edit rng).into_bytes()
-    :slipped => with_slips(seed, forms, 5).1
+    :slipped => correct_and_slipped(seed, forms, 5).1
     :mangled => mangled_model(seed, forms)
   }
 }
@@ -29,57 +28,7 @@ fn drawn_model(seed: u64, forms: Forms, damage: Damage) -> List<u8> {
 fn tabbed(seed: u64, take model: List<u8>, tab_width: TabWidth?) -> List<u8> {
   width = tab_width else return model
   var rng = random.new(seed)
-  edited_at(edit rng, model, width)
-}
-
-// Deals the line's characters out to its fields at random. Returns none if no try is readable.
-fn any_meaning(edit rng: Rng, card: Card) -> Reading? {
-  layout = try card.layout
-  characters = card.body().filter(byte => not blanks.has(byte)).utf8_lossy()
-  for _ in 0..30 {
-    var line = layout.keyword.pad_end(layout.fields()[0].start), placed = 0
-    for field in layout.fields() {
-      size = if field.is_integer() { rng.between(1, 3) } else { rng.between(0, 10) }
-      piece = characters[placed..].first_bytes(size)
-      line.add(piece.pad_start(field.width()))
-      placed += piece.size
-    }
-
-    reading = reader.read_line(line, layout)
-    if placed == characters.size and not reading.values.has(none) { return reading }
-  }
-
-  none
-}
-
-fn faulty_indexes(model: [u8], tab_width: TabWidth? = none) -> List<Int> {
-  checker.check(model, tab_width)
-    .filter(ruling => not ruling.finding.is_only_unannounced)
-    .map(line_index)
-}
-
-// Answers that fit, by their lines' indexes. Some are plausible, and some aren't.
-pub fn drawn_answers(seed: u64, model: [u8], tab_width: TabWidth? = none) -> Map<Int, Reading> {
-  var rng = random.new(~seed), drawn = Map<Int, Reading>()
-  (faulty, rulings) = (faulty_indexes(model, tab_width), checker.check(model, tab_width))
-  for index, card in Cards(model).list() {
-    layout = card.layout else continue
-    if rng.chance(0.6) { continue }
-    if not faulty.has(index) {
-      drawn[index] = reader.read_line(card.line.text, layout)
-    } else if rng.chance(0.3) {
-      drawn[index] = any_meaning(edit rng, card) else continue
-    } else {
-      ruling = rulings.first_where(ruling => line_index(ruling) == index) else panic("it's faulty")
-      drawn[index] = reader.read_line((rng.choice(ruling.finding.meant) else continue).text, layout)
-    }
-  }
-
-  drawn
-}
-
-pub fn written(drawn: Map<Int, Reading>) -> Text {
-  drawn.map((index, reading) => "{index + 1}: {report.describe_reading(reading)}\n").join("")
+  with_tabs(edit rng, model, width)
 }
 
 test "an answered line is left, or read as answered, and no line with nothing wrong changes" (

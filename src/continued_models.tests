@@ -1,8 +1,8 @@
 // Damages the lines above the continuations of random, correct models.
 import random { Rng }
 import ./checker
-import ./damaged_models { slip }
 import ./helpers/outcomes { line_index, readings }
+import ./helpers/random_damage { slip }
 import ./helpers/random_lines { Forms }
 import ./helpers/random_models { any_style_model, right_aligned_model }
 import ./report

@@ -3,8 +3,8 @@
 import random { Rng }
 import ./cards { Cards }
 import ./checker
-import ./damaged_models { slip }
 import ./helpers/outcomes { line_index, readings, saved }
+import ./helpers/random_damage { slip }
 import ./helpers/random_lines { Forms, decimals }
 import ./helpers/random_models { any_style_model, right_aligned_model }
 import ./reader

@@ -1,9 +1,10 @@
 // Damages random, correct models, and checks what the whole checker makes of them.
-import random { Rng }
+import random
 import ./cards { Cards }
 import ./checker
 import ./faults
 import ./helpers/outcomes { expect_original_values, line_index, readings, saved }
+import ./helpers/random_damage { correct_and_slipped, mangled_model, slip }
 import ./helpers/random_lines { Forms, right_aligned_line }
 import ./helpers/random_models { prefixed_joints, right_aligned_model }
 import ./layouts { Layout }
@@ -12,50 +13,14 @@ import ./reader
 import ./report
 import ./screens { TabWidth }
 
-// Adds or drops up to `most` spaces in one place. Slips among the joints do the most harm.
-pub fn slip(edit rng: Rng, edit line: List<u8>, most: Int) {
-  at = rng.below(if rng.chance(0.5) { line.size } else { min(line.size, 20) })
-  is_added = rng.chance(0.5)
-  for _ in 0..=rng.below(most) {
-    if is_added { line.insert(at, ' ') } else if line.get(at) == ' ' { _ = line.remove(at) }
-  }
-}
-
-// Returns a correct model, and a copy with a slip in some of its lines, or in all of them.
-pub fn with_slips(seed: u64, forms: Forms, most: Int) -> (List<u8>, List<u8>) {
-  var rng = random.new(seed)
-  var model = right_aligned_model(edit rng, forms)
-  correct = model.join("\n")
-  share = if rng.chance(0.5) { 0.3 } else { 1.0 }
-  for edit line in model {
-    if rng.chance(share) { slip(edit rng, edit line, most) }
-  }
-
-  (correct, model.join("\n"))
-}
-
-pub fn mangled_model(seed: u64, forms: Forms) -> List<u8> {
-  typos = "   \t\t&&015.-Ex"
-  var rng = random.new(seed)
-  var model = right_aligned_model(edit rng, forms).filter(_ => rng.chance(0.9))
-  for edit line in model {
-    while rng.chance(0.3) { slip(edit rng, edit line, 8) }
-    while rng.chance(0.3) {
-      line.insert(rng.below(line.size + 1), typos[rng.below(typos.size)])
-    }
-  }
-
-  model.join("\n")
-}
-
 test "a sound model has no faults" (seed: u64) {
-  (sound, _) = with_slips(seed, :common, 1)
+  (sound, _) = correct_and_slipped(seed, :common, 1)
   expect checker.check(sound).is_empty()
 }
 
 test "a slip is never repaired to anything but the original values" (seed: u64, forms: Forms) {
   for offset in 0..u64(10) {
-    (correct, slipped) = with_slips(seed *% 10 +% offset, forms, 5)
+    (correct, slipped) = correct_and_slipped(seed *% 10 +% offset, forms, 5)
     expect_original_values(correct, slipped)
   }
 }
@@ -71,7 +36,7 @@ test "nor is a slip that pushes a number past column 64, wherever it is" (seed: 
 }
 
 test "a repair that just undoes a slip is never refused for its gap" (seed: u64, forms: Forms) {
-  (correct, slipped) = with_slips(seed, forms, 3)
+  (correct, slipped) = correct_and_slipped(seed, forms, 3)
   refused = checker.check(slipped).filter(ruling => ruling.verdict is :doubtful_gap)
   expect refused.all(ruling => {
     ruling.finding.meant[0].text != correct.lines()[line_index(ruling)].trim_end()
@@ -98,7 +63,7 @@ test "a JOINT line keeps its values even if the model lacks some other joints" (
 
 // Each of the common decimals has at least three characters.
 test "a slip of one or two spaces that changes a common value is reported" (seed: u64) {
-  (sound, slipped) = with_slips(seed, :common, 2)
+  (sound, slipped) = correct_and_slipped(seed, :common, 2)
   (original, result) = (readings(sound), readings(slipped))
   reported = checker.check(slipped).map(line_index)
   for index, typed in slipped.utf8_lossy().lines() {
@@ -121,7 +86,7 @@ test "a slip that changes a value is reported, unless it's as long as one of the
 ) {
   for round in 0..10 {
     most = 1 + round % 5
-    (correct, slipped) = with_slips(seed *% 10 +% u64(round), forms, most)
+    (correct, slipped) = correct_and_slipped(seed *% 10 +% u64(round), forms, most)
     (original, result) = (readings(correct), readings(slipped))
     reported = checker.check(slipped).map(line_index)
     for index, line in correct.lines() {
@@ -227,7 +192,7 @@ test "after any damage, no repair joins the front of a decimal to the integer be
   seed: u64,
   forms: Forms,
 ) {
-  model = each(mangled_model(seed, forms), with_slips(seed, forms, 3).1)
+  model = each(mangled_model(seed, forms), correct_and_slipped(seed, forms, 3).1)
   for ruling in checker.check(model) {
     if ruling.verdict is not :repair { continue }
     (typed, layout) = (ruling.finding.card.line.text.utf8_lossy(), try ruling.finding.card.layout)

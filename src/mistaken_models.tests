@@ -1,11 +1,10 @@
 // Gives slips or tabs to random models that also have mistakes in their integers.
 import random
 import ./checker
-import ./damaged_models { slip }
 import ./helpers/outcomes { expect_repairs_to_restore }
+import ./helpers/random_damage { slip, with_tabs_of_any_width }
 import ./helpers/random_lines { Forms }
 import ./helpers/random_models { model_with_wrong_joints }
-import ./tabbed_models { edited }
 
 test "whatever is wrong with the joints, a slip is repaired to the values typed, or left" (
   seed: u64,
@@ -28,7 +27,7 @@ test "so is a line whose spaces an editor turned into tabs" (seed: u64, forms: F
   var rng = random.new(seed)
   for _ in 0..5 {
     original = model_with_wrong_joints(edit rng, forms).join("\n")
-    tabbed = edited(edit rng, original)
+    tabbed = with_tabs_of_any_width(edit rng, original)
     expect_repairs_to_restore(original, tabbed, checker.check(tabbed))
   }
 }

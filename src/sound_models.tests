@@ -1,17 +1,15 @@
 // Draws lines that may or may not be faulty, and checks what has to follow if no fault is found.
-import random { Rng }
-import ./answered_models { drawn_answers, written }
+import random
 import ./checker
-import ./damaged_models { slip }
 import ./helpers/outcomes { expect_original_values, line_index, readings, saved }
-import ./helpers/random_lines { Forms, any_style_line, short_reals }
+import ./helpers/random_answers { drawn_answers, written }
+import ./helpers/random_damage { crowded_model, with_indents, with_tabs }
+import ./helpers/random_lines { Forms }
 import ./helpers/random_models {
   any_style_model, faultless_model, right_aligned_model, rival_joint_lines,
 }
-import ./layouts { Layout }
 import ./numbers { Value }
 import ./screens { TabWidth }
-import ./tabbed_models { edited_at, indented }
 import ./verdicts
 
 // `tab_width` is the editor's, which the student may give or not.
@@ -24,7 +22,7 @@ test "a line that had no fault before its tabs is repaired to its values, or lef
   var rng = random.new(seed)
   model = faultless_model(edit rng)
   for tab_width in 2..=8 {
-    expect_original_either_way(model, edited_at(edit rng, model, tab_width), tab_width)
+    expect_original_either_way(model, with_tabs(edit rng, model, tab_width), tab_width)
   }
 }
 
@@ -32,7 +30,7 @@ test "so is one that had no fault before its indent" (seed: u64, tab_width: TabW
   var rng = random.new(seed)
   model = faultless_model(edit rng)
   for _ in 0..5 {
-    expect_original_either_way(model, indented(edit rng, model), tab_width)
+    expect_original_either_way(model, with_indents(edit rng, model), tab_width)
   }
 }
 
@@ -45,11 +43,11 @@ test "so is one of any style that got both, in either order" (seed: u64, forms: 
       else => right_aligned_model(edit rng, forms).join("\n")
     }
 
-    tabbed = edited_at(edit rng, model, tab_width)
-    expect_original_either_way(model, indented(edit rng, tabbed), tab_width)
+    tabbed = with_tabs(edit rng, model, tab_width)
+    expect_original_either_way(model, with_indents(edit rng, tabbed), tab_width)
 
-    moved = indented(edit rng, model).replace("\t", " ")
-    expect_original_either_way(model, edited_at(edit rng, moved, tab_width), tab_width)
+    moved = with_indents(edit rng, model).replace("\t", " ")
+    expect_original_either_way(model, with_tabs(edit rng, moved, tab_width), tab_width)
   }
 }
 
@@ -63,7 +61,7 @@ test "so is a JOINT line that had no fault, though a faulty one names its joint"
     model = rival_joint_lines(edit rng)
     if checker.check(model).map(line_index).has(1) { continue }
 
-    tabbed = edited_at(edit rng, model, any_width).utf8_lossy()
+    tabbed = with_tabs(edit rng, model, any_width).utf8_lossy()
     for _ in 0..20 {
       damaged = tabbed.lines().map(line => " ".repeat(rng.below(4)) + line).join("\n")
       result = saved(damaged, tabs: tab_width)
@@ -80,27 +78,13 @@ fn joints_as_read(model: [u8]) -> List<Value> {
   })
 }
 
-// A few lines that name the same few joints, some of them with a slip.
-fn crowded_model(edit rng: Rng) -> List<u8> {
-  var lines = List<List<u8>>()
-  for _ in 0..rng.between(2, 4) {
-    layout = if rng.chance(0.9) { Layout.joint } else { :pin }
-    typed = any_style_line(edit rng, layout, rng.sample([1, 1, 10, 10, 100], 1), short_reals[..3])
-    var line = copy typed.first_bytes(if rng.chance(0.8) { 20 } else { 40 }).bytes
-    if rng.chance(0.2) { slip(edit rng, edit line, 3) }
-    lines.push(line)
-  }
-
-  lines.join("\n")
-}
-
 // A model with no faults is its own copy, so this covers `check` too.
 test "if no line is left, the copy defines no joint twice" (seed: u64, any_width: TabWidth) {
   tab_width: TabWidth? = each(none, any_width)
   var rng = random.new(seed)
   for round in 0..u64(10) {
     var model = crowded_model(edit rng)
-    if rng.chance(0.3) { model = edited_at(edit rng, model, any_width) }
+    if rng.chance(0.3) { model = with_tabs(edit rng, model, any_width) }
     rulings = if rng.chance(0.7) {
       checker.check(model, tab_width)
     } else {

@@ -1,8 +1,10 @@
 // Turns the spaces of random, correct models into tabs, or indents their lines, as an editor would.
 import random { Rng }
 import ./checker
-import ./damaged_models { with_slips }
 import ./helpers/outcomes { expect_original_values, line_index, readings }
+import ./helpers/random_damage {
+  correct_and_slipped, with_indents, with_tabs, with_tabs_of_any_width,
+}
 import ./helpers/random_lines { Forms }
 import ./helpers/random_models { any_style_model, right_aligned_model }
 import ./layouts { Layout }
@@ -10,53 +12,8 @@ import ./reader { Reading }
 import ./screens { TabWidth }
 import ./verdicts { Ruling }
 
-// A tab replaces each run of at least `least_spaces` that ends at a tab stop.
-fn with_tabs(line: [u8], tab_width: Int, least_spaces: Int) -> List<u8> {
-  var tabbed = List<u8>()
-  for chunk in line.chunks(tab_width) {
-    kept = chunk.trim_end_chars(" ")
-    is_replaced = chunk.size == tab_width and tab_width - kept.size >= least_spaces
-    tabbed.extend(if is_replaced { kept } else { chunk })
-    if is_replaced { tabbed.push('\t') }
-  }
-
-  tabbed
-}
-
-expect with_tabs("LOAD     1 2.5  ", 4, 2) == "LOAD\t 1 2.5\t".bytes
-
-// An editor with any tab width from 2 to 8 changes some of the lines, or all of them.
-pub fn edited(edit rng: Rng, model: [u8]) -> List<u8> {
-  tab_width = rng.between(2, 8)
-  edited_at(edit rng, model, tab_width)
-}
-
-pub fn edited_at(edit rng: Rng, model: [u8], tab_width: Int) -> List<u8> {
-  least_spaces = rng.between(1, 2)
-  share = if rng.chance(0.5) { 0.3 } else { 1.0 }
-  var lines = List<List<u8>>()
-  for line in model.lines() {
-    lines.push(if rng.chance(share) { with_tabs(line, tab_width, least_spaces) } else { copy line })
-  }
-
-  lines.join("\n")
-}
-
-// Puts any spaces and tabs before some of the lines.
-pub fn indented(edit rng: Rng, model: [u8]) -> List<u8> {
-  var lines = model.lines().map(line => copy line)
-  for edit line in lines {
-    if rng.chance(0.5) { continue }
-    for _ in 0..rng.between(1, 12) {
-      line.insert(0, if rng.chance(0.1) { '\t' } else { ' ' })
-    }
-  }
-
-  lines.join("\n")
-}
-
 fn expect_tabs_undone(edit rng: Rng, model: [u8]) {
-  tabbed = edited(edit rng, model)
+  tabbed = with_tabs_of_any_width(edit rng, model)
   expect_original_values(model, tabbed)
 
   reported = checker.check(tabbed).map(line_index)
@@ -93,7 +50,7 @@ test "so is a line of either style that's indented by any spaces and tabs" (
     right_aligned_model(edit rng, forms).join("\n"),
     any_style_model(edit rng).into_bytes(),
   ] {
-    expect_original_values(model, indented(edit rng, model))
+    expect_original_values(model, with_indents(edit rng, model))
   }
 }
 
@@ -105,7 +62,7 @@ test "with the editor's width, a sound, right-aligned model is wholly restored" 
   for tab_width in 2..=8 {
     model = right_aligned_model(edit rng, forms).join("\n")
     if not checker.check(model).is_empty() { continue }
-    tabbed = edited_at(edit rng, model, tab_width)
+    tabbed = with_tabs(edit rng, model, tab_width)
     rulings = checker.check(tabbed, tab_width)
     saved = verdicts.repaired_copy(tabbed, rulings)
     expect rulings.all(ruling => ruling.is_mended())
@@ -161,8 +118,8 @@ test "with that width, a line has the faults of its tabs and the meanings of its
   tab_width: TabWidth,
 ) {
   var rng = random.new(seed)
-  for model in [any_style_model(edit rng).into_bytes(), with_slips(seed, forms, 5).1] {
-    expect_meant_as_spaced(model, edited_at(edit rng, model, tab_width), tab_width)
+  for model in [any_style_model(edit rng).into_bytes(), correct_and_slipped(seed, forms, 5).1] {
+    expect_meant_as_spaced(model, with_tabs(edit rng, model, tab_width), tab_width)
   }
 }
 
@@ -172,7 +129,7 @@ test "with that width, a correct line of any style is repaired only to its origi
 ) {
   var rng = random.new(seed)
   model = any_style_model(edit rng)
-  tabbed = edited_at(edit rng, model, tab_width)
+  tabbed = with_tabs(edit rng, model, tab_width)
   rulings = checker.check(tabbed, tab_width)
   (intended, result) = (readings(model), readings(verdicts.repaired_copy(tabbed, rulings)))
   for ruling in rulings {
