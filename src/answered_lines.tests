@@ -14,7 +14,7 @@ test "a line that isn't in its columns is confirmed only if it had nothing wrong
   expect judged("JOINT    1\nLOAD     10\nJOINT   10", "2: LOAD joint=1") == [(2, :repair)]
 }
 
-test "a confirmed line is reported for its other faults" {
+test "a confirmed line is reported for any fault but numbers that touch" {
   model = "JOINT    3\nLOAD     3         512.5".pad_end(73) + "&\n&"
   expect reported(rulings_on(model, "2: LOAD joint=3 fx=5 fy=12.5"))[..3] == [
     "in:2: the & is in column 63, and not in 64",
@@ -70,7 +70,7 @@ test "of two answered lines that define one joint, the earlier keeps it" {
   expect reported(rulings_on(model, answered)).has("ruled out joint 12 is also defined on line 1")
 }
 
-test "a line with nothing wrong keeps its joint, and a faulty one gives way" {
+test "a line with nothing wrong keeps its joint from an answer, and a faulty one gives way" {
   expect judged("JOINT 12\nJOINT   12", "1: JOINT joint=12") == [(1, :disputed)]
   expect judged("JOINT   12\nJOINT   12", "1: JOINT joint=12") == [(2, :no_repair)]
   expect judged("JOINT    1\nJOINT    1         2\nJOINT   125.", "2: JOINT joint=12")
@@ -96,7 +96,7 @@ test "an answer doesn't get another line repaired that had nothing wrong" {
   expect judged(model, "1: JOINT joint=1 x=2") == [(1, :repair), (2, :doubtful_meaning)]
 }
 
-test "nor is a line repaired onto a joint that only such a line's repair would define" {
+test "no line is repaired onto a joint that only the repair of a sound line would define" {
   model = "JOINT   125.\nLOAD      12\nJOINT  125"
   expect judged(model, "") == [(2, :repair)]
   expect judged(model, "2: LOAD joint=1 fx=2") == [(1, :doubtful_meaning), (2, :doubtful_joint)]

@@ -86,7 +86,7 @@ test "an empty file of answers changes nothing" (seed: u64, forms: Forms, damage
   expect described(checker.check_answered(model, "")) == described(checker.check(model))
 }
 
-test "nor does a tab width, if the model has no tabs" (
+test "a tab width changes nothing if the model has no tabs" (
   seed: u64,
   forms: Forms,
   damage: Damage,
@@ -132,7 +132,7 @@ test "the other lines are judged as though an answered line had been typed corre
 }
 
 // Random answers almost never draw this.
-test "except that one with nothing wrong before isn't repaired" {
+test "a line that had nothing wrong isn't repaired, though it would be if an answer were typed" {
   expect_judged_as_retyped(
     "JOINT     12\nLOAD    1250.0",
     0,

@@ -4,7 +4,7 @@ fn repairs_of(line: Str) -> List<Text> {
   find(card, layout).map(candidate => candidate.text.utf8_lossy())
 }
 
-test "these lines can only be put right in one way" {
+test "a slip, an indent, a list or tabs may leave only one way to put a line right" {
   line = each(
     "LOAD     12     500.0",
     "LOAD   12     500.0",
@@ -90,7 +90,7 @@ test "a real's first digits aren't joined across blanks to an integer" {
   expect not repairs_of("BEAM     1   1 212345.5").has("BEAM     1   1212345        .5")
 }
 
-test "a joint may still have a gap if a sign or another integer follows" {
+test "a joint may have a gap if a sign or another integer follows" {
   expect repairs_of("LOAD    1 2-1234.5678").has("LOAD    12-1234.5678")
   expect repairs_of("BEAM     1   1 212345").has("BEAM     1   1212345")
 }

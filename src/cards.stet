@@ -176,7 +176,7 @@ test "numbers that touch, or a mark that's outside the fields, leave a line in i
   expect Cards("LOAD\n{line}{ending}").all(card => card.is_in_columns())
 }
 
-test "any other flaw takes a line out of its columns" {
+test "a misplaced name or mark, a flawed number or a tab takes a line out of its columns" {
   line = each(
     " LOAD    10.5",
     "LOAD1    10.5",

@@ -31,7 +31,7 @@ test "a straddle is reported even if it happens to change no value" {
   expect meant(with_joints([1], "LOAD     1      500.0")) == ["LOAD     1     500.0"]
 }
 
-test "so is a real that has only a zero on the wrong side of a boundary" {
+test "a real that has only a zero on the wrong side of a boundary is reported and repaired" {
   model = each("JOINT    1         0.1234567", "JOINT    5 12345.678        +02215.205")
   expect check(model).map(ruling => ruling.verdict) == [:repair]
 }
@@ -71,7 +71,7 @@ test "a faulty JOINT line isn't reported again wherever its joint is used" {
   expect check(model).map(ruling => ruling.finding.card.line.number) == [1]
 }
 
-test "but it doesn't excuse another joint, if its own stands apart in its field" {
+test "a faulty JOINT line whose joint stands apart in its field excuses no other joint" {
   model = "JOINT   12      3O.0\nPIN      1\nPIN    123"
   expect check(model).map(ruling => ruling.finding.card.line.number) == [1, 2, 3]
 }

@@ -26,7 +26,10 @@ test "a slip is never repaired to anything but the original values" (seed: u64, 
 }
 
 // Only five spaces in a PLATE line reach that far, which random slips seldom draw.
-test "nor is a slip that pushes a number past column 64, wherever it is" (seed: u64, forms: Forms) {
+test "a slip that pushes a number past column 64 is repaired only to the original values" (
+  seed: u64,
+  forms: Forms,
+) {
   var rng = random.new(seed)
   integers = rng.sample(prefixed_joints, 5)
   joints = integers[1..].map(number => "JOINT{"{number}".pad_start(5)}\n").join("")

@@ -825,7 +825,8 @@ test "without --tabs, a line that two widths explain is left" with scenarios {
   })
 }
 
-test "with --tabs, it has the one meaning that's on the screen" with scenarios {
+test "with --tabs, a line that two widths explain has the one meaning that's on the screen"
+    with scenarios {
   stdout = """
     in:1: column 6 has a tab, which is one column wide and isn't a blank
       fields         [-j-][---x----][---y----][---z----]
@@ -842,7 +843,8 @@ test "with --tabs, it has the one meaning that's on the screen" with scenarios {
   })
 }
 
-test "another width gives it another repair" with scenarios {
+test "with a wrong --tabs, a line that two widths explain gets the repair for that width"
+    with scenarios {
   stdout = """
     in:1: column 6 has a tab, which is one column wide and isn't a blank
       fields         [-j-][---x----][---y----][---z----]
@@ -1002,7 +1004,7 @@ test "a real that's too wide doesn't move a load or a beam to another joint" wit
   expect_some_left(model, stdout)
 }
 
-test "nor does it renumber a joint" with scenarios {
+test "a real that's too wide doesn't renumber a joint" with scenarios {
   model = """
     JOINT    5 0.866025404
     PIN      5
@@ -1185,7 +1187,7 @@ test "a joint isn't defined again after a line whose x is a zero that stops shor
   expect_some_left(model, stdout)
 }
 
-test "no line is repaired to define that joint again, and one that uses it is repaired"
+test "a line whose x is a zero that stops short keeps its joint, and lines are repaired onto it"
     with scenarios {
   model = """
     JOINT    10
@@ -1234,7 +1236,7 @@ test "with --tabs, an indent doesn't move a joint to another axis" with scenario
   expect_some_left(tabbed_and_indented, stdout, "--tabs 4")
 }
 
-test "questions offers the values that it had before the indent" with scenarios {
+test "with --tabs, questions offers the values that a line had before its indent" with scenarios {
   stdout = """
     * line 1:    JOINT→ 5→→24.0→   0.0
     *1: JOINT joint=5 x=0 y=24 z=0
@@ -1247,7 +1249,7 @@ test "questions offers the values that it had before the indent" with scenarios 
   })
 }
 
-test "an answer restores those values" with scenarios {
+test "with --tabs, an answer restores the values that a line had before its indent" with scenarios {
   stdout = """
     in:1: columns 1-5 don't hold the name as it should be
     in:1: column 9 has a tab, which is one column wide and isn't a blank
@@ -1288,7 +1290,7 @@ test "with --tabs, an indent doesn't move a load to another axis" with scenarios
   expect_some_left(model, stdout, "--tabs 8")
 }
 
-test "nor does it move a continuation's moments" with scenarios {
+test "with --tabs, an indent doesn't move a continuation's moments to another axis" with scenarios {
   model = """
     JOINT    1
     LOAD     1                                                     &

@@ -23,7 +23,10 @@ test "whatever is wrong with the joints, a slip is repaired to the values typed,
   }
 }
 
-test "so is a line whose spaces an editor turned into tabs" (seed: u64, forms: Forms) {
+test "whatever is wrong with the joints, tabs are repaired to the values typed, or left" (
+  seed: u64,
+  forms: Forms,
+) {
   var rng = random.new(seed)
   for _ in 0..5 {
     original = model_with_wrong_joints(edit rng, forms).join("\n")

@@ -26,7 +26,10 @@ test "a line that had no fault before its tabs is repaired to its values, or lef
   }
 }
 
-test "so is one that had no fault before its indent" (seed: u64, tab_width: TabWidth) {
+test "a line that had no fault before its indent is repaired to its values, or left" (
+  seed: u64,
+  tab_width: TabWidth,
+) {
   var rng = random.new(seed)
   model = faultless_model(edit rng)
   for _ in 0..5 {
@@ -34,7 +37,10 @@ test "so is one that had no fault before its indent" (seed: u64, tab_width: TabW
   }
 }
 
-test "so is one of any style that got both, in either order" (seed: u64, forms: Forms) {
+test "a line that got tabs and an indent, in either order, is repaired to its values, or left" (
+  seed: u64,
+  forms: Forms,
+) {
   var rng = random.new(seed)
   for tab_width in 2..=8 {
     model = match rng.below(3) {
@@ -51,7 +57,7 @@ test "so is one of any style that got both, in either order" (seed: u64, forms: 
   }
 }
 
-test "so is a JOINT line that had no fault, though a faulty one names its joint" (
+test "tabs and an indent change no values of a sound JOINT line whose joint a faulty one names" (
   seed: u64,
   any_width: TabWidth,
 ) {

@@ -6,13 +6,13 @@ fn at_width_4(model: Str) -> List<Text> { outline(checker.check(model, 4)) }
 
 const no_repair = "left no plausible repair moves only blanks"
 
-test "no other width is tried" {
+test "with a tab width, no other width is tried" {
   line = "JOINT\t 7\t\t 6.0\t   3.5"
   expect saved(line, tabs: 4) == "JOINT    7       6.0       3.5"
   expect saved(line, tabs: 8) == "JOINT    7                 6.0       3.5"
 }
 
-test "a tab doesn't mean the next field" {
+test "with a tab width, a tab doesn't mean the next field" {
   expect saved("JOINT    7\t\t6.0", tabs: 8) == "JOINT    7                 6.0"
   expect saved("JOINT    7\t\t6.0", tabs: 2) == "JOINT    7       6.0"
 }
@@ -21,12 +21,12 @@ test "a line that looks aligned has one meaning, even if it could be a list" {
   expect at_width_4("JOINT\t12  12345678") == ["meant JOINT joint=12 x=12345678 y=0 z=0"]
 }
 
-test "numbers that may touch have one meaning, and nothing is ruled out" {
+test "numbers that may touch on the screen have one meaning, and nothing is ruled out" {
   expect at_width_4("LOAD\t1250.0\nJOINT   12") == ["meant LOAD joint=12 fx=50 fy=0 fz=0"]
   expect saved("LOAD\t1250.0\nJOINT   12", tabs: 4) == "LOAD    12      50.0\nJOINT   12"
 }
 
-test "each number stays in its own field, and a bare point stays readable" {
+test "each number stays in the field that it's seen in, and a bare point stays readable" {
   expect saved("JOINT\t 7\t\t\t0.0\t\t\t.\t", tabs: 4) == "JOINT    7                 0.0        ."
 }
 
@@ -37,7 +37,7 @@ test "a line that looks right is left if its repair would run two numbers togeth
   ]
 }
 
-test "or if its joint is in doubt, or its continuation is broken" {
+test "a line that looks right is left if its joint is in doubt, or its continuation is broken" {
   expect at_width_4("PIN\t\t 7\nJOINT    7      1O.0")
     == ["meant PIN joint=7", "left a faulty JOINT line has to be put right first", no_repair]
   expect at_width_4("JOINT    7\nLOAD     7\n&\t\t\t\t 500") == [
@@ -81,7 +81,7 @@ test "a zero is cut from an integer if the line looks right, and not if it has s
   expect at_width_4("JOINT\t7.0") == ["left an integer can't have a decimal point"]
 }
 
-test "an indent of spaces or tabs is deleted as it's typed, and still no other width is tried" {
+test "an indent of spaces or tabs is deleted as it's typed, and no other width is tried" {
   line = "JOINT\t 7\t\t 6.0\t   3.5"
   expect at_width_4(" {line}") == ["meant JOINT joint=7 x=6 y=3.5 z=0"]
   expect at_width_4("\t   {line}") == [no_repair]
@@ -92,7 +92,7 @@ test "an indent of spaces or tabs is deleted as it's typed, and still no other w
   ]
 }
 
-test "if the rest isn't in its columns, it counts only if it may have no fault in this model" {
+test "an unindented line that isn't in its columns counts only if it may have no fault" {
   line = "   JOINT\t 50\t\t\t24.0"
   meant = "meant JOINT joint=50 x=0 y=24 z=0"
   expect at_width_4(line)
@@ -100,7 +100,7 @@ test "if the rest isn't in its columns, it counts only if it may have no fault i
   expect at_width_4("{line}\n" + each("JOINT    5", "PIN     50")) == [meant]
 }
 
-test "if it's in its columns, and the joints rule it out, the line is still left" {
+test "a line is left if it's in its columns without its indent, and the joints rule that out" {
   expect at_width_4("JOINT    1\n   LOAD\t12.5") == [
     "meant LOAD joint=1 fx=2.5 fy=0 fz=0",
     "ruled out joint 12 isn't in the model",
@@ -124,18 +124,18 @@ test "a JOINT line that looks right keeps its joint from another line's answer" 
   expect judged("{line}\nJOINT 7", "2: JOINT joint=7", tabs: 4) == [(1, :repair), (2, :disputed)]
 }
 
-test "but it gives way if it would be faulty with spaces too" {
+test "a JOINT line with tabs gives up its joint if it would be faulty with spaces too" {
   model = "JOINT 7\n" + each("JOINT    7-3.5", "JOINT\t 7-3.5")
   expect judged(model, each("", "1: JOINT joint=7"), tabs: 4) == [(1, :repair), (2, :no_repair)]
 }
 
-test "it keeps its joint if it's answered too, but takes no other from a sound line" {
+test "an answered JOINT line that looks right keeps its joint, and takes none from a sound line" {
   expect judged("JOINT\t12\nJOINT   12", "1: JOINT joint=12", tabs: 4)
     == [(1, :repair), (2, :no_repair)]
   expect judged("JOINT\t12\nJOINT    1", "1: JOINT joint=1 x=2", tabs: 4) == [(1, :disputed)]
 }
 
-test "if its answer doesn't agree with the model, no line is repaired onto its joint" {
+test "no line is repaired onto the joint of a line that looks right, if its answer is disputed" {
   expect judged("JOINT    1\nJOINT\t12\nPIN\t\t12\nPIN     12", "2: JOINT joint=1 x=2", tabs: 4)
     == [(2, :disputed), (3, :doubtful_joint)]
 }

@@ -33,7 +33,7 @@ test "a right-aligned line with tabs is repaired to its original values, or left
   }
 }
 
-test "so is a line with decimals anywhere in their fields" (seed: u64) {
+test "a line of any style with tabs is repaired to its original values, or left" (seed: u64) {
   var rng = random.new(seed)
   for _ in 0..5 {
     model = any_style_model(edit rng)
@@ -41,7 +41,7 @@ test "so is a line with decimals anywhere in their fields" (seed: u64) {
   }
 }
 
-test "so is a line of either style that's indented by any spaces and tabs" (
+test "a correct line with any indent is repaired to its original values, or left" (
   seed: u64,
   forms: Forms,
 ) {
@@ -112,7 +112,7 @@ fn expect_meant_as_spaced(model: [u8], tabbed: [u8], tab_width: TabWidth) {
   }
 }
 
-test "with that width, a line has the faults of its tabs and the meanings of its spaces" (
+test "with the editor's width, a line has the faults of its tabs and the meanings of its spaces" (
   seed: u64,
   forms: Forms,
   tab_width: TabWidth,
@@ -123,7 +123,7 @@ test "with that width, a line has the faults of its tabs and the meanings of its
   }
 }
 
-test "with that width, a correct line of any style is repaired only to its original values" (
+test "with the editor's width, a correct line of any style is repaired only to its own values" (
   seed: u64,
   tab_width: TabWidth,
 ) {

@@ -77,7 +77,7 @@ test "a gap is closed if it's all that keeps the line out of its columns" {
   expect verdicts_on("LOAD     1    - 500.0".pad_end(64) + "&\n&") == [:repair, :announced]
 }
 
-test "it's left if the line has a second gap, a slip, an indent or a tab as well" {
+test "a gap isn't closed if the line has a second gap, a slip, an indent or a tab as well" {
   line = each(
     "LOAD     1    - 500.0    - 250.0",
     "LOAD     1     - 500",
@@ -88,7 +88,7 @@ test "it's left if the line has a second gap, a slip, an indent or a tab as well
   expect verdicts_on(line) == [:doubtful_gap]
 }
 
-test "it's the gap that the repair closes that counts, though another gives the same values" {
+test "a line is judged by the gap that its repair closes, though another gives the same values" {
   // The repair would make 5. and 012345.678.
   expect verdicts_on("LOAD     1        50       5.  0 12345.678") == [:doubtful_gap]
 }
@@ -97,7 +97,7 @@ test "a line that's left for a gap doesn't announce its continuation" {
   expect verdicts_on("LOAD 1 0.0 -500.0 0.0 25 &\n&") == [:doubtful_gap, :broken_continuation]
 }
 
-test "a line with a gap keeps any other reason for being left" {
+test "a broken continuation or a doubtful joint is named before a gap" {
   expect verdicts_on("LOAD 1 0.0 -500.0 0.0 25 &") == [:broken_continuation]
   expect verdicts_on("JOINT   12      1O.0\nPIN 1 2") == [:no_repair, :doubtful_joint]
 }
@@ -114,13 +114,13 @@ test "a zero that begins with its point isn't cut from an integer, whatever gap 
   expect verdicts_on(line) == [:pointed_integer]
 }
 
-test "any other real may be, and so may a zero in a line that's in its columns" {
+test "a real is cut from an integer unless it's a zero like .0 in a line out of its columns" {
   expect verdicts_on(each("LOAD    1.5", "LOAD    10.0", "LOAD 1 .0 5.0", "LOAD    1-.0"))
     == [:repair]
   expect verdicts_on("LOAD     1.0".pad_end(50) + "&\n&.0 5.0") == [:repair, :repair]
 }
 
-test "a line with such a zero keeps any other reason for being left" {
+test "a broken continuation or a second meaning is named before a zero cut from an integer" {
   expect verdicts_on("LOAD    1.0 5.0 &") == [:broken_continuation]
   expect verdicts_on("JOINT   10\nLOAD    10.0 5.0") == [:ambiguous]
 }
