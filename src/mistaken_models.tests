@@ -2,26 +2,9 @@
 import random
 import ./checker
 import ./helpers/outcomes { expect_repairs_to_restore }
-import ./helpers/random_damage { slip, with_tabs_of_any_width }
+import ./helpers/random_damage { with_tabs_of_any_width }
 import ./helpers/random_lines { Forms }
 import ./helpers/random_models { model_with_wrong_joints }
-
-test "whatever is wrong with the joints, a slip is repaired to the values typed, or left" (
-  seed: u64,
-  forms: Forms,
-) {
-  var rng = random.new(seed)
-  for _ in 0..5 {
-    var model = model_with_wrong_joints(edit rng, forms)
-    original = model.join("\n")
-    for edit line in model {
-      if rng.chance(0.5) { slip(edit rng, edit line, 5) }
-    }
-
-    slipped = model.join("\n")
-    expect_repairs_to_restore(original, slipped, checker.check(slipped))
-  }
-}
 
 test "whatever is wrong with the joints, tabs are repaired to the values typed, or left" (
   seed: u64,

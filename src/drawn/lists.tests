@@ -1,10 +1,10 @@
 // Retypes the lines of random, correct models as lists of numbers that ignore the columns.
 import random { Rng }
-import ./helpers/outcomes { expect_original_values, readings }
-import ./helpers/random_lines { Forms }
-import ./helpers/random_models { right_aligned_model }
-import ./layouts { Layout }
-import ./reader
+import ../helpers/outcomes { expect_original_values, readings }
+import ../helpers/random_lines { Forms }
+import ../helpers/random_models { right_aligned_model }
+import ../layouts { Layout }
+import ../reader
 
 // Puts one to three spaces before each number, or just before each real. Returns none if the line
 // has a mark, or a blank field before a number, since a list can't show that.

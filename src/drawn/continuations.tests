@@ -1,12 +1,12 @@
 // Damages the lines above the continuations of random, correct models.
 import random { Rng }
-import ./checker
-import ./helpers/outcomes { line_index, readings }
-import ./helpers/random_damage { slip }
-import ./helpers/random_lines { Forms }
-import ./helpers/random_models { any_style_model, right_aligned_model }
-import ./report
-import ./verdicts
+import ../checker
+import ../helpers/outcomes { line_index, readings }
+import ../helpers/random_damage { slip }
+import ../helpers/random_lines { Forms }
+import ../helpers/random_models { any_style_model, right_aligned_model }
+import ../report
+import ../verdicts
 
 // The line may lose its mark or its name, or get slips, tabs and typos.
 fn damage(edit rng: Rng, edit line: List<u8>) {
