@@ -1,58 +1,14 @@
-// Turns the spaces of random, correct models into tabs, or indents their lines, as an editor would.
-import random { Rng }
-import ./checker
-import ./helpers/outcomes { expect_original_values, line_index, readings }
-import ./helpers/random_damage {
-  correct_and_slipped, with_indents, with_tabs, with_tabs_of_any_width,
-}
-import ./helpers/random_lines { Forms }
-import ./helpers/random_models { any_style_model, right_aligned_model }
-import ./layouts { Layout }
-import ./reader { Reading }
-import ./screens { TabWidth }
-import ./verdicts { Ruling }
-
-fn expect_tabs_undone(edit rng: Rng, model: [u8]) {
-  tabbed = with_tabs_of_any_width(edit rng, model)
-  expect_original_values(model, tabbed)
-
-  reported = checker.check(tabbed).map(line_index)
-  for index, line in tabbed.lines() {
-    if line.has('\t') { expect reported.has(index) }
-  }
-}
-
-test "a right-aligned line with tabs is repaired to its original values, or left" (
-  seed: u64,
-  forms: Forms,
-) {
-  var rng = random.new(seed)
-  for _ in 0..5 {
-    model = right_aligned_model(edit rng, forms).join("\n")
-    expect_tabs_undone(edit rng, model)
-  }
-}
-
-test "a line of any style with tabs is repaired to its original values, or left" (seed: u64) {
-  var rng = random.new(seed)
-  for _ in 0..5 {
-    model = any_style_model(edit rng)
-    expect_tabs_undone(edit rng, model)
-  }
-}
-
-test "a correct line with any indent is repaired to its original values, or left" (
-  seed: u64,
-  forms: Forms,
-) {
-  var rng = random.new(seed)
-  for model in [
-    right_aligned_model(edit rng, forms).join("\n"),
-    any_style_model(edit rng).into_bytes(),
-  ] {
-    expect_original_values(model, with_indents(edit rng, model))
-  }
-}
+// Turns the spaces of random models into tabs, and checks them with the editor's width.
+import random
+import ../checker
+import ../helpers/outcomes { line_index, readings }
+import ../helpers/random_damage { correct_and_slipped, with_tabs }
+import ../helpers/random_lines { Forms }
+import ../helpers/random_models { any_style_model, right_aligned_model }
+import ../layouts { Layout }
+import ../reader { Reading }
+import ../screens { TabWidth }
+import ../verdicts { Ruling }
 
 test "with the editor's width, a sound, right-aligned model is wholly restored" (
   seed: u64,

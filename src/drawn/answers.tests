@@ -1,17 +1,17 @@
 // Answers some lines of random models, rightly or wrongly, and checks what the whole checker does.
 import random
-import ./answers
-import ./cards { Cards }
-import ./checker
-import ./helpers/outcomes { line_index, readings }
-import ./helpers/random_answers { drawn_answers, faulty_indexes, written }
-import ./helpers/random_damage { correct_and_slipped, mangled_model, with_tabs }
-import ./helpers/random_lines { Forms }
-import ./helpers/random_models { any_style_model, right_aligned_model }
-import ./reader { Reading }
-import ./report
-import ./screens { TabWidth }
-import ./verdicts { Ruling }
+import ../answers
+import ../cards { Cards }
+import ../checker
+import ../helpers/outcomes { line_index, readings }
+import ../helpers/random_answers { drawn_answers, faulty_indexes, written }
+import ../helpers/random_damage { correct_and_slipped, mangled_model, with_tabs }
+import ../helpers/random_lines { Forms }
+import ../helpers/random_models { any_style_model, right_aligned_model }
+import ../reader { Reading }
+import ../report
+import ../screens { TabWidth }
+import ../verdicts { Ruling }
 
 type Damage = undamaged | slipped | mangled
 
@@ -66,14 +66,14 @@ test "every meaning in a question fits its line, whatever has been answered" (
   asked = rulings.filter(ruling => not ruling.is_mended() and not ruling.finding.is_answered())
   questions = asked.map(ruling => report.describe_question(ruling))
   for choice in 1..=5 {
-    var edited = ""
+    var with_choices = ""
     for question in questions {
       for index, row in question.lines() {
-        edited.add("{if index == choice { row.trim_prefix("*") } else { row }}\n")
+        with_choices.add("{if index == choice { row.trim_prefix("*") } else { row }}\n")
       }
     }
 
-    _ = checker.check_answered(model, edited, tab_width)
+    _ = checker.check_answered(model, with_choices, tab_width)
   }
 }
 

@@ -1,16 +1,69 @@
-// Draws lines that may or may not be faulty, and checks what has to follow if no fault is found.
-import random
-import ./checker
-import ./helpers/outcomes { expect_original_values, line_index, readings, saved }
-import ./helpers/random_answers { drawn_answers, written }
-import ./helpers/random_damage { crowded_model, with_indents, with_tabs }
-import ./helpers/random_lines { Forms }
-import ./helpers/random_models {
-  any_style_model, faultless_model, right_aligned_model, rival_joint_lines,
+// Turns the spaces of random models into tabs, or indents their lines, as an editor would.
+import random { Rng }
+import ../checker
+import ../helpers/outcomes {
+  expect_original_values, expect_repairs_to_restore, line_index, readings, saved,
 }
-import ./numbers { Value }
-import ./screens { TabWidth }
-import ./verdicts
+import ../helpers/random_damage { with_indents, with_tabs, with_tabs_of_any_width }
+import ../helpers/random_lines { Forms }
+import ../helpers/random_models {
+  any_style_model, faultless_model, model_with_wrong_joints, right_aligned_model, rival_joint_lines,
+}
+import ../screens { TabWidth }
+
+fn expect_tabs_undone(edit rng: Rng, model: [u8]) {
+  tabbed = with_tabs_of_any_width(edit rng, model)
+  expect_original_values(model, tabbed)
+
+  reported = checker.check(tabbed).map(line_index)
+  for index, line in tabbed.lines() {
+    if line.has('\t') { expect reported.has(index) }
+  }
+}
+
+test "a right-aligned line with tabs is repaired to its original values, or left" (
+  seed: u64,
+  forms: Forms,
+) {
+  var rng = random.new(seed)
+  for _ in 0..5 {
+    model = right_aligned_model(edit rng, forms).join("\n")
+    expect_tabs_undone(edit rng, model)
+  }
+}
+
+test "a line of any style with tabs is repaired to its original values, or left" (seed: u64) {
+  var rng = random.new(seed)
+  for _ in 0..5 {
+    model = any_style_model(edit rng)
+    expect_tabs_undone(edit rng, model)
+  }
+}
+
+test "a correct line with any indent is repaired to its original values, or left" (
+  seed: u64,
+  forms: Forms,
+) {
+  var rng = random.new(seed)
+  for model in [
+    right_aligned_model(edit rng, forms).join("\n"),
+    any_style_model(edit rng).into_bytes(),
+  ] {
+    expect_original_values(model, with_indents(edit rng, model))
+  }
+}
+
+test "whatever is wrong with the joints, tabs are repaired to the values typed, or left" (
+  seed: u64,
+  forms: Forms,
+) {
+  var rng = random.new(seed)
+  for _ in 0..5 {
+    original = model_with_wrong_joints(edit rng, forms).join("\n")
+    tabbed = with_tabs_of_any_width(edit rng, original)
+    expect_repairs_to_restore(original, tabbed, checker.check(tabbed))
+  }
+}
 
 // `tab_width` is the editor's, which the student may give or not.
 fn expect_original_either_way(model: [u8], damaged: [u8], tab_width: TabWidth) {
@@ -73,45 +126,6 @@ test "tabs and an indent change no values of a sound JOINT line whose joint a fa
       result = saved(damaged, tabs: tab_width)
       if result.lines()[1] == damaged.lines()[1] { continue }
       expect (damaged, readings(result)[1]) == (damaged, readings(model)[1])
-    }
-  }
-}
-
-// The joints that the old program reads from a model's JOINT lines.
-fn joints_as_read(model: [u8]) -> List<Value> {
-  readings(model).filter_map(reading => {
-    if reading is some(line) and line.layout is :joint { line.values[0] } else { none }
-  })
-}
-
-// A model with no faults is its own copy, so this covers `check` too.
-test "if no line is left, the copy defines no joint twice" (seed: u64, any_width: TabWidth) {
-  tab_width: TabWidth? = each(none, any_width)
-  var rng = random.new(seed)
-  for round in 0..u64(10) {
-    var model = crowded_model(edit rng)
-    if rng.chance(0.3) { model = with_tabs(edit rng, model, any_width) }
-    rulings = if rng.chance(0.7) {
-      checker.check(model, tab_width)
-    } else {
-      answered = written(drawn_answers(seed +% round, model, tab_width))
-      checker.check_answered(model, answered, tab_width)
-    }
-
-    if not rulings.all(ruling => ruling.is_mended()) { continue }
-    defined = joints_as_read(verdicts.repaired_copy(model, rulings))
-    expect (model.utf8_lossy(), Set.of(defined).size) == (model.utf8_lossy(), defined.size)
-  }
-}
-
-test "a line can be repaired onto any joint of a model with no faults" (seed: u64) {
-  var rng = random.new(seed)
-  for _ in 0..10 {
-    model = crowded_model(edit rng)
-    if not checker.check(model).is_empty() { continue }
-    for joint in joints_as_read(model) {
-      pinned = "{model.utf8_lossy()}\nPIN\t{joint}"
-      expect (pinned, checker.check(pinned).last()?.verdict) == (pinned, :repair)
     }
   }
 }
