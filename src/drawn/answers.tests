@@ -3,26 +3,15 @@ import random
 import ../answers
 import ../cards { Cards }
 import ../checker
-import ../helpers/outcomes { line_index, readings }
+import ../helpers/outcomes { described, line_index, readings }
 import ../helpers/random_answers { drawn_answers, faulty_indexes, written }
-import ../helpers/random_damage { correct_and_slipped, mangled_model, with_tabs }
+import ../helpers/random_damage { Damage, drawn_model, with_tabs }
 import ../helpers/random_lines { Forms }
-import ../helpers/random_models { any_style_model, right_aligned_model }
+import ../helpers/random_models { right_aligned_model }
 import ../reader { Reading }
 import ../report
 import ../screens { TabWidth }
-import ../verdicts { Ruling }
-
-type Damage = undamaged | slipped | mangled
-
-fn drawn_model(seed: u64, forms: Forms, damage: Damage) -> List<u8> {
-  var rng = random.new(seed)
-  match damage {
-    :undamaged => any_style_model(edit rng).into_bytes()
-    :slipped => correct_and_slipped(seed, forms, 5).1
-    :mangled => mangled_model(seed, forms)
-  }
-}
+import ../verdicts
 
 // Given a width, an editor turns spaces into tabs.
 fn tabbed(seed: u64, take model: List<u8>, tab_width: TabWidth?) -> List<u8> {
@@ -77,23 +66,9 @@ test "every meaning in a question fits its line, whatever has been answered" (
   }
 }
 
-fn described(rulings: [Ruling]) -> List<Text> {
-  rulings.map(ruling => report.describe_ruling("in", ruling))
-}
-
 test "an empty file of answers changes nothing" (seed: u64, forms: Forms, damage: Damage) {
   model = drawn_model(seed, forms, damage)
   expect described(checker.check_answered(model, "")) == described(checker.check(model))
-}
-
-test "a tab width changes nothing if the model has no tabs" (
-  seed: u64,
-  forms: Forms,
-  damage: Damage,
-  tab_width: TabWidth,
-) {
-  model = drawn_model(seed, forms, damage).replace("\t", " ")
-  expect described(checker.check(model, tab_width)) == described(checker.check(model))
 }
 
 fn expect_judged_as_retyped(model: [u8], index: Int, reading: Reading) {

@@ -1,8 +1,8 @@
 // Turns the spaces of random models into tabs, and checks them with the editor's width.
 import random
 import ../checker
-import ../helpers/outcomes { line_index, readings }
-import ../helpers/random_damage { correct_and_slipped, with_tabs }
+import ../helpers/outcomes { described, line_index, readings }
+import ../helpers/random_damage { Damage, correct_and_slipped, drawn_model, with_tabs }
 import ../helpers/random_lines { Forms }
 import ../helpers/random_models { any_style_model, right_aligned_model }
 import ../layouts { Layout }
@@ -93,4 +93,14 @@ test "with the editor's width, a correct line of any style is repaired only to i
       expect result[line_index(ruling)] == intended[line_index(ruling)]
     }
   }
+}
+
+test "a tab width changes nothing if the model has no tabs" (
+  seed: u64,
+  forms: Forms,
+  damage: Damage,
+  tab_width: TabWidth,
+) {
+  model = drawn_model(seed, forms, damage).replace("\t", " ")
+  expect described(checker.check(model, tab_width)) == described(checker.check(model))
 }

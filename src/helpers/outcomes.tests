@@ -39,10 +39,14 @@ pub fn saved(model: [u8], answered: Str? = none, tabs: TabWidth? = none) -> Text
     else panic("the model is text")
 }
 
+// Each line's report.
+pub fn described(rulings: [Ruling]) -> List<Text> {
+  rulings.map(ruling => report.describe_ruling("in", ruling))
+}
+
 // The report's rows, with one space between words, but not those that only show a line as it was.
 pub fn reported(rulings: [Ruling]) -> List<Text> {
-  text = rulings.map(ruling => report.describe_ruling("in", ruling)).join("")
-  rows = text.lines().map(row => row.words().list().join(" "))
+  rows = described(rulings).join("").lines().map(row => row.words().list().join(" "))
   rows.filter(row => row.cut(' ').0 is not "" | "fields" | "typed" | "read")
 }
 

@@ -2,7 +2,7 @@
 import random { Rng }
 import ../layouts { Layout }
 import ./random_lines { Forms, any_style_line, short_reals }
-import ./random_models { right_aligned_model }
+import ./random_models { any_style_model, right_aligned_model }
 
 // Adds or drops up to `most` spaces in one place. Slips among the joints do the most harm.
 pub fn slip(edit rng: Rng, edit line: List<u8>, most: Int) {
@@ -100,4 +100,15 @@ pub fn with_indents(edit rng: Rng, model: [u8]) -> List<u8> {
   }
 
   lines.join("\n")
+}
+
+pub type Damage = undamaged | slipped | mangled
+
+pub fn drawn_model(seed: u64, forms: Forms, damage: Damage) -> List<u8> {
+  var rng = random.new(seed)
+  match damage {
+    :undamaged => any_style_model(edit rng).into_bytes()
+    :slipped => correct_and_slipped(seed, forms, 5).1
+    :mangled => mangled_model(seed, forms)
+  }
 }
