@@ -2,8 +2,60 @@
 import server/scenarios { CommandResult, check_all_or_nothing, read_file, run_command, write_file }
 
 // Runs a test's commands on a machine that has `model` in the file "in".
-fn with_model(model: Str, scene: fn()) {
+pub fn with_model(model: Str, scene: fn()) {
   scenarios.run(main, autostart: false, files: [("in", model)], scene)
+}
+
+// The same as `with_model`, with `answered` in the file "a.txt".
+pub fn with_answers(model: Str, answered: Str, scene: fn()) {
+  scenarios.run(main, autostart: false, files: [("in", model), ("a.txt", answered)], scene)
+}
+
+// `check` prints `stdout`, and exits with 1.
+pub fn expect_faults(model: Str, stdout: Str, options: Str = "") {
+  expect_run("check in {options}", model, none, CommandResult { exit_code: 1, stdout }, none)
+}
+
+// `repair` prints `stdout`, exits with 1, and changes only the lines that have a `repair` row.
+pub fn expect_some_left(model: Str, stdout: Str, options: Str = "", answered: Str? = none) {
+  result = CommandResult { exit_code: 1, stdout }
+  expect_run("repair in out {options}", model, answered, result, with_repair_rows(model, stdout))
+}
+
+// The same, but it exits with 0.
+pub fn expect_none_left(model: Str, stdout: Str, options: Str = "", answered: Str? = none) {
+  result = CommandResult { stdout }
+  expect_run("repair in out {options}", model, answered, result, with_repair_rows(model, stdout))
+}
+
+// `questions` prints `stdout`, and exits with 0.
+pub fn expect_questions(model: Str, stdout: Str, options: Str = "", answered: Str? = none) {
+  expect_run("questions in {options}", model, answered, CommandResult { stdout }, none)
+}
+
+// `saved` is what the command leaves in the file "out".
+fn expect_run(command: Str, model: Str, answered: Str?, result: CommandResult, saved: Text?) {
+  match answered {
+    some(file) =>
+      with_answers(model, file, () => expect_result("{command} --answers a.txt", result, saved))
+    none => with_model(model, () => expect_result(command, result, saved))
+  }
+}
+
+fn expect_result(command: Str, result: CommandResult, saved: Text?) {
+  expect run_command(command) == result
+  expect read_file("out") == saved
+}
+
+// The model with each of a report's `repair` rows in place of its line.
+pub fn with_repair_rows(model: Str, printed: Str) -> Text {
+  var rows = model.split('\n').list(), index = 0
+  for row in printed.lines() {
+    if row.split(':').get(1)?.to_int() is some(number) { index = number - 1 }
+    if row.strip_prefix("  repair    ") is some(repaired) { rows[index] = repaired }
+  }
+
+  rows.join("\n")
 }
 
 test "layouts lists each line type's columns" with scenarios {
@@ -91,9 +143,7 @@ test "check shows a faulty line, what's read from it and what was meant" with sc
     in: 1 faulty line, 1 repairable, 0 left for you
 
     """
-  with_model("JOINT    1\nLOAD     1      500\n", () => {
-    expect run_command("check in") == CommandResult { exit_code: 1, stdout }
-  })
+  expect_faults("JOINT    1\nLOAD     1      500\n", stdout)
 }
 
 test "a sound model exits with 0, and a missing one with 2" with scenarios {
@@ -180,10 +230,7 @@ test "repair leaves decimals that start in their fields' first columns" with sce
     in: 4 faulty lines, 0 repaired in out, 4 left for you
 
     """
-  with_model(model, () => {
-    expect run_command("repair in out") == CommandResult { exit_code: 1, stdout }
-    expect read_file("out") == model
-  })
+  expect_some_left(model, stdout)
 }
 
 test "repair leaves two reals that touch and could be one" with scenarios {
@@ -204,10 +251,7 @@ test "repair leaves two reals that touch and could be one" with scenarios {
     in: 1 faulty line, 0 repaired in out, 1 left for you
 
     """
-  with_model(model, () => {
-    expect run_command("repair in out") == CommandResult { exit_code: 1, stdout }
-    expect read_file("out") == model
-  })
+  expect_some_left(model, stdout)
 }
 
 test "a continuation may mean what its fields hold" with scenarios {
@@ -229,9 +273,7 @@ test "a continuation may mean what its fields hold" with scenarios {
     in: 1 faulty line, 0 repairable, 1 left for you
 
     """
-  with_model(model, () => {
-    expect run_command("check in") == CommandResult { exit_code: 1, stdout }
-  })
+  expect_faults(model, stdout)
 }
 
 test "what the fields hold is listed after the repairs" with scenarios {
@@ -253,9 +295,7 @@ test "what the fields hold is listed after the repairs" with scenarios {
     in: 1 faulty line, 0 repairable, 1 left for you
 
     """
-  with_model(model, () => {
-    expect run_command("check in") == CommandResult { exit_code: 1, stdout }
-  })
+  expect_faults(model, stdout)
 }
 
 test "a JOINT line in its columns is renumbered if only the other joint is used" with scenarios {
@@ -277,9 +317,7 @@ test "a JOINT line in its columns is renumbered if only the other joint is used"
     in: 1 faulty line, 1 repaired in out, 0 left for you
 
     """
-  with_model(model, () => {
-    expect run_command("repair in out") == CommandResult { stdout }
-  })
+  expect_none_left(model, stdout)
 }
 
 test "a line is repaired if its fields hold an unknown joint, or a number that stops short"
@@ -311,9 +349,7 @@ test "a line is repaired if its fields hold an unknown joint, or a number that s
     in: 2 faulty lines, 2 repaired in out, 0 left for you
 
     """
-  with_model(model, () => {
-    expect run_command("repair in out") == CommandResult { stdout }
-  })
+  expect_none_left(model, stdout)
 }
 
 test "a real that's too wide doesn't pass as two" with scenarios {
@@ -332,9 +368,7 @@ test "a real that's too wide doesn't pass as two" with scenarios {
     in: 1 faulty line, 0 repairable, 1 left for you
 
     """
-  with_model(model, () => {
-    expect run_command("check in") == CommandResult { exit_code: 1, stdout }
-  })
+  expect_faults(model, stdout)
 }
 
 test "a slip of four spaces doesn't move a joint's coordinates" with scenarios {
@@ -355,10 +389,7 @@ test "a slip of four spaces doesn't move a joint's coordinates" with scenarios {
     in: 1 faulty line, 0 repaired in out, 1 left for you
 
     """
-  with_model(model, () => {
-    expect run_command("repair in out") == CommandResult { exit_code: 1, stdout }
-    expect read_file("out") == model
-  })
+  expect_some_left(model, stdout)
 }
 
 test "a load that a long slip explains is left, and the next is still repaired" with scenarios {
@@ -388,10 +419,7 @@ test "a load that a long slip explains is left, and the next is still repaired" 
     in: 2 faulty lines, 1 repaired in out, 1 left for you
 
     """
-  with_model(model, () => {
-    expect run_command("repair in out") == CommandResult { exit_code: 1, stdout }
-    expect read_file("out") == model.replace("3      500\n", "3       500\n")
-  })
+  expect_some_left(model, stdout)
 }
 
 test "a slip is undone even if it pushed a number past column 64" with scenarios {
@@ -416,10 +444,7 @@ test "a slip is undone even if it pushed a number past column 64" with scenarios
     in: 1 faulty line, 0 repaired in out, 1 left for you
 
     """
-  with_model(model, () => {
-    expect run_command("repair in out") == CommandResult { exit_code: 1, stdout }
-    expect read_file("out") == model
-  })
+  expect_some_left(model, stdout)
 }
 
 test "a doubled point is left, unless the line is in its columns" with scenarios {
@@ -439,10 +464,7 @@ test "a doubled point is left, unless the line is in its columns" with scenarios
     in: 1 faulty line, 0 repaired in out, 1 left for you
 
     """
-  with_model(model, () => {
-    expect run_command("repair in out") == CommandResult { exit_code: 1, stdout }
-    expect read_file("out") == model
-  })
+  expect_some_left(model, stdout)
 }
 
 fn refusal(line_number: Int) -> CommandResult {
@@ -517,10 +539,7 @@ test "a sound continuation counts as repaired, as typed, once the & above it is"
     in: 2 faulty lines, 2 repaired in out, 0 left for you
 
     """
-  with_model(model, () => {
-    expect run_command("repair in out") == CommandResult { stdout }
-    expect read_file("out") == model.replace(" &\n", "  &\n")
-  })
+  expect_none_left(model, stdout)
 }
 
 test "a sound continuation that nothing announces has one meaning, and is left" with scenarios {
@@ -541,9 +560,7 @@ test "a sound continuation that nothing announces has one meaning, and is left" 
     in: 1 faulty line, 0 repairable, 1 left for you
 
     """
-  with_model(model, () => {
-    expect run_command("check in") == CommandResult { exit_code: 1, stdout }
-  })
+  expect_faults(model, stdout)
 }
 
 test "questions lists each line that's left, with its meanings" with scenarios {
@@ -564,31 +581,11 @@ test "questions lists each line that's left, with its meanings" with scenarios {
 
 
     """
-  with_model(model, () => {
-    expect run_command("questions in") == CommandResult { stdout }
-  })
+  expect_questions(model, stdout)
 }
 
 test "questions prints nothing if no line is left" with scenarios {
-  with_model(each("", "JOINT 1\n"), () => {
-    expect run_command("questions in") == CommandResult {}
-  })
-}
-
-// The same as `with_model`, with `answered` in the file "a.txt".
-fn with_answers(model: Str, answered: Str, scene: fn()) {
-  scenarios.run(main, autostart: false, files: [("in", model), ("a.txt", answered)], scene)
-}
-
-// The model with each of a report's `repair` rows in place of its line.
-fn with_repair_rows(model: Str, printed: Str) -> Text {
-  var rows = model.split('\n').list(), index = 0
-  for row in printed.lines() {
-    if row.split(':').get(1)?.to_int() is some(number) { index = number - 1 }
-    if row.strip_prefix("  repair    ") is some(repaired) { rows[index] = repaired }
-  }
-
-  rows.join("\n")
+  expect_questions(each("", "JOINT 1\n"), "")
 }
 
 test "answered lines are repaired, with the fewest cuts and closed gaps" with scenarios {
@@ -626,10 +623,7 @@ test "answered lines are repaired, with the fewest cuts and closed gaps" with sc
     in: 3 faulty lines, 3 repaired in out, 0 left for you
 
     """
-  with_answers(model, answered, () => {
-    expect run_command("repair in out --answers a.txt") == CommandResult { stdout }
-    expect read_file("out") == with_repair_rows(model, stdout)
-  })
+  expect_none_left(model, stdout, answered: answered)
 }
 
 test "answering a JOINT line settles a line that uses its joint" with scenarios {
@@ -659,10 +653,7 @@ test "answering a JOINT line settles a line that uses its joint" with scenarios 
     in: 2 faulty lines, 2 repaired in out, 0 left for you
 
     """
-  with_answers(model, answered, () => {
-    expect run_command("repair in out --answers a.txt") == CommandResult { stdout }
-    expect read_file("out") == with_repair_rows(model, stdout)
-  })
+  expect_none_left(model, stdout, answered: answered)
 }
 
 test "numbers that touch are no fault once they're confirmed" with scenarios {
@@ -734,10 +725,7 @@ test "an answered line is left for an unknown joint or a broken continuation" wi
     in: 4 faulty lines, 2 repaired in out, 2 left for you
 
     """
-  with_answers(model, answered, () => {
-    expect run_command("repair in out --answers a.txt") == CommandResult { exit_code: 1, stdout }
-    expect read_file("out") == with_repair_rows(model, stdout)
-  })
+  expect_some_left(model, stdout, answered: answered)
 }
 
 test "questions leaves out the answered lines" with scenarios {
@@ -755,15 +743,11 @@ test "questions leaves out the answered lines" with scenarios {
 
 
     """
-  with_answers(model, answered, () => {
-    expect run_command("questions in --answers a.txt") == CommandResult { stdout }
-  })
+  expect_questions(model, stdout, answered: answered)
 }
 
 test "questions doesn't ask again about an answered line that's left" with scenarios {
-  with_answers("PIN 7\n", "1: PIN joint=7\n", () => {
-    expect run_command("questions in --answers a.txt") == CommandResult {}
-  })
+  expect_questions("PIN 7\n", "", answered: "1: PIN joint=7\n")
 }
 
 test "if an answer is refused, nothing is printed or saved" with scenarios {
@@ -820,9 +804,7 @@ test "without --tabs, a line that two widths explain is left" with scenarios {
     in: 1 faulty line, 0 repairable, 1 left for you
 
     """
-  with_model(tabbed_joint, () => {
-    expect run_command("check in") == CommandResult { exit_code: 1, stdout }
-  })
+  expect_faults(tabbed_joint, stdout)
 }
 
 test "with --tabs, a line that two widths explain has the one meaning that's on the screen"
@@ -838,9 +820,7 @@ test "with --tabs, a line that two widths explain has the one meaning that's on 
     in: 1 faulty line, 1 repairable, 0 left for you
 
     """
-  with_model(tabbed_joint, () => {
-    expect run_command("check in --tabs 4") == CommandResult { exit_code: 1, stdout }
-  })
+  expect_faults(tabbed_joint, stdout, "--tabs 4")
 }
 
 test "with a wrong --tabs, a line that two widths explain gets the repair for that width"
@@ -856,10 +836,7 @@ test "with a wrong --tabs, a line that two widths explain gets the repair for th
     in: 1 faulty line, 1 repaired in out, 0 left for you
 
     """
-  with_model(tabbed_joint, () => {
-    expect run_command("repair in out --tabs 8") == CommandResult { stdout }
-    expect read_file("out") == with_repair_rows(tabbed_joint, stdout)
-  })
+  expect_none_left(tabbed_joint, stdout, "--tabs 8")
 }
 
 test "a continued line with tabs is reported as it's read, and repaired as it looks"
@@ -922,9 +899,7 @@ test "questions doesn't ask about a line that --tabs settles" with scenarios {
 
 
     """
-  with_model(tabbed_and_slipped, () => {
-    expect run_command("questions in --tabs 4") == CommandResult { stdout }
-  })
+  expect_questions(tabbed_and_slipped, stdout, "--tabs 4")
 }
 
 test "--tabs and --answers go together" with scenarios {
@@ -946,10 +921,7 @@ test "--tabs and --answers go together" with scenarios {
     in: 2 faulty lines, 2 repaired in out, 0 left for you
 
     """
-  with_answers(tabbed_and_slipped, "2: LOAD joint=3 fy=-250\n", () => {
-    expect run_command("repair in out --tabs 4 --answers a.txt") == CommandResult { stdout }
-    expect read_file("out") == with_repair_rows(tabbed_and_slipped, stdout)
-  })
+  expect_none_left(tabbed_and_slipped, stdout, "--tabs 4", answered: "2: LOAD joint=3 fy=-250\n")
 }
 
 test "a width that isn't from 2 to 8, or a second one, is a wrong command line" with scenarios {
@@ -963,14 +935,6 @@ test "a width that isn't from 2 to 8, or a second one, is a wrong command line" 
     }
 
     expect read_file("out") is none
-  })
-}
-
-// `repair` prints `stdout`, exits with 1, and changes only the lines that have a `repair` row.
-fn expect_some_left(model: Str, stdout: Str, options: Str = "") {
-  with_model(model, () => {
-    expect run_command("repair in out {options}") == CommandResult { exit_code: 1, stdout }
-    expect read_file("out") == with_repair_rows(model, stdout)
   })
 }
 
@@ -1128,9 +1092,7 @@ test "questions offers a meaning that closes a gap, but none that cuts a zero fr
 
 
     """
-  with_model(model, () => {
-    expect run_command("questions in") == CommandResult { stdout }
-  })
+  expect_questions(model, stdout)
 }
 
 test "tabs or an indent don't move a sound line's load to another axis" with scenarios {
@@ -1244,9 +1206,7 @@ test "with --tabs, questions offers the values that a line had before its indent
 
 
     """
-  with_model(tabbed_and_indented, () => {
-    expect run_command("questions in --tabs 4") == CommandResult { stdout }
-  })
+  expect_questions(tabbed_and_indented, stdout, "--tabs 4")
 }
 
 test "with --tabs, an answer restores the values that a line had before its indent" with scenarios {
@@ -1262,10 +1222,12 @@ test "with --tabs, an answer restores the values that a line had before its inde
     in: 1 faulty line, 1 repaired in out, 0 left for you
 
     """
-  with_answers(tabbed_and_indented, "1: JOINT joint=5 x=24 y=0 z=0\n", () => {
-    expect run_command("repair in out --tabs 4 --answers a.txt") == CommandResult { stdout }
-    expect read_file("out") == with_repair_rows(tabbed_and_indented, stdout)
-  })
+  expect_none_left(
+    tabbed_and_indented,
+    stdout,
+    "--tabs 4",
+    answered: "1: JOINT joint=5 x=24 y=0 z=0\n",
+  )
 }
 
 test "with --tabs, an indent doesn't move a load to another axis" with scenarios {
@@ -1380,9 +1342,7 @@ test "a continuation of nothing, an unknown name and a line that an & swallows a
     in: 4 faulty lines, 0 repairable, 4 left for you
 
     """
-  with_model(model, () => {
-    expect run_command("check in") == CommandResult { exit_code: 1, stdout }
-  })
+  expect_faults(model, stdout)
 }
 
 test "a beam numbered 0, or with one joint at both ends, is left" with scenarios {
@@ -1409,9 +1369,7 @@ test "a beam numbered 0, or with one joint at both ends, is left" with scenarios
     in: 2 faulty lines, 0 repairable, 2 left for you
 
     """
-  with_model(model, () => {
-    expect run_command("check in") == CommandResult { exit_code: 1, stdout }
-  })
+  expect_faults(model, stdout)
 }
 
 test "no line is repaired onto the joint of a JOINT line that has a typo" with scenarios {
@@ -1512,7 +1470,5 @@ test "the report lists five meanings, and counts the rest" with scenarios {
     in: 1 faulty line, 0 repairable, 1 left for you
 
     """
-  with_model(model, () => {
-    expect run_command("check in") == CommandResult { exit_code: 1, stdout }
-  })
+  expect_faults(model, stdout)
 }
