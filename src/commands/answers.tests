@@ -1,6 +1,5 @@
 // Runs `questions`, and the commands that are given answers.
 import server/scenarios { CommandResult, read_file, run_command, write_file }
-import ../lines { blanks }
 import ../main { expect_none_left, expect_questions, expect_some_left, with_answers }
 
 test "questions lists each line that's left, with its meanings" with scenarios {

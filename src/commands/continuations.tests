@@ -1,6 +1,5 @@
 // Runs the commands on models with broken continuations.
 import server/scenarios
-import ../lines { blanks }
 import ../main { expect_faults, expect_none_left }
 
 test "a sound continuation counts as repaired, as typed, once the & above it is" with scenarios {

@@ -1,6 +1,5 @@
 // Runs the commands on indented lines, most of which have tabs too.
 import server/scenarios
-import ../lines { blanks }
 import ../main { expect_none_left, expect_questions, expect_some_left }
 
 test "tabs or an indent don't move a sound line's load to another axis" with scenarios {

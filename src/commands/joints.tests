@@ -1,6 +1,5 @@
 // Runs the commands on models whose joints are in doubt, repeated or defined twice.
 import server/scenarios
-import ../lines { blanks }
 import ../main { expect_faults, expect_some_left }
 
 test "a beam numbered 0, or with one joint at both ends, is left" with scenarios {

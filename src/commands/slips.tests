@@ -1,6 +1,5 @@
 // Runs the commands on lines that have gained or lost a few spaces.
 import server/scenarios
-import ../lines { blanks }
 import ../main { expect_some_left }
 
 test "a slip of four spaces doesn't move a joint's coordinates" with scenarios {

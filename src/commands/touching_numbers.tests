@@ -1,6 +1,5 @@
 // Runs the commands on lines whose numbers touch, or may be one number across a boundary.
 import server/scenarios
-import ../lines { blanks }
 import ../main { expect_faults, expect_none_left, expect_some_left }
 
 test "repair leaves decimals that start in their fields' first columns" with scenarios {

@@ -1,6 +1,5 @@
 // Runs the commands on lines with a mistake that isn't in their blanks.
 import server/scenarios
-import ../lines { blanks }
 import ../main { expect_faults, expect_questions, expect_some_left }
 
 test "a real that's too wide doesn't pass as two" with scenarios {
