@@ -36,9 +36,10 @@
     twice.
 
 ## Other rules
-The old program reads blanks as zeros, and its layouts are built in. Moving blanks includes replacing
-a tab, and changing how many blanks a line has. A slip is up to five spaces, added or dropped in one
-place, even if it pushes a number past column 64.
+README.md's limits say where these rules give a wrong result. Moving blanks includes replacing a tab,
+and changing how many blanks a line has. A slip is undone if it's of up to five spaces, even if it
+pushes a number past column 64. A line is *aligned* if it's in its columns, its continuation isn't
+broken, and its numbers touch only where the second fills its field and they can't be one real.
 
 Which repairs are plausible:
 - The numbers keep their order, each is valid for its field and fits it, and every integer is given
@@ -52,8 +53,8 @@ Which repairs are plausible:
   successive fields. A tab is also tried at widths of 1, 4 and 8.
 - One gap of up to three spaces inside a number may be closed, though the line may then be left.
 - A run of characters may be divided at a sign, between two points, or after an integer if the run
-  crosses a boundary. A real that's merely too wide is never divided. The second number can't begin
-  with a zero and another digit, unless it's an integer that fills its own columns.
+  crosses a boundary. Being too wide is no reason to divide a real anywhere else. The second number
+  can't begin with a zero and another digit, unless it's an integer that fills its own columns.
 - Digits aren't cut off the front of a real and joined across blanks to an integer, so that gets no
   `ruled out` row either. Undoing a slip may still give that meaning, as below. A sign begins a new
   number here, so `LOAD    1 2-500` may mean joint 12.
@@ -90,8 +91,9 @@ What's reported:
   divides them in the only plausible place. Two reals that touch always need a sign between them, or
   a point each.
 - Anything in a column that isn't read is a fault, even past column 64.
-- An aligned line with an unknown, repeated or redefined joint is reported, and is repaired only by
-  an answer. Only its first such fault is named. Beam and plate numbers needn't be unique.
+- An aligned line with an unknown, repeated or redefined joint is reported, unless answers give it
+  the joint, as below. It's repaired only by an answer, and only its first such fault is named. Beam
+  and plate numbers needn't be unique.
 - Using a joint that a faulty JOINT line may define isn't a fault, but no line is repaired onto it.
 - A JOINT line with no plausible repair may define any joint that its digits begin with, unless an
   integer stands apart at the right of its joint field.
@@ -141,18 +143,20 @@ Answers, beyond what README.md says of them:
 - An aligned line that's answered with other values is repaired even if other answers have put its
   joints in order. It's then reported with the fault that it had without them.
 - An answer that doesn't agree with the model is left for that, even if its continuation is broken.
-- For an answer, a joint is defined elsewhere if an earlier answered line defines it, or an
-  unanswered line with nothing wrong does, above or below. Other unanswered lines give way.
+- The first line that's answered with a joint keeps it, if it had that joint and nothing wrong without
+  the answers. Otherwise it gives way to an unanswered line with that joint, above or below, that's
+  aligned or had nothing wrong. Any other line gives way to it.
 - An answer to a JOINT line can cast doubt on a line whose numbers touch, and which had nothing wrong
   without the answers. That line is reported, and waits for a second round, on the copy. `questions`
   offers at most the values in its fields.
-- The other lines take a line whose answer doesn't agree with the model as unanswered, but none is
-  repaired onto a joint that only it may define.
+- A line whose answer doesn't agree with the model has its unanswered meanings when the other lines
+  are judged, but isn't sure to define any joint. So no line is repaired onto its joint, and
+  another JOINT line can take that.
 
 With `--tabs`, in place of what's said above of trying and undoing tabs:
 - A line has the meanings that it would have if its tabs were the spaces on my screen, and counts for
   the model's joints as it would then. So a JOINT line that looks right keeps its joint from a later
-  line with no tab, and from an answer to any other line.
+  line with no tab, and from an answer to any other line, unless it's answered itself.
 - An indented line may have had its tabs first. So the blanks before its name are also deleted as
   it's typed, and the rest is seen at my width. If that's in its columns, or may have no fault in
   this model, its values count as an undone indent's do above, and are listed last.

@@ -1,24 +1,48 @@
 # colcheck
 
-Catches numbers that stray across the fixed columns of a structural model file. The old analysis
-program reads blanks as zeros, so a load of `500` that stops one column short becomes 5000.
+colcheck checks a structural model file before you give it to an old analysis program that reads
+each value from fixed columns. That program takes blanks for zeros, so a load of `500` that stops one
+column short silently becomes 5000.
 
-colcheck finds straddling and misaligned numbers, tabs and broken continuation lines. For each, it
-shows what the old program would read and what was probably meant, checking candidate joint numbers
-against the rest of the model.
+colcheck finds numbers that straddle two fields or stop short, tabs, and broken continuation lines.
+For each faulty line, it shows what the old program would read and what you probably meant, checking
+joint numbers against the rest of the model. It can write a repaired copy, in which only blanks have
+moved. If a line has two plausible repairs, it's left for you to decide.
 
-## Running it
+## The old program's input
+
+A line's name starts in column 1, and only 64 columns are read. A line that begins with `*` is a
+comment.
+
+| Columns 1-5 | Integers, 5 columns each | Reals, 10 columns each | Continuation, columns 11-40 |
+|-|-|-|-|
+| `JOINT` | 6-10: new joint | 11-40: x, y, z | |
+| `PIN` | 6-10: joint | | |
+| `BEAM` | 6-20: beam, two joints | 21-40: area, modulus | iy, iz, torsion |
+| `PLATE` | 6-30: plate, four joints | 31-60: depth, modulus, poisson | |
+| `LOAD` | 6-10: joint | 11-40: fx, fy, fz | mx, my, mz |
+
+Blanks in a field are zeros, even in an exponent. A continued line has `&` in column 64, and its
+continuation has `&` in column 1. The old program skips a line whose name it doesn't know, and after
+an `&` in column 64 it takes the next line for a continuation, whatever its name. Only comments and
+blank lines are passed over.
+
+This page uses three terms:
+- A line is *in its columns* if its name is in place, it has no tab, it has nothing but an `&` outside
+  its name and fields, and each field, taken alone, is blank or holds one valid number with no gap.
+  That number has to end in the field's last column, or have a point and no exponent.
+- A line is *sound* if colcheck finds no fault in it. A line can be in its columns and still be
+  reported, as when two numbers touch and could be one.
+- A *slip* is a few spaces that were added to a line, or dropped from it, in one place.
+
+## Checking and repairing a model
+
+Build the program, and check the sample model:
 
     stet build -o tmp/colcheck
+    tmp/colcheck check examples/frame.dat
 
-    tmp/colcheck check examples/frame.dat                  # report each faulty line
-    tmp/colcheck repair examples/frame.dat tmp/frame.dat   # the same, and write a repaired copy
-    tmp/colcheck questions examples/frame.dat              # the lines that are left, to answer
-    tmp/colcheck show examples/frame.dat                   # what's read from every line
-    tmp/colcheck layouts                                   # the columns of each line type
-
-`check` exits with 1 if a line is faulty, and `repair` if one is left for you. A wrong command line,
-or a file that's refused or can't be read or saved, gives 2. The first report ends like this:
+The report ends like this:
 
     examples/frame.dat:12: 2150.0 straddles joint (columns 6-10) and fx (columns 11-20)
       fields         [-j-][---fx---][---fy---][---fz---]                       &
@@ -41,32 +65,25 @@ or a file that's refused or can't be read or saved, gives 2. The first report en
 
     examples/frame.dat: 5 faulty lines, 4 repairable, 1 left for you
 
-## Saying how wide your tabs are
+The `read` row is what the old program would get, and `meant` and `or` are the plausible meanings.
+Line 12 has only one, since the model has no joint 21, so it can be repaired. Line 13 has three, so
+it's left. If a line is in its columns, the values in its fields count as a meaning beside any others,
+unless its integers or the model's joints rule them out. NOTES.md says which repairs are plausible.
 
-If your editor turns spaces into tabs, colcheck has to guess their width, and leaves a line for you
-if the guesses disagree. `check`, `repair` and `questions` take `--tabs N`, with or without
-`--answers`. N is a whole number from 2 to 8. At width 4, a tab moves on to column 5, 9, 13 and so on.
+`repair` prints the same report, and writes a copy with each `repair` row in place of its line:
 
-    tmp/colcheck repair m.dat out.dat --tabs 4
+    tmp/colcheck repair examples/frame.dat tmp/frame.dat
 
-What you meant then goes by where the characters stand on your screen. No other width is tried, and
-a tab isn't taken to mean the next field. A line that would have nothing wrong if its tabs were those
-spaces is still reported, and has one meaning, the values that you see in its fields:
+The copy is written even if lines are left, and replaces any file of its name but your original or
+your answers. A repair can be wrong, so read the report, and the limits below, before you use it.
 
-    m.dat:1: column 6 has a tab, which is one column wide and isn't a blank
-      fields         [-j-][---x----][---y----][---z----]
-      typed     JOINT→ 7→→ 6.0→   3.5
-      read      JOINT joint=error x=error y=5000000000 z=0
-      meant     JOINT joint=7 x=6 y=3.5 z=0
-      repair    JOINT    7       6.0       3.5
+`check` exits with 1 if a line is faulty, and `repair` if one is left for you. A wrong command line,
+or a file that's refused or can't be read or saved, gives 2.
 
-An indent may have been put before a line that already had its tabs. So the line is also seen at your
-width with the blanks before its name deleted. If it's then in its columns, or may have no fault in
-your model, those values are a plausible meaning beside any others, but never alone. With three
-spaces before it, the line above is left, as either x=0 y=6 z=3.5 or x=6 y=3.5 z=0.
+Two more commands print what the old program reads from every line, and each line type's columns:
 
-**A wrong width can give a wrong repair.** With `--tabs 8` and no indent, that line is repaired to
-x=0 y=6 z=3.5.
+    tmp/colcheck show examples/frame.dat
+    tmp/colcheck layouts
 
 ## Answering the lines that are left
 
@@ -100,60 +117,59 @@ The report now ends like this:
 `check` and `questions` take `--answers` too. `questions` then leaves out the answered lines. Send
 its output to a new file, or your shell will empty the answers before they're read.
 
-- **Writing your own.** An answer is in the form that `show` prints, with its fields in order, as in
-  `13: LOAD joint=3 fy=-2.5E2`. A real that's left out is 0, and values are compared exactly, as
-  numbers. Answers come in any order, one at most for a line. Blank lines and `*` comments are
-  ignored, and lines end with LF or CRLF.
-- **Fitting.** An answer has to name its line's type, and moving only blanks has to be able to put
-  the line in its columns with those values, plausibly or not. A line with nothing wrong in it
-  without the answers fits only the values in its fields.
-- **Refusals.** If an answer is malformed, is a line's second, names no line of data or doesn't fit,
-  the first such one is named, nothing else is printed or saved, and the exit code is 2. `repair`
-  won't save over the answers.
-- **Confirming.** If a line is in its columns and its fields hold the answer's values, its touching
-  numbers are no fault.
-- **Repairing.** Any other answered line gets each number at the right of its field, even if two then
-  touch, so pass the same answers when you check the copy. It's still left for a broken continuation,
-  a joint that only a faulty JOINT line may define, or an answer that doesn't agree with the model:
-  one with an integer below 1, or a joint that's unknown, repeated or defined elsewhere.
-- **The other lines** are judged as though each answered line that agrees with the model had been
-  typed correctly, except that one with nothing wrong without the answers is never repaired.
+An answer is in the form that `show` prints, with its fields in order, so you can also write your
+own, as in `13: LOAD joint=3 fy=-2.5E2`. A real that's left out is 0, and values are compared exactly,
+as numbers. Answers come in any order, one at most for a line. Blank lines and `*` comments are
+ignored, and lines end with LF or CRLF.
 
-## The old program's input
+An answer has to fit its line. It has to name the line's type, and moving only blanks has to be able
+to put the line in its columns with those values, plausibly or not. A line with nothing wrong in it
+without the answers fits only the values in its fields. If an answer is malformed, is a line's
+second, names no line of data or doesn't fit, the first such one is named, nothing else is printed
+or saved, and the exit code is 2.
 
-A line's name starts in column 1, and only 64 columns are read. A line that begins with `*` is a
-comment.
+If a line is in its columns and its fields hold the answer's values, the answer confirms it, and its
+touching numbers are no fault. Any other answered line gets each number at the right of its field,
+even if two then touch. So pass the same answers when you check the copy, once you've corrected any
+that disagree with the model.
 
-| Columns 1-5 | Integers, 5 columns each | Reals, 10 columns each | Continuation, columns 11-40 |
-|-|-|-|-|
-| `JOINT` | 6-10: new joint | 11-40: x, y, z | |
-| `PIN` | 6-10: joint | | |
-| `BEAM` | 6-20: beam, two joints | 21-40: area, modulus | iy, iz, torsion |
-| `PLATE` | 6-30: plate, four joints | 31-60: depth, modulus, poisson | |
-| `LOAD` | 6-10: joint | 11-40: fx, fy, fz | mx, my, mz |
+An answered line is still left for a broken continuation, a joint that only a faulty JOINT line may
+define, or an answer that disagrees with the model. An answer disagrees if it has an integer below 1,
+or a joint that's unknown, repeated or defined elsewhere. The other lines are judged as though each
+answered line that agrees had been typed correctly, except that one with nothing wrong without the
+answers is never repaired.
 
-Blanks in a field are zeros, even in an exponent. A continued line has `&` in column 64, and its
-continuation has `&` in column 1. The old program skips a line whose name it doesn't know, and after
-an `&` in column 64 it takes the next line for a continuation, whatever its name. Only comments and
-blank lines are passed over.
+## Saying how wide your tabs are
 
-## How it works
+If your editor turns spaces into tabs, colcheck has to guess their width, and leaves a line for you
+if the guesses disagree. `check`, `repair` and `questions` take `--tabs N`, with or without
+`--answers`. N is a whole number from 2 to 8. At width 4, a tab moves on to column 5, 9, 13 and so on.
 
-Vector compares turn each line into 64-bit masks of digits, signs, points and blanks
-(src/classes.stet). A few dozen bit operations compare those with all the field boundaries at once
-(src/columns.stet). Only a line that fails is searched for repairs (src/candidates.stet), and has its
-slip, indent or tabs undone exactly, in case the search missed that meaning (src/origins.stet).
-NOTES.md says which repairs count as plausible. A sound model of a million lines (36 MB) is checked
-in about 0.06 s, and one with 70,000 slipped loads in 0.6 s. With an answer for every line
-(src/fitting.stet), that takes about 4 s and 600 MB. With `--tabs`, a line's faults come from the line
-as it's typed, and its meanings from the line as it looks (src/screens.stet). A million lines with
-tabs then take about 2 s and 700 MB, or 30 s and 1.6 GB if they're all indented too.
+What you meant then goes by where the characters stand on your screen. No other width is tried, and
+a tab isn't taken to mean the next field. A line that would be sound if its tabs were those spaces
+is still reported, and has one meaning, the values that you see in its fields. Try it:
 
-A line is *in its columns* if its name is in place, it has no tab, it has nothing but an `&` outside
-its name and fields, and each field, taken alone, is blank or holds one valid number with no gap,
-which ends in the field's last column or has a point and no exponent. Unless its integers or the
-model's joints rule them out, the values in such a line's fields count as a plausible meaning beside
-any others, so the line is left for you.
+    printf 'JOINT\t 7\t\t 6.0\t   3.5\n' > tmp/tabs.dat
+    tmp/colcheck repair tmp/tabs.dat tmp/spaces.dat --tabs 4
+
+The report, like this page, shows a tab as →:
+
+    tmp/tabs.dat:1: column 6 has a tab, which is one column wide and isn't a blank
+      fields         [-j-][---x----][---y----][---z----]
+      typed     JOINT→ 7→→ 6.0→   3.5
+      read      JOINT joint=error x=error y=5000000000 z=0
+      meant     JOINT joint=7 x=6 y=3.5 z=0
+      repair    JOINT    7       6.0       3.5
+
+    tmp/tabs.dat: 1 faulty line, 1 repaired in tmp/spaces.dat, 0 left for you
+
+An indent may have been put before a line that already had its tabs. So the line is also seen at your
+width with the blanks before its name deleted. If it's then in its columns, or may have no fault in
+your model, those values are a plausible meaning beside any others, but never alone. With three
+spaces before it, the line above is left, as either x=0 y=6 z=3.5 or x=6 y=3.5 z=0.
+
+**A wrong width can give a wrong repair.** With `--tabs 8` and no indent, that line is repaired to
+x=0 y=6 z=3.5.
 
 ## Limits
 
@@ -174,23 +190,37 @@ any others, so the line is left for you.
   onto joint 12 as well, with exit code 0.
 - If a line's joint touches the next number and has no JOINT line, the line may be repaired onto a
   joint that has one, or pass as sound if it's read as such a joint.
+- A wrong name, such as `joint`, or a byte order mark hides a JOINT line. That line is reported, but
+  one whose numbers touch can be moved to another joint, as `LOAD    2150.0` is from 21 to 2. A byte
+  order mark also gets a file of answers refused.
+- A JOINT line whose numbers touch can be renumbered. `JOINT    10.5` becomes joint 10 if it repeats
+  joint 1, and `JOINT  1 0012.0`, which is read as joint 100, becomes joint 1.
 - A slip that leaves a sound line can't be seen, as when two spaces move `5.` wholly into the next
   field, or five move `500.0`. If that line is a continuation, and the `&` above it slipped too, it
-  counts as repaired with the values in its fields.
+  counts as repaired with the values in its fields. Such a continuation also refuses its true
+  answer, even if `questions` asks about it.
 - The repairs assume that only blanks went wrong, so read the report before using the copy. `12..5`
   is left, unless a boundary between its points puts the line in its columns, but `12.5.5` may be
   repaired into two numbers.
-- Two numbers may still be joined where deleting the gap between them puts the line in its columns.
+- A number that's too wide can be divided. `JOINT 100000` becomes joint 10000 with x=0, and
+  `1.2345678-10` can become the two values 1.2345678 and -10.
+- Two numbers may be joined where deleting the gap between them puts the line in its columns.
   `PIN 1 2` is left, but `PIN     1 2` is repaired to joint 12.
 - A joint that's written as a real, as in `LOAD    1.0   -500.0`, is left if the repair would make a
   value of its `.0`. It passes if the point is just after the joint's field. It may also be taken for
   the first real, if an integer before it has slipped and can be divided in two.
+- Answers to JOINT lines that disagree with the model can let another line take a joint. With
+  `--tabs 4`, `JOINT→12` loses joint 12 to a later line if its own answer disagrees. They can also
+  hide a line that defines a joint again, if two lines above it are answered with that joint.
+  The answered lines are left, so the exit code is 1.
+- An answer that disagrees with the model can be refused when you check the copy, if the other
+  repairs have left nothing wrong in its line. Without the answers, that line then passes as typed.
 - A long, unbroken run of digits can be divided in thousands of ways. A thousand such PLATE lines
   can take from several seconds to a minute, and from 400 MB to 3 GB.
 
-## What's proved, and what's tested
+## What's proved, and what's only tested
 
-Proved, for every run that doesn't panic:
+These are proved, for every run that doesn't panic:
 - A repair only moves blanks. Apart from spaces and tabs, the copy has the same bytes in the same
   order as your model, and the program writes no file in any other way.
 - A line is changed only if a fault was found in it, and either you answered it or just one plausible
@@ -206,62 +236,59 @@ Proved, for every run that doesn't panic:
   only a number with a point and no exponent stops short. Two numbers touch only if the second fills
   its field, and the first is an integer, the second begins with a sign, or each has a point.
 
+Two things are checked on every run. The copy mustn't be the original file or the answers, and it's
+proved that nothing is saved unless that check has passed. Each line that's fitted to an answer is
+also read back, and the program stops unless it has the answer's values.
+
 Moving blanks can still change a value, and **it isn't proved that a repair has the values you
 meant.** Finding the faults and the plausible repairs is only tested, with or without `--tabs`. That
 includes leaving a line's name and `&` out of the comparison, and reporting a line that fails it,
 unless its numbers merely touch and have no other meaning. Reading your answers, the report, the
 exit codes, and that a repair is made at all and as it's shown, are only tested too.
 
-Checked on every run: the copy isn't the original file or the answers. It's proved that nothing is
-saved unless that check has passed. Each line that's fitted to an answer is also read back, and the
-program stops unless it has the answer's values.
+The tests check these rules on examples and on small random models, apart from the limits above:
+- **The values shown as read are the old program's.** They agree with a separate reader in Python on
+  50,000 random lines, but haven't been compared with a FORTRAN compiler.
+- **Faults are reported.** That covers every tab and broken continuation, and a real that straddles
+  two real fields with no sign at the boundary. It also covers a slip of up to five spaces that
+  changes a value in a correct line with each number at the right of its field, unless the line has
+  a decimal that's no longer than the slip.
+- **A correct model keeps its values.** Its copy is read exactly as it is, wherever its decimals lie
+  in their fields. A sound continuation is saved as typed, whatever is wrong with the line before.
+- **A damaged line is repaired to its original values, or left.** That's tested for one slip of up to
+  five spaces in a line with each number at the right of its field, even if the model's joints are
+  wrong. It's also tested for a correct line that's retyped as a list, with one to three spaces
+  between its numbers and no field skipped, and for tabs, an indent or both in a correct model, with
+  or without `--tabs`.
+- **The right `--tabs` undoes an editor's tabs.** A model that had no faults, and each number at the
+  right of its field, is wholly repaired, and is then read as it was.
+- **Some typos aren't hidden by a repair.** A doubled point is left unless the line is in its
+  columns, and a number too many unless deleting one gap puts it there. A first real that's too
+  wide, and has a blank before it, changes no integer.
+- **A repair leaves a sound line.** It's read as the report says, and uses only joints that the model
+  has. If no line is left, the copy defines no joint twice.
+- **Answers are followed.** An answered line is left, or is read from the copy as you answered, and
+  every meaning in a question fits its line.
+- **The copy is whole or missing** if the power or the disk fails.
 
-Only tested:
-- The values shown as read come from a plain reader in exact decimals (src/reader.stet). They're
-  compared with a separate one in Python on 50,000 random lines, but not with a FORTRAN compiler.
-- The comparison also finds unreadable numbers and stray characters, and raises no other alarms. It
-  agrees with one that looks at a field at a time.
-- In random correct models with each number at the right of its field, a line with one slip of up to
-  five spaces is never repaired to anything but its original values. If the slip changes a value,
-  it's reported, unless the line has a decimal that's no longer than the slip, such as `5.`. These
-  models have numbers of any form, lines in any order, and joints that no line uses.
-- In random correct models of any style, a line whose spaces an editor turned into tabs, at a width
-  from 2 to 8, is reported, and is either repaired to its original values or left. A line that's
-  indented by any amount is repaired to no other values either. The same goes for tabs, an indent or
-  both in either order, with or without `--tabs`, in random models with no faults, whose lines
-  needn't be in their columns.
-- Of two random JOINT lines for one joint, the second is repaired only to its original values after
-  tabs and an indent, if it had no fault before.
-- With `--tabs` and the editor's width, a random model that had no faults, and each number at the
-  right of its field, is wholly repaired, and the copy is read as the model was. In random correct
-  models of any style, and in slipped ones, a line with tabs has the faults that it has without the
-  option, and the meanings that it had with spaces. If it had nothing wrong, that's just the values
-  in its fields, with nothing ruled out. If it's indented, it may also mean what's in its fields once
-  the indent is deleted. The option changes nothing for a model with no tabs.
-- In random models with each number at the right of its field, and joints that are unknown, repeated,
-  left out or defined twice, such a slip or such tabs are still repaired only to the values typed.
-- In random correct models, a line that's retyped as a list, with one to three spaces between its
-  numbers and no field skipped, is repaired to those numbers or left.
-- In random correct models with decimals anywhere in their fields, the repaired copy is read exactly
-  as the model is, and a real that's then typed across two real fields is reported. A letter or
-  a comma after the joint in some JOINT lines changes nothing that's read from the other lines.
-- In random correct models, a line with a doubled point, slipped or not, is reported and left with
-  no repair, unless it's in its columns.
-- In random correct models, a first real that's too wide, and has a blank before it, changes no
-  integer. A line with a number too many is left, unless deleting one gap puts it in its columns. A
-  joint that's written as a real pushes no value along, apart from the limits above.
-- In small random models whose JOINT lines compete, with or without tabs and answers, the copy
-  defines no joint twice if no line is left.
-- In random correct models, a sound continuation is saved as typed, whatever damage the line before
-  has. If it's reported as unannounced, it has one meaning, and is called repaired just if the copy
-  announces it.
-- After random damage of any kind, a repaired line is sound, is read as the report says, and uses
-  only joints that the model has. Every tab and broken continuation is reported, and so is a run
-  across two real fields that has no sign at the boundary and no second point. No repair joins the
-  front of a decimal across a blank to an integer.
-- Answers are parsed exactly, and each kind of refusal is reported. Fitting agrees with a slow model
-  that tries every division of a short line's characters.
-- In random models with random answers, an answered line is left, or is read from the copy as it was
-  answered, and every meaning in a question fits its line. With one answer at a time, the other lines
-  get the reports that they would if its line were retyped, apart from its own continuation.
-- Each kind of fault is reported, and the copy is whole or missing if the power or the disk fails.
+## How it works
+
+src/checker.stet makes three passes:
+1. It scans each line. Vector compares turn the line into 64-bit masks of digits, signs, points and
+   blanks (classes.stet), and a few dozen bit operations compare those with all the field boundaries
+   at once (columns.stet). Only a line that fails is searched for repairs (candidates.stet), and has
+   its slip, indent or tabs undone exactly, in case the search missed that meaning (origins.stet).
+2. It weighs those meanings against the model's joints (weighing.stet), starting with the faulty
+   JOINT lines (joint_lines.stet).
+3. It decides which lines are repaired, and which are left (verdicts.stet).
+
+An answer is fitted to its line in fitting.stet. With `--tabs`, a line's faults come from the line as
+it's typed, and its meanings from the line as it looks (screens.stet).
+
+A sound model of a million lines (36 MB) is checked in about 0.06 s, and one with 70,000 slipped
+loads in 0.6 s. With an answer for every line, that takes about 4 s and 600 MB. With `--tabs`, a
+million lines with tabs take about 2 s and 700 MB, or 30 s and 1.6 GB if they're all indented too.
+
+`stet prove` checks the proofs, and `stet test --scripts` runs the tests. A module's tests lie beside
+it. src/commands/ runs the commands on examples, src/drawn/ checks random models, src/helpers/ has
+their generators, and the scripts in test/ try the built program.
