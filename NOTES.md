@@ -77,8 +77,8 @@ Which repairs are plausible:
   that a misaligned JOINT line could have meant and no aligned one has.
 
 Lines that are in their columns, as README.md defines them:
-- The values in the fields are a plausible meaning beside any others. If the rules above don't find
-  them, they're listed last, and don't rule out the line's other meanings.
+- If the rules above don't find the values in the fields, those are listed last, and don't rule out
+  the line's other meanings.
 - They're ruled out by an integer below 1, or a joint that's unknown, repeated or defined elsewhere.
   Otherwise only a JOINT line's are, if the line is needed for another joint, and the lines that are
   in their columns have that joint in their fields and not this one.
@@ -100,12 +100,13 @@ What's reported:
 - Comments, and lines of only spaces and tabs, are ignored, even between a line and its continuation.
 - A line with a tab is reported for its first tab, and not for its columns.
 - At most five plausible repairs and five reasons against others are listed, with a count of the rest.
-- A column is a byte. A tab is shown as →, and any other byte that isn't printable ASCII as ?.
+- A column is a byte. Any byte but a tab that isn't printable ASCII is shown as ?.
 - Names are in capitals. An exponent begins with E, e or just a sign, and its size isn't checked.
 
 What's repaired:
-- A line is repaired only if that leaves nothing wrong with it. An `&` is never added or removed, and
-  is moved to column 64 only if a continuation follows.
+- A line is repaired only if that leaves nothing wrong with it. So an unanswered one is left, with
+  its one meaning, if its numbers would run together at the right of their fields, as `5.` before
+  `1000000000` would. An `&` is moved to column 64 only if a continuation follows.
 - A line is left, with its one plausible repair shown, if undoing its tabs, its indent, or at most
   one slip from the right of its fields, gives readable values that were ruled out. So if joint 21
   is missing, `LOAD    2 1` isn't repaired onto joint 2. Nor is any line repaired onto a joint that
@@ -123,7 +124,6 @@ What's repaired:
   and its `repair` row shows it as typed. Otherwise it's left.
 - Any other repaired line has each number at the right of its field, no trailing blanks, and its own
   ending.
-- The copy is written even if lines are left, and replaces any file of its name but the original.
 
 Answers, beyond what README.md says of them:
 - `questions` prints an empty line after each question.
@@ -157,16 +157,12 @@ With `--tabs`, in place of what's said above of trying and undoing tabs:
 - A line has the meanings that it would have if its tabs were the spaces on my screen, and counts for
   the model's joints as it would then. So a JOINT line that looks right keeps its joint from a later
   line with no tab, and from an answer to any other line, unless it's answered itself.
-- An indented line may have had its tabs first. So the blanks before its name are also deleted as
-  it's typed, and the rest is seen at my width. If that's in its columns, or may have no fault in
-  this model, its values count as an undone indent's do above, and are listed last.
+- The values that an indented line has once its indent is deleted count as an undone indent's do
+  above, and are listed last.
 - A gap, or a zero that's cut from an integer, is judged by how the line looks, and never leaves one
   that looks right.
-- A line that looks right is still left for a broken continuation, or for a joint that only a faulty
-  JOINT line may define. In its repair, a point with no digits stops one column short.
-- It's also left, with its one meaning, if its numbers would run together at the right of their
-  fields, as `5.` before `1000000000` would. An answer repairs it.
+- In the repair of a line that looks right, a point with no digits stops one column short.
 - A line that looks aligned, and has an integer below 1 or an unknown, repeated or redefined joint,
   has that as its `ruled out` row. It has no meaning, and is repaired only by an answer.
-- A tab is still something wrong with its line. So answers may give that line other values, or get it
-  repaired onto another joint, even if it looks right.
+- Answers may give a line with a tab other values, or get it repaired onto another joint, even if it
+  looks right.
